@@ -1,0 +1,3 @@
+# Alternating air mattress
+
+A simulated pressure-relieving mattress, which a hospice's workshop software drives over TCP.

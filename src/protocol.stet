@@ -1,0 +1,39 @@
+// Parses a line into a request. Capitals don't matter.
+
+import ./bench { Action }
+import ./dummy { Degrees, Kilograms }
+import ./report { Report }
+
+pub type Request = act(Action) | show(Report)
+
+pub type BadLine = unknown_command | usage(Text)
+
+pub fn parse(line: [u8]) -> Request fails BadLine {
+  text = line.utf8_lossy().lower_ascii()
+  words = text.words().list()
+  command = words.first() else fail BadLine.unknown_command
+  arguments = words[1..]
+  if Report.from_name(command) is some(report) {
+    return without_arguments(arguments, :show(report))
+  }
+
+  match command {
+    "weight" => :act(:weight(parse_weight(arguments) else fail BadLine.usage("WEIGHT 0..250")))
+    "backrest" => :act(:backrest(parse_angle(arguments) else fail BadLine.usage("BACKREST 0..70")))
+    else => fail BadLine.unknown_command
+  }
+}
+
+fn without_arguments(arguments: [Str], take request: Request) -> Request fails BadLine {
+  if not arguments.is_empty() { fail BadLine.usage("no arguments") }
+  request
+}
+
+fn parse_weight(arguments: [Str]) -> Kilograms? { Kilograms.of(try one_number(arguments)) }
+
+fn parse_angle(arguments: [Str]) -> Degrees? { Degrees.of(try one_number(arguments)) }
+
+fn one_number(arguments: [Str]) -> Int? {
+  [word] = arguments else return none
+  word.to_int()
+}

@@ -1,0 +1,16 @@
+expect parse("WEIGHT 250") == :act(:weight(250))
+expect parse("  backrest\t70 ") == :act(:backrest(70))
+expect parse("Dummy") == :show(:dummy)
+
+test "a number that's missing or out of range gets the command's usage" {
+  arguments = each("", "-1", "251", "7.5", "70 kg", "99999999999999999999")
+  expect parse("WEIGHT {arguments}") fails :usage("WEIGHT 0..250")
+}
+
+expect parse("BACKREST 71") fails :usage("BACKREST 0..70")
+expect parse("DUMMY 70") fails :usage("no arguments")
+expect parse("") fails :unknown_command
+
+test "no line causes a panic" (line: List<u8>) {
+  _ = parse(line) catch _ { return }
+}

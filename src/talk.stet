@@ -1,0 +1,54 @@
+// Handles one connection: it reads each line, carries it out, and sends the reply.
+
+import net
+import shared_state { SharedState }
+import tasks
+import server/listener
+import ./bench { Bench }
+import ./protocol { Request }
+
+const max_line_size = 256
+
+// There's one mattress, which every connection sees.
+pub shared port Workshop = SharedState<Bench>
+
+pub const options: listener.Options = listener.Options {
+  shutdown_timeout: 4s,
+  limits: tasks.Limits { cpu: :per_slice(10s), memory: 1 << 20 },
+}
+
+pub fn handle_connection(edit connection: listener.Connection) {
+  loop {
+    connection.mark_idle()  // A shutdown doesn't wait for a connection that is between requests.
+    request = protocol.parse(connection.read_line(max_line_size)) catch protocol.BadLine(bad) {
+      match bad {
+        // This closes the connection, since the client may be speaking some other protocol.
+        :unknown_command => return connection.send("ERR unknown_command\n")
+        :usage(usage) => connection.send("ERR usage {usage}\n")
+      }
+
+      continue
+    }
+
+    connection.send("{carry_out(request)}\n")
+  }
+}
+
+fn carry_out(request: Request) -> Text {
+  match request {
+    :show(report) => shared_state.read(Workshop, bench => report.reply(bench))
+    :act(action) => {
+      shared_state.change(Workshop, (bench, _) => bench.act(action))
+      "OK"
+    }
+  }
+}
+
+// The listener calls this whenever a connection ends, unless handle_connection returned normally.
+pub fn send_goodbye(socket: net.Conn, reason: listener.EndReason) {
+  match reason {
+    :full => _ = Net.write(socket, "ERR full\n")
+    :too_long => _ = Net.write(socket, "ERR too_long\n")
+    :draining | :idle | :stopped(_) | :closed | :aborted => {}
+  }
+}

@@ -1,0 +1,34 @@
+// A short check of the built server, for what a simulation can't show: real sockets and speed.
+// It runs in an empty folder, with the program's path in PROGRAM and a free port in PORT.
+import exec
+import net
+import settings
+import unix
+
+fn main() {
+  program = Env.get("PROGRAM") else panic("PROGRAM isn't set")
+  port = settings.port("PORT") else panic("PORT isn't set")
+  command = exec.any_program(program, ["--listen", "127.0.0.1:{port}"])
+  :started(server) = exec.start(command, exec.Start { output: :pipe, error: :inherit })
+    else panic("the server didn't start")
+  if Exec.stream(server, :output)?.next() is none { panic("the server didn't start") }
+
+  var clients = List<net.Conn>()
+  for _ in 0..100 { clients.push(net.connect("127.0.0.1", port)) }
+  for client in clients { client.add("WEIGHT 250\n".bytes) }
+  for client in clients { expect_reply(client, "OK") }
+
+  // On Windows, :term is a kill.
+  stopped = exec.stop(server, :term, 10s)
+  if stopped is not :exited(0) and Process.system() is not :windows {
+    panic("the server didn't stop cleanly")
+  }
+}
+
+// Reads one line, so the client must have only one request waiting.
+fn expect_reply(client: net.Conn, expected: Str) {
+  var reply = List<u8>()
+  while not reply.ends_with("\n") { reply.extend(client.next() else panic("the server hung up")) }
+  line = reply.utf8_lossy()
+  if line.trim() != expected { panic("expected {expected}, but got {line}") }
+}
