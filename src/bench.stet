@@ -1,11 +1,20 @@
-// The workshop's bench, which is all the state that the connections share.
+// The workshop's bench: a mattress, its controller and a dummy, which move on a second at a time.
 
+import ./controller { Command, Controller }
 import ./dummy { Degrees, Dummy, Kilograms }
+import ./hardware { Readings, Valves }
+import ./layout { Group, Pressure, for_each_group }
+import ./mattress { Mattress }
 
-pub type Bench { pub readonly dummy: Dummy = Dummy {} }
+pub type Bench {
+  pub readonly dummy: Dummy = Dummy {},
+  pub readonly mattress: Mattress = Mattress.new(),
+  pub readonly controller: Controller = Controller.new(),
+  pub readonly seconds: Size = 0,  // since the simulation began
+}
 
 // What the workshop does to the mattress.
-pub type Action = weight(Kilograms) | backrest(Degrees)
+pub type Action = weight(Kilograms) | backrest(Degrees) | press(Command)
 
 pub fn Bench.new() -> Bench { Bench {} }
 
@@ -13,5 +22,28 @@ pub fn Bench.act(edit self, action: Action) {
   match action {
     :weight(weight) => @dummy.weight = weight
     :backrest(backrest) => @dummy.backrest = backrest
+    :press(command) => @controller.obey(command)
   }
+}
+
+pub fn Bench.pressure(self, group: Group) -> Pressure {
+  @mattress.pressure(group, @dummy.load(group.region))
+}
+
+fn Bench.readings(self) -> Readings {
+  Readings { pressures: for_each_group(group => @pressure(group)) }
+}
+
+// How the valves are set for the next second.
+pub fn Bench.valves(self) -> Valves { @controller.valves(@readings()) }
+
+pub fn Bench.run(edit self, seconds: Size) {
+  for _ in 0..seconds { @run_second() }
+}
+
+fn Bench.run_second(edit self) {
+  valves = @valves()
+  @mattress.run_second(valves, @dummy)
+  @controller.finish_second(valves)
+  @seconds += 1
 }

@@ -1,5 +1,12 @@
 // The shape of the mattress and its units, which the simulation and the controller both use.
 
+import arrays
+
+// Pressure above the room's, in thousandths of a mmHg.
+pub type Pressure = Int where 0 <= it <= 200_000
+
+pub const mmhg = 1000
+
 // The weight on one region, in grams.
 pub type Load = Int where 0 <= it <= 160_000
 
@@ -9,4 +16,26 @@ pub table Region | heaviest: Load {
   back           | 85_000
   seat           | 160_000
   legs           | 40_000
+}
+
+// A region's cells alternate between its two sides.
+pub type Side = a | b
+
+// The cells on one side of a region share a valve. The groups lie in this order from head to foot.
+pub table Group | region: Region | side: Side {
+  head_a        | :head          | :a
+  head_b        | :head          | :b
+  back_a        | :back          | :a
+  back_b        | :back          | :b
+  seat_a        | :seat          | :a
+  seat_b        | :seat          | :b
+  legs_a        | :legs          | :a
+  legs_b        | :legs          | :b
+}
+
+pub const group_count = 8
+
+// A value for each group, in the order above.
+pub fn for_each_group<T: Copy>(value: fn(Group) -> T) -> [T; group_count] {
+  arrays.map(Group.all, value)
 }

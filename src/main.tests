@@ -1,4 +1,5 @@
 // These tests run the real main on a simulated network and clock.
+import tasks
 import server/scenarios { checkpoint, send_sigterm, write_bytes }
 
 fn with_server(scenario: fn()) {
@@ -20,6 +21,31 @@ test "every client sees the same dummy, and the backrest moves its weight" with 
       seat load=52.5
       legs load=16.0
       """
+  })
+}
+
+test "the pump fills one group after another" with scenarios {
+  with_server(() => {
+    expect send("a", "START\nWAIT 25\nSTATUS") == "OK\nOK\nOK time=25 mode=alternating"
+    expect send("a", "GROUPS") == """
+      OK 8
+      head_a pressure=20.0 valve=closed
+      head_b pressure=5.0 valve=filling
+      back_a pressure=0.0 valve=closed
+      back_b pressure=0.0 valve=closed
+      seat_a pressure=0.0 valve=closed
+      seat_b pressure=0.0 valve=closed
+      legs_a pressure=0.0 valve=closed
+      legs_b pressure=0.0 valve=closed
+      """
+  })
+}
+
+test "the waits of clients that act at once add up" with scenarios {
+  with_server(() => {
+    replies = simulate(only: [], () => tasks.map_index(3, i => send("client-{i}", "WAIT 700")))
+    expect replies == ["OK", "OK", "OK"]
+    expect send("a", "STATUS").starts_with("OK time=2100 ")
   })
 }
 

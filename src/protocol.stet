@@ -1,10 +1,14 @@
 // Parses a line into a request. Capitals don't matter.
 
 import ./bench { Action }
+import ./controller { Command }
 import ./dummy { Degrees, Kilograms }
 import ./report { Report }
 
-pub type Request = act(Action) | show(Report)
+// One WAIT covers at most a day.
+pub type WaitSeconds = Int where 0 <= it <= 86_400
+
+pub type Request = act(Action) | show(Report) | wait(WaitSeconds)
 
 pub type BadLine = unknown_command | usage(Text)
 
@@ -17,7 +21,12 @@ pub fn parse(line: [u8]) -> Request fails BadLine {
     return without_arguments(arguments, :show(report))
   }
 
+  if Command.from_name(command) is some(button) {
+    return without_arguments(arguments, :act(:press(button)))
+  }
+
   match command {
+    "wait" => :wait(parse_wait(arguments) else fail BadLine.usage("WAIT 0..86400"))
     "weight" => :act(:weight(parse_weight(arguments) else fail BadLine.usage("WEIGHT 0..250")))
     "backrest" => :act(:backrest(parse_angle(arguments) else fail BadLine.usage("BACKREST 0..70")))
     else => fail BadLine.unknown_command
@@ -28,6 +37,8 @@ fn without_arguments(arguments: [Str], take request: Request) -> Request fails B
   if not arguments.is_empty() { fail BadLine.usage("no arguments") }
   request
 }
+
+fn parse_wait(arguments: [Str]) -> WaitSeconds? { WaitSeconds.of(try one_number(arguments)) }
 
 fn parse_weight(arguments: [Str]) -> Kilograms? { Kilograms.of(try one_number(arguments)) }
 

@@ -1,5 +1,7 @@
 expect parse("WEIGHT 250") == :act(:weight(250))
 expect parse("  backrest\t70 ") == :act(:backrest(70))
+expect parse("START") == :act(:press(:start))
+expect parse("WAIT 86400") == :wait(86_400)
 expect parse("Dummy") == :show(:dummy)
 
 test "a number that's missing or out of range gets the command's usage" {
@@ -8,6 +10,7 @@ test "a number that's missing or out of range gets the command's usage" {
 }
 
 expect parse("BACKREST 71") fails :usage("BACKREST 0..70")
+expect parse("WAIT 86401") fails :usage("WAIT 0..86400")
 expect parse("DUMMY 70") fails :usage("no arguments")
 expect parse("") fails :unknown_command
 

@@ -9,6 +9,9 @@ import ./protocol { Request }
 
 const max_line_size = 256
 
+// A long wait is run in batches of this many seconds, so that other clients get in between them.
+const batch_seconds = 600
+
 // There's one mattress, which every connection sees.
 pub shared port Workshop = SharedState<Bench>
 
@@ -41,6 +44,17 @@ fn carry_out(request: Request) -> Text {
       shared_state.change(Workshop, (bench, _) => bench.act(action))
       "OK"
     }
+    :wait(seconds) => {
+      pass_time(seconds)
+      "OK"
+    }
+  }
+}
+
+fn pass_time(seconds: Size) fails listener.EndReason {
+  for done in 0..seconds by batch_seconds {
+    shared_state.change(Workshop, (bench, _) => bench.run(min(batch_seconds, seconds - done)))
+    if not tasks.yield_now() { fail listener.EndReason.aborted }
   }
 }
 

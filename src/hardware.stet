@@ -1,0 +1,20 @@
+// All that passes between the controller and the mattress, and the figures from its data sheet.
+
+import ./layout { Group, Pressure, group_count }
+
+// How much a second of pumping raises the pressure of a group that has no load on it.
+pub const pump_rate = 1000
+
+// A load squeezes the cells, so that the same air has more pressure. This many grams would double
+// it.
+pub const doubling_load = 200_000
+
+// What the controller's sensors show. It has none for weight.
+pub data Readings { pressures: [Pressure; group_count] }
+
+pub fn Readings.pressure(self, group: Group) -> Pressure { @pressures[Int(group)] }
+
+// How the controller sets the valves for one second. By default they're all closed.
+pub data Valves {
+  pumped: Group? = none,  // There's one pump, and it fills one group at a time.
+}

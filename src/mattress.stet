@@ -1,0 +1,32 @@
+// The air in the cells. This simulates the hardware, and makes no decisions.
+
+import ./dummy { Dummy }
+import ./hardware { Valves, doubling_load, pump_rate }
+import ./layout { Group, Load, Pressure, for_each_group, group_count, mmhg }
+
+// The pump can't push against more than this.
+const stall_pressure = 110 * mmhg
+
+// An amount of air, measured by the pressure that it would have with no load.
+pub type Air = Int where 0 <= it <= stall_pressure + pump_rate
+
+pub type Mattress { air: [Air; group_count] = [0; group_count] }
+
+pub fn Mattress.new() -> Mattress { Mattress {} }
+
+pub fn Mattress.air_in(self, group: Group) -> Air { @air[Int(group)] }
+
+// `load` is the load on the group's region.
+pub fn Mattress.pressure(self, group: Group, load: Load) -> Pressure {
+  air = @air_in(group)
+  air + air * load / doubling_load
+}
+
+pub fn Mattress.run_second(edit self, valves: Valves, dummy: Dummy) {
+  @air = for_each_group(group => @air_after_second(group, valves, dummy.load(group.region)))
+}
+
+fn Mattress.air_after_second(self, group: Group, valves: Valves, load: Load) -> Air {
+  is_filling = valves.pumped == group and @pressure(group, load) < stall_pressure
+  @air_in(group) + (if is_filling { pump_rate } else { 0 })
+}

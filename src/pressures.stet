@@ -1,0 +1,12 @@
+// The pressures that the controller chooses for a region's load.
+
+import ./layout { Load, Pressure, mmhg }
+
+// At this pressure one group carries its whole region's load, with 15 mmHg to spare.
+pub fn firm(load: Load) -> Pressure { 15 * mmhg + load * 2 / 5 }
+
+// What a group is filled to. It's topped up before it has fallen back to `firm`.
+pub fn target(load: Load) -> Pressure { firm(load) + 6 * mmhg }
+
+// How far below its target a group may fall before it asks for the pump.
+pub const top_up_margin = 3 * mmhg

@@ -1,0 +1,78 @@
+// Shares the one pump among the groups. They take turns in order, and a turn has a time limit, so
+// that a group which never fills can't keep the pump from the others.
+
+import ./layout { Group, Pressure, group_count }
+import ./pressures
+
+const max_turn_seconds = 20
+
+// A group that's nearly full may finish its turn, but doesn't start one.
+pub type Demand = full | nearly_full | low
+
+pub type Demands = [Demand; group_count]
+
+pub fn demand(pressure: Pressure, target: Pressure) -> Demand {
+  if pressure >= target { return :full }
+  if pressure >= target - pressures.top_up_margin { :nearly_full } else { :low }
+}
+
+type TurnSeconds = Int where 0 <= it <= max_turn_seconds
+
+pub type Pump { last_served: Group = :legs_b, turn_seconds_left: TurnSeconds = 0 }
+
+pub fn Pump.new() -> Pump { Pump {} }
+
+// Returns the group to fill in the next second.
+pub fn Pump.choose(self, demands: Demands) -> Group? {
+  claim if result is some(chosen) { demands[Int(chosen)] is not :full }
+  claim every group: Group {
+    if demands[Int(group)] is :low { result is not none }
+  }
+
+  if @turn_seconds_left > 0 and demands[Int(@last_served)] is not :full { return @last_served }
+
+  var next: Group? = none
+  for group in Group.all {
+    is_sooner =
+      next is none or (next is some(other) and @turns_before(group) < @turns_before(other))
+    if demands[Int(group)] is :low and is_sooner { next = group }
+  }
+
+  next
+}
+
+// Records which group was filled in the last second.
+pub fn Pump.record(edit self, pumped: Group?) {
+  group = pumped else {
+    @turn_seconds_left = 0
+    return
+  }
+
+  is_same_turn = group == @last_served and @turn_seconds_left > 0
+  @turn_seconds_left = (if is_same_turn { @turn_seconds_left } else { max_turn_seconds }) - 1
+  @last_served = group
+}
+
+// How many groups are ahead of this one in the line.
+fn Pump.turns_before(self, group: Group) -> Int {
+  (Int(group) - Int(@last_served) - 1).floor_mod(group_count)
+}
+
+// The longest that a low group can still have to wait, in seconds.
+spec fn Pump.longest_wait(self, group: Group) -> Int {
+  @turn_seconds_left + @turns_before(group) * max_turn_seconds
+}
+
+spec fn after(pump: Pump, pumped: Group?) -> Pump {
+  var next = pump
+  next.record(pumped)
+  next
+}
+
+// Whatever the others ask for, a group that stays low waits no more than 160 seconds.
+pub proof fn no_group_starves(pump: Pump, demands: Demands, group: Group) {
+  require demands[Int(group)] is :low
+  claim 0 <= pump.longest_wait(group) <= 160
+  claim pump.choose(demands) == group
+    or after(pump, pump.choose(demands)).longest_wait(group) < pump.longest_wait(group)
+}
