@@ -3,7 +3,7 @@
 import ./controller { Command, Controller }
 import ./dummy { Degrees, Dummy, Kilograms }
 import ./hardware { Readings, Valves }
-import ./layout { Group, Pressure, for_each_group }
+import ./layout { Group, Load, Pressure, Region, Side, for_each_group }
 import ./mattress { Mattress }
 
 pub type Bench {
@@ -28,6 +28,22 @@ pub fn Bench.act(edit self, action: Action) {
 
 pub fn Bench.pressure(self, group: Group) -> Pressure {
   @mattress.pressure(group, @dummy.load(group.region))
+}
+
+// Whether the group could hold up its region's load by itself.
+pub fn Bench.can_carry(self, group: Group) -> Bool {
+  @pressure(group) >= mattress.carrying_pressure(@dummy.load(group.region))
+}
+
+pub fn Bench.is_bottomed_out(self, region: Region) -> Bool {
+  not Side.all.any(side => @can_carry(region.group(side)))
+}
+
+// The part of its region's load that lies on this group. The firmer of the two takes more.
+pub fn Bench.load_on(self, group: Group) -> Load {
+  load = @dummy.load(group.region)
+  total = @pressure(group) + @pressure(group.partner())
+  if total == 0 { load / 2 } else { load * @pressure(group) / total }
 }
 
 fn Bench.readings(self) -> Readings {

@@ -15,11 +15,25 @@ test "the mattress stays flat until it's started" {
   expect Group.all.all(group => bench.pressure(group) == 0)
 }
 
-test "every group fills to about its region's target" {
-  var bench = started(each(0, 70, 250))
+test "at the end of each half cycle, one side is flat and the other is at about its target" {
+  var bench = started(each(0, 70, 250), each(0, 70))
+  bench.run(1200)
+  for resting in Side.all {
+    bench.run(300)
+    for region in Region.all {
+      target = bench.controller.target(region) else panic("a started mattress has targets")
+      group = region.group(resting)
+      expect bench.pressure(group) == 0
+      expect (bench.pressure(group.partner()) - target).abs() <= 3 * mmhg
+    }
+  }
+}
+
+test "once the mattress has filled, the dummy never bottoms out" {
+  var bench = started(each(1, 70, 250), each(0, 70))
   bench.run(600)
-  for group in Group.all {
-    target = bench.controller.target(group.region) else panic("a started mattress has targets")
-    expect (bench.pressure(group) - target).abs() <= 3 * mmhg
+  for _ in 0..3600 {
+    bench.run(1)
+    expect not Region.all.any(region => bench.is_bottomed_out(region))
   }
 }

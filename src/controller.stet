@@ -1,16 +1,26 @@
 // The mattress's controller. Each second it sets the valves, going only by its sensors.
 
 import ./hardware { Readings, Valves }
-import ./layout { Group, Pressure, Region, for_each_group }
+import ./layout { Group, Load, Pressure, Region, Side, for_each_group }
 import ./pressures
 import ./pump { Demand, Pump }
+
+// Each side rests for half of a cycle.
+const cycle_seconds = 600
+
+type CycleSecond = Int where 0 <= it < cycle_seconds
 
 pub type Mode = idle | alternating
 
 // The buttons on the controller's panel.
 pub type Command = start
 
-pub type Controller { pub readonly mode: Mode = :idle, pump: Pump = Pump.new() }
+pub type Controller {
+  pub readonly mode: Mode = :idle,
+  pump: Pump = Pump.new(),
+  // This never stops or restarts, so that no run of commands can keep one side from its rest.
+  cycle_second: CycleSecond = 0,
+}
 
 pub fn Controller.new() -> Controller { Controller {} }
 
@@ -22,14 +32,42 @@ pub fn Controller.obey(edit self, command: Command) {
 
 // How the valves are set for the next second.
 pub fn Controller.valves(self, readings: Readings) -> Valves {
-  Valves { pumped: @pump.choose(for_each_group(group => @demand(group, readings))) }
+  // A group is vented only while each of its neighbors is firm, and isn't being vented itself.
+  claim every group: Group, neighbor: Group {
+    if result.is_venting(group) and group.is_next_to(neighbor) {
+      readings.pressure(neighbor) >= pressures.firm(@assumed_load(neighbor.region))
+        and not result.is_venting(neighbor)
+    }
+  }
+
+  vents = for_each_group(group => @may_rest(group, readings))
+  demands =
+    for_each_group(group => if vents[Int(group)] { :full } else { @demand(group, readings) })
+  Valves { pumped: @pump.choose(demands), vents }
 }
+
+// This is asked every second, so a resting group is filled again as soon as a neighbor goes soft.
+fn Controller.may_rest(self, group: Group, readings: Readings) -> Bool {
+  @mode is :alternating
+    and group.side == @resting_side()
+    and Group.all.all(other => not group.is_next_to(other) or @is_firm(other, readings))
+}
+
+fn Controller.resting_side(self) -> Side {
+  if @cycle_second < cycle_seconds / 2 { :a } else { :b }
+}
+
+fn Controller.is_firm(self, group: Group, readings: Readings) -> Bool {
+  readings.pressure(group) >= pressures.firm(@assumed_load(group.region))
+}
+
+pub fn Controller.assumed_load(self, region: Region) -> Load { region.heaviest }
 
 // What the region's groups are filled to, or none if they aren't being filled.
 pub fn Controller.target(self, region: Region) -> Pressure? {
   match @mode {
     :idle => none
-    :alternating => pressures.target(region.heaviest)
+    :alternating => pressures.target(@assumed_load(region))
   }
 }
 
@@ -38,4 +76,7 @@ fn Controller.demand(self, group: Group, readings: Readings) -> Demand {
 }
 
 // Takes note of a second that has passed with these valves.
-pub fn Controller.finish_second(edit self, valves: Valves) { @pump.record(valves.pumped) }
+pub fn Controller.finish_second(edit self, valves: Valves) {
+  @pump.record(valves.pumped)
+  @cycle_second = (@cycle_second + 1) % cycle_seconds
+}

@@ -17,4 +17,7 @@ pub fn Readings.pressure(self, group: Group) -> Pressure { @pressures[Int(group)
 // How the controller sets the valves for one second. By default they're all closed.
 pub data Valves {
   pumped: Group? = none,  // There's one pump, and it fills one group at a time.
+  vents: [Bool; group_count] = [false; group_count],
 }
+
+pub fn Valves.is_venting(self, group: Group) -> Bool { @vents[Int(group)] }

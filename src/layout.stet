@@ -35,6 +35,27 @@ pub table Group | region: Region | side: Side {
 
 pub const group_count = 8
 
+pub fn Region.group(self, side: Side) -> Group {
+  claim result.region == self and result.side == side
+
+  Group.all[Int(self) * 2 + Int(side)]
+}
+
+// The other group of the same region.
+pub fn Group.partner(self) -> Group {
+  claim result.region == @region and result != self
+
+  @region.group(if @side is :a { :b } else { :a })
+}
+
+// A group's neighbors are its partner and the nearest group of the next region, if there is one.
+pub fn Group.is_next_to(self, other: Group) -> Bool {
+  claim if other == @partner() { result }
+  claim if result { other.side != @side }
+
+  (Int(self) - Int(other)).abs() == 1
+}
+
 // A value for each group, in the order above.
 pub fn for_each_group<T: Copy>(value: fn(Group) -> T) -> [T; group_count] {
   arrays.map(Group.all, value)

@@ -16,10 +16,10 @@ test "every client sees the same dummy, and the backrest moves its weight" with 
     expect send("a", "WEIGHT 100\r\nBACKREST 35") == "OK\nOK"
     expect send("b", "DUMMY") == """
       OK 4
-      head load=6.0
-      back load=25.5
-      seat load=52.5
-      legs load=16.0
+      head load=6.0 on_a=3.0 on_b=3.0 bottomed_out=yes
+      back load=25.5 on_a=12.8 on_b=12.8 bottomed_out=yes
+      seat load=52.5 on_a=26.3 on_b=26.3 bottomed_out=yes
+      legs load=16.0 on_a=8.0 on_b=8.0 bottomed_out=yes
       """
   })
 }
@@ -38,6 +38,16 @@ test "the pump fills one group after another" with scenarios {
       legs_a pressure=0.0 valve=closed
       legs_b pressure=0.0 valve=closed
       """
+  })
+}
+
+test "the dummy's weight moves from one side to the other" with scenarios {
+  with_server(() => {
+    _ = send("a", "WEIGHT 100\nSTART\nWAIT 1490")
+    expect send("a", "DUMMY").contains("seat load=42.0 on_a=0.0 on_b=42.0 bottomed_out=no")
+    expect send("a", "GROUPS").contains("seat_a pressure=0.0 valve=venting")
+    _ = send("a", "WAIT 300")
+    expect send("a", "DUMMY").contains("seat load=42.0 on_a=42.0 on_b=0.0 bottomed_out=no")
   })
 }
 

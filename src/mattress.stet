@@ -28,5 +28,18 @@ pub fn Mattress.run_second(edit self, valves: Valves, dummy: Dummy) {
 
 fn Mattress.air_after_second(self, group: Group, valves: Valves, load: Load) -> Air {
   is_filling = valves.pumped == group and @pressure(group, load) < stall_pressure
-  @air_in(group) + (if is_filling { pump_rate } else { 0 })
+  air = @air_in(group)
+  kept = if valves.is_venting(group) { after_venting(air, 12) } else { air }
+  kept + (if is_filling { pump_rate } else { 0 })
 }
+
+// An open valve lets out one part in `parts` each second. The cell's own stretch pushes out a
+// little more, so that it does go flat.
+fn after_venting(air: Air, parts: Int) -> Air {
+  require parts > 0
+
+  max(air - air / parts - 100, 0)
+}
+
+// Below this pressure a group can't hold up that load, and the sleeper sinks to the bed frame.
+pub fn carrying_pressure(load: Load) -> Pressure { load * 2 / 5 }

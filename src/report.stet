@@ -1,6 +1,7 @@
 // The replies to the commands that only look.
 
 import ./bench { Bench }
+import ./hardware { Valves }
 import ./layout { Group, Region }
 
 pub type Report = status | groups | dummy
@@ -16,12 +17,21 @@ pub fn Report.reply(self, bench: Bench) -> Text {
 fn listing(lines: [Text]) -> Text { "OK {lines.size}\n{lines.join("\n")}" }
 
 fn group_line(bench: Bench, group: Group) -> Text {
-  valve = if bench.valves().pumped == group { "filling" } else { "closed" }
+  valve = valve_word(bench.valves(), group)
   "{group.name} pressure={thousandths(bench.pressure(group))} valve={valve}"
 }
 
+fn valve_word(valves: Valves, group: Group) -> Str {
+  if valves.is_venting(group) { return "venting" }
+  if valves.pumped == group { "filling" } else { "closed" }
+}
+
 fn dummy_line(bench: Bench, region: Region) -> Text {
-  "{region.name} load={thousandths(bench.dummy.load(region))}"
+  load = thousandths(bench.dummy.load(region))
+  on_a = thousandths(bench.load_on(region.group(:a)))
+  on_b = thousandths(bench.load_on(region.group(:b)))
+  bottomed_out = if bench.is_bottomed_out(region) { "yes" } else { "no" }
+  "{region.name} load={load} on_a={on_a} on_b={on_b} bottomed_out={bottomed_out}"
 }
 
 // Writes a load in kilograms or a pressure in mmHg, to one decimal place.
