@@ -20,10 +20,16 @@ pub fn Bench.new() -> Bench { Bench {} }
 
 pub fn Bench.act(edit self, action: Action) {
   match action {
-    :weight(weight) => @dummy.weight = weight
-    :backrest(backrest) => @dummy.backrest = backrest
+    :weight(weight) => @move_dummy(Dummy { ..@dummy, weight })
+    :backrest(backrest) => @move_dummy(Dummy { ..@dummy, backrest })
     :press(command) => @controller.obey(command)
   }
+}
+
+fn Bench.move_dummy(edit self, dummy: Dummy) {
+  if dummy == @dummy { return }
+  @dummy = dummy
+  @controller.notice_movement()
 }
 
 pub fn Bench.pressure(self, group: Group) -> Pressure {
@@ -58,8 +64,9 @@ pub fn Bench.run(edit self, seconds: Size) {
 }
 
 fn Bench.run_second(edit self) {
-  valves = @valves()
+  before = @readings()
+  valves = @controller.valves(before)
   @mattress.run_second(valves, @dummy)
-  @controller.finish_second(valves)
+  @controller.finish_second(valves, before, @readings())
   @seconds += 1
 }

@@ -37,3 +37,32 @@ test "once the mattress has filled, the dummy never bottoms out" {
     expect not Region.all.any(region => bench.is_bottomed_out(region))
   }
 }
+
+fn Bench.has_weighed_the_dummy(self) -> Bool {
+  Region.all.all(region => {
+    estimate = @controller.scale.estimate(region) else return false
+    (estimate - @dummy.load(region)).abs() <= 400
+  })
+}
+
+test "the first fill weighs each region to within 400 g" (weight: Kilograms, backrest: Degrees) {
+  var bench = started(weight, backrest)
+  bench.run(160)
+  expect bench.has_weighed_the_dummy()
+}
+
+test "a dummy that moves is taken to be the heaviest, and weighed again within 15 minutes" (
+  first: Kilograms,
+  second: Dummy,
+  when: u8,
+) {
+  var bench = started(first)
+  bench.run(600 + 3 * Int(when))
+  if second == bench.dummy { return }
+
+  bench.act(:weight(second.weight))
+  bench.act(:backrest(second.backrest))
+  expect bench.controller.scale.assumed_load(:seat) == Region.seat.heaviest
+  bench.run(900)
+  expect bench.has_weighed_the_dummy()
+}

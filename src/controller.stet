@@ -1,9 +1,10 @@
 // The mattress's controller. Each second it sets the valves, going only by its sensors.
 
 import ./hardware { Readings, Valves }
-import ./layout { Group, Load, Pressure, Region, Side, for_each_group }
+import ./layout { Group, Pressure, Region, Side, for_each_group }
 import ./pressures
 import ./pump { Demand, Pump }
+import ./scale { Scale }
 
 // Each side rests for half of a cycle.
 const cycle_seconds = 600
@@ -17,6 +18,7 @@ pub type Command = start
 
 pub type Controller {
   pub readonly mode: Mode = :idle,
+  pub readonly scale: Scale = Scale.new(),
   pump: Pump = Pump.new(),
   // This never stops or restarts, so that no run of commands can keep one side from its rest.
   cycle_second: CycleSecond = 0,
@@ -30,12 +32,15 @@ pub fn Controller.obey(edit self, command: Command) {
   }
 }
 
+// A mat under the cells senses that the load has moved, but not by how much.
+pub fn Controller.notice_movement(edit self) { @scale = Scale.new() }
+
 // How the valves are set for the next second.
 pub fn Controller.valves(self, readings: Readings) -> Valves {
   // A group is vented only while each of its neighbors is firm, and isn't being vented itself.
   claim every group: Group, neighbor: Group {
     if result.is_venting(group) and group.is_next_to(neighbor) {
-      readings.pressure(neighbor) >= pressures.firm(@assumed_load(neighbor.region))
+      readings.pressure(neighbor) >= pressures.firm(@scale.assumed_load(neighbor.region))
         and not result.is_venting(neighbor)
     }
   }
@@ -58,16 +63,14 @@ fn Controller.resting_side(self) -> Side {
 }
 
 fn Controller.is_firm(self, group: Group, readings: Readings) -> Bool {
-  readings.pressure(group) >= pressures.firm(@assumed_load(group.region))
+  readings.pressure(group) >= pressures.firm(@scale.assumed_load(group.region))
 }
-
-pub fn Controller.assumed_load(self, region: Region) -> Load { region.heaviest }
 
 // What the region's groups are filled to, or none if they aren't being filled.
 pub fn Controller.target(self, region: Region) -> Pressure? {
   match @mode {
     :idle => none
-    :alternating => pressures.target(@assumed_load(region))
+    :alternating => pressures.target(@scale.assumed_load(region))
   }
 }
 
@@ -76,7 +79,8 @@ fn Controller.demand(self, group: Group, readings: Readings) -> Demand {
 }
 
 // Takes note of a second that has passed with these valves.
-pub fn Controller.finish_second(edit self, valves: Valves) {
+pub fn Controller.finish_second(edit self, valves: Valves, before: Readings, after: Readings) {
+  @scale.observe(valves.pumped, before, after)
   @pump.record(valves.pumped)
   @cycle_second = (@cycle_second + 1) % cycle_seconds
 }

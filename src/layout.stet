@@ -18,6 +18,8 @@ pub table Region | heaviest: Load {
   legs           | 40_000
 }
 
+pub const region_count = 4
+
 // A region's cells alternate between its two sides.
 pub type Side = a | b
 

@@ -51,6 +51,19 @@ test "the dummy's weight moves from one side to the other" with scenarios {
   })
 }
 
+test "raising the backrest firms up the seat and softens the back" with scenarios {
+  with_server(() => {
+    _ = send("a", "WEIGHT 100\nSTART\nWAIT 600")
+    expect send("a", "REGIONS").contains("back estimate=34.0 target=34.6")
+    expect send("a", "REGIONS").contains("seat estimate=42.0 target=37.8")
+
+    expect send("a", "BACKREST 70\nREGIONS").contains("seat estimate=unknown target=85.0")
+    _ = send("a", "WAIT 900")
+    expect send("a", "REGIONS").contains("back estimate=17.0 target=27.8")
+    expect send("a", "REGIONS").contains("seat estimate=63.0 target=46.2")
+  })
+}
+
 test "the waits of clients that act at once add up" with scenarios {
   with_server(() => {
     replies = simulate(only: [], () => tasks.map_index(3, i => send("client-{i}", "WAIT 700")))

@@ -1,20 +1,28 @@
 // The replies to the commands that only look.
 
 import ./bench { Bench }
+import ./controller { Controller }
 import ./hardware { Valves }
 import ./layout { Group, Region }
 
-pub type Report = status | groups | dummy
+pub type Report = status | regions | groups | dummy
 
 pub fn Report.reply(self, bench: Bench) -> Text {
   match self {
     :status => "OK time={bench.seconds} mode={bench.controller.mode}"
+    :regions => listing(Region.all.map(region => region_line(bench.controller, region)))
     :groups => listing(Group.all.map(group => group_line(bench, group)))
     :dummy => listing(Region.all.map(region => dummy_line(bench, region)))
   }
 }
 
 fn listing(lines: [Text]) -> Text { "OK {lines.size}\n{lines.join("\n")}" }
+
+fn region_line(controller: Controller, region: Region) -> Text {
+  estimate = controller.scale.estimate(region).map(load => thousandths(load)) else "unknown"
+  target = controller.target(region).map(pressure => thousandths(pressure)) else "none"
+  "{region.name} estimate={estimate} target={target}"
+}
 
 fn group_line(bench: Bench, group: Group) -> Text {
   valve = valve_word(bench.valves(), group)

@@ -1,0 +1,60 @@
+// Estimates each region's load from the time that a flat group takes to fill. A load squeezes the
+// cells, so the heavier it is, the sooner they reach a given pressure.
+
+import ./hardware { Readings, doubling_load, pump_rate }
+import ./layout { Group, Load, Pressure, Region, mmhg, region_count }
+
+// A fill is timed up to this pressure, which is low so that a small leak hardly slows it.
+const mark = 10 * mmhg
+
+// With no load that takes 10 seconds.
+type FillSeconds = Int where 1 <= it <= 20
+
+// A fill that's being timed. `first_rise` is the pressure after its first second.
+pub data Fill { group: Group, seconds: FillSeconds, first_rise: Pressure }
+
+pub type Scale {
+  loads: [Load?; region_count] = [none; region_count],
+  pub readonly fill: Fill? = none,
+}
+
+// A scale that knows nothing yet.
+pub fn Scale.new() -> Scale { Scale {} }
+
+pub fn Scale.estimate(self, region: Region) -> Load? { @loads[Int(region)] }
+
+// Until a region has been weighed, it's taken to carry the most that it can.
+pub fn Scale.assumed_load(self, region: Region) -> Load { @estimate(region) else region.heaviest }
+
+// Takes note of a second in which `pumped` was filled.
+pub fn Scale.observe(edit self, pumped: Group?, before: Readings, after: Readings) {
+  @fill = @fill_after_second(pumped, before, after)
+  fill = @fill else return
+  pressure = after.pressure(fill.group)
+  if pressure < mark { return }
+
+  @loads[Int(fill.group.region)] = load_from(fill, pressure)
+  @fill = none
+}
+
+// Returns none unless the group has been filled from flat, steadily and without a break.
+fn Scale.fill_after_second(self, pumped: Group?, before: Readings, after: Readings) -> Fill? {
+  group = try pumped
+  pressure = after.pressure(group)
+  if before.pressure(group) == 0 { return Fill { group, seconds: 1, first_rise: pressure } }
+
+  so_far = try @fill
+  fill = Fill { ..so_far, seconds: try FillSeconds.of(so_far.seconds + 1) }
+  if fill.group == group and is_steady(fill, pressure) { fill } else { none }
+}
+
+// A leak slows a fill more and more, which would make the sleeper seem lighter than they are.
+fn is_steady(fill: Fill, pressure: Pressure) -> Bool {
+  pressure * 100 >= fill.first_rise * fill.seconds * 99
+}
+
+fn load_from(fill: Fill, pressure: Pressure) -> Load {
+  rate = pressure / fill.seconds
+  grams = (rate - pump_rate) * (doubling_load / pump_rate)
+  grams.clamp(0, fill.group.region.heaviest)  // A small leak under no load comes out below 0.
+}
