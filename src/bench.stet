@@ -12,6 +12,14 @@ pub type Bench {
   pub readonly controller: Controller = Controller.new(),
   pub readonly seconds: Size = 0,  // since the simulation began
 }
+  // The controller never takes a region's load to be more than 4 kg lighter than it is.
+  claim every region: Region {
+    @controller.scale.assumed_load(region) + 4000 >= @dummy.load(region)
+  }
+  // That's because a fill that it's timing began under the load that's there now.
+  claim if @controller.scale.fill is some(fill) {
+    fill.first_rise >= 1000 + @dummy.load(fill.group.region) / 200
+  }
 
 // What the workshop does to the mattress.
 pub type Action = weight(Kilograms) | backrest(Degrees) | press(Command)
@@ -57,7 +65,14 @@ fn Bench.readings(self) -> Readings {
 }
 
 // How the valves are set for the next second.
-pub fn Bench.valves(self) -> Valves { @controller.valves(@readings()) }
+pub fn Bench.valves(self) -> Valves {
+  // Whatever the controller believes, a vented group's neighbors can carry the real dummy.
+  claim every group: Group, neighbor: Group {
+    if result.is_venting(group) and group.is_next_to(neighbor) { @can_carry(neighbor) }
+  }
+
+  @controller.valves(@readings())
+}
 
 pub fn Bench.run(edit self, seconds: Size) {
   for _ in 0..seconds { @run_second() }
@@ -65,7 +80,7 @@ pub fn Bench.run(edit self, seconds: Size) {
 
 fn Bench.run_second(edit self) {
   before = @readings()
-  valves = @controller.valves(before)
+  valves = @valves()
   @mattress.run_second(valves, @dummy)
   @controller.finish_second(valves, before, @readings())
   @seconds += 1
