@@ -61,7 +61,7 @@ pub fn Bench.load_on(self, group: Group) -> Load {
 }
 
 fn Bench.readings(self) -> Readings {
-  Readings { pressures: for_each_group(group => @pressure(group)) }
+  Readings { pressures: for_each_group(group => @pressure(group)), is_occupied: @dummy.weight > 0 }
 }
 
 // How the valves are set for the next second.
@@ -79,6 +79,13 @@ pub fn Bench.run(edit self, seconds: Size) {
 }
 
 fn Bench.run_second(edit self) {
+  // A group's time without relief keeps growing, unless the weight really is off it.
+  claim every group: Group {
+    @controller.relief.group_seconds(group) == (old @controller).relief.group_seconds(group) + 1
+      or @dummy.weight == 0
+      or (@pressure(group) <= 5000 and @can_carry(group.partner()))
+  }
+
   before = @readings()
   valves = @valves()
   @mattress.run_second(valves, @dummy)

@@ -66,3 +66,27 @@ test "a dummy that moves is taken to be the heaviest, and weighed again within 1
   bench.run(900)
   expect bench.has_weighed_the_dummy()
 }
+
+fn Bench.longest_unrelieved(self) -> Size {
+  Region.all.map(region => @controller.relief.region_seconds(region)).max() else panic("no regions")
+}
+
+test "once the mattress has filled, no region goes ten minutes without relief" (dummy: Dummy) {
+  var bench = started(dummy.weight, dummy.backrest)
+  bench.run(1200)
+  for _ in 0..1200 {
+    bench.run(1)
+    expect bench.longest_unrelieved() < 600
+  }
+}
+
+test "a flat mattress is no relief, and an empty one is" {
+  var bench = Bench.new()
+  bench.act(:weight(70))
+  bench.run(500)
+  expect Region.all.all(region => bench.controller.relief.region_seconds(region) == 500)
+
+  bench.act(:weight(0))
+  bench.run(60)
+  expect bench.longest_unrelieved() == 0
+}

@@ -4,6 +4,7 @@ import ./hardware { Readings, Valves }
 import ./layout { Group, Pressure, Region, Side, for_each_group }
 import ./pressures
 import ./pump { Demand, Pump }
+import ./relief { Relief }
 import ./scale { Scale }
 
 // Each side rests for half of a cycle.
@@ -19,6 +20,7 @@ pub type Command = start
 pub type Controller {
   pub readonly mode: Mode = :idle,
   pub readonly scale: Scale = Scale.new(),
+  pub readonly relief: Relief = Relief.new(),
   pump: Pump = Pump.new(),
   // This never stops or restarts, so that no run of commands can keep one side from its rest.
   cycle_second: CycleSecond = 0,
@@ -81,6 +83,13 @@ fn Controller.demand(self, group: Group, readings: Readings) -> Demand {
 // Takes note of a second that has passed with these valves.
 pub fn Controller.finish_second(edit self, valves: Valves, before: Readings, after: Readings) {
   @scale.observe(valves.pumped, before, after)
+  @relief.record_second(for_each_group(group => @is_resting(group, after)))
   @pump.record(valves.pumped)
   @cycle_second = (@cycle_second + 1) % cycle_seconds
+}
+
+// A soft group is no relief unless its partner holds the sleeper clear of the bed frame.
+fn Controller.is_resting(self, group: Group, readings: Readings) -> Bool {
+  not readings.is_occupied
+    or (readings.pressure(group) <= relief.soft_pressure and @is_firm(group.partner(), readings))
 }

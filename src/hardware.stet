@@ -9,8 +9,8 @@ pub const pump_rate = 1000
 // it.
 pub const doubling_load = 200_000
 
-// What the controller's sensors show. It has none for weight.
-pub data Readings { pressures: [Pressure; group_count] }
+// What the controller's sensors show. A mat tells it whether anyone is there, but not their weight.
+pub data Readings { pressures: [Pressure; group_count], is_occupied: Bool }
 
 pub fn Readings.pressure(self, group: Group) -> Pressure { @pressures[Int(group)] }
 

@@ -64,6 +64,19 @@ test "raising the backrest firms up the seat and softens the back" with scenario
   })
 }
 
+test "each region's time without relief is reported" with scenarios {
+  with_server(() => {
+    _ = send("a", "WAIT 100\nWEIGHT 70\nWAIT 45")
+    expect send("a", "REGIONS") == """
+      OK 4
+      head estimate=unknown target=none unrelieved=45
+      back estimate=unknown target=none unrelieved=45
+      seat estimate=unknown target=none unrelieved=45
+      legs estimate=unknown target=none unrelieved=45
+      """
+  })
+}
+
 test "the waits of clients that act at once add up" with scenarios {
   with_server(() => {
     replies = simulate(only: [], () => tasks.map_index(3, i => send("client-{i}", "WAIT 700")))

@@ -21,7 +21,8 @@ fn listing(lines: [Text]) -> Text { "OK {lines.size}\n{lines.join("\n")}" }
 fn region_line(controller: Controller, region: Region) -> Text {
   estimate = controller.scale.estimate(region).map(load => thousandths(load)) else "unknown"
   target = controller.target(region).map(pressure => thousandths(pressure)) else "none"
-  "{region.name} estimate={estimate} target={target}"
+  unrelieved = controller.relief.region_seconds(region)
+  "{region.name} estimate={estimate} target={target} unrelieved={unrelieved}"
 }
 
 fn group_line(bench: Bench, group: Group) -> Text {

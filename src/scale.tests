@@ -1,6 +1,8 @@
 import ./layout { group_count }
 
-fn readings_at(pressure: Pressure) -> Readings { Readings { pressures: [pressure; group_count] } }
+fn readings_at(pressure: Pressure) -> Readings {
+  Readings { pressures: [pressure; group_count], is_occupied: true }
+}
 
 // Fills seat_a through these pressures, a second apart.
 fn Scale.watch(edit self, pressures: [Pressure]) {
