@@ -1,6 +1,6 @@
 // The workshop's bench: a mattress, its controller and a dummy, which move on a second at a time.
 
-import ./controller { Command, Controller }
+import ./controller { Command, Controller, Refusal }
 import ./dummy { Degrees, Dummy, Kilograms }
 import ./hardware { Readings, Valves }
 import ./layout { Group, Load, Pressure, Region, Side, for_each_group }
@@ -26,7 +26,12 @@ pub type Action = weight(Kilograms) | backrest(Degrees) | press(Command)
 
 pub fn Bench.new() -> Bench { Bench {} }
 
-pub fn Bench.act(edit self, action: Action) {
+pub fn Bench.act(edit self, action: Action) fails Refusal {
+  // Nothing that's done in nursing mode puts off its end.
+  claim if (old @controller).mode is :nursing(before) and @controller.mode is :nursing(after) {
+    after == before
+  }
+
   match action {
     :weight(weight) => @move_dummy(Dummy { ..@dummy, weight })
     :backrest(backrest) => @move_dummy(Dummy { ..@dummy, backrest })
@@ -75,7 +80,16 @@ pub fn Bench.valves(self) -> Valves {
 }
 
 pub fn Bench.run(edit self, seconds: Size) {
+  // Nursing mode counts down by the second and gives way to alternation, within 20 minutes.
+  claim if (old @controller).mode is :nursing(left) { @is_nursing_for(left - seconds) }
+  claim if seconds >= 20 * 60 { @controller.mode is not :nursing(_) }
+
   for _ in 0..seconds { @run_second() }
+}
+
+spec fn Bench.is_nursing_for(self, seconds: Int) -> Bool {
+  if seconds <= 0 { return @controller.mode is :alternating }
+  @controller.mode is :nursing(left) and left == seconds
 }
 
 fn Bench.run_second(edit self) {

@@ -90,3 +90,14 @@ test "a flat mattress is no relief, and an empty one is" {
   bench.run(60)
   expect bench.longest_unrelieved() == 0
 }
+
+test "nursing mode makes every group extra firm, and relief resumes after it" {
+  var bench = started(each(0, 70, 250))
+  bench.run(each(0, 1000))
+  bench.act(:press(:nurse))
+  bench.run(1199)
+  expect Group.all.all(group => bench.pressure(group) >= 92 * mmhg)
+
+  bench.run(900)
+  expect bench.longest_unrelieved() < 600
+}

@@ -12,10 +12,17 @@ const cycle_seconds = 600
 
 type CycleSecond = Int where 0 <= it < cycle_seconds
 
-pub type Mode = idle | alternating
+const nursing_seconds = 20 * 60
+
+pub type NursingSeconds = Int where 1 <= it <= nursing_seconds
+
+pub type Mode = idle | alternating | nursing(seconds_left: NursingSeconds)
 
 // The buttons on the controller's panel.
-pub type Command = start
+pub type Command = start | nurse
+
+// Why a command was refused, which leaves everything as it was.
+pub type Refusal = already_nursing
 
 pub type Controller {
   pub readonly mode: Mode = :idle,
@@ -28,9 +35,15 @@ pub type Controller {
 
 pub fn Controller.new() -> Controller { Controller {} }
 
-pub fn Controller.obey(edit self, command: Command) {
+pub fn Controller.obey(edit self, command: Command) fails Refusal {
+  claim if fails { identical(self, old self) }
+
   match command {
     :start => @mode = :alternating
+    :nurse => {
+      if @mode is :nursing(_) { fail Refusal.already_nursing }
+      @mode = :nursing(nursing_seconds)
+    }
   }
 }
 
@@ -73,6 +86,7 @@ pub fn Controller.target(self, region: Region) -> Pressure? {
   match @mode {
     :idle => none
     :alternating => pressures.target(@scale.assumed_load(region))
+    :nursing(_) => pressures.nursing
   }
 }
 
@@ -86,6 +100,18 @@ pub fn Controller.finish_second(edit self, valves: Valves, before: Readings, aft
   @relief.record_second(for_each_group(group => @is_resting(group, after)))
   @pump.record(valves.pumped)
   @cycle_second = (@cycle_second + 1) % cycle_seconds
+  @mode = @mode.after_second()
+}
+
+fn Mode.after_second(self) -> Mode {
+  match self {
+    :idle | :alternating => self
+    :nursing(seconds_left) => if seconds_left > 1 {
+      :nursing(seconds_left - 1)
+    } else {
+      :alternating
+    }
+  }
 }
 
 // A soft group is no relief unless its partner holds the sleeper clear of the bed frame.

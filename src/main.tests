@@ -77,6 +77,22 @@ test "each region's time without relief is reported" with scenarios {
   })
 }
 
+test "nursing mode times out, even if it's asked for again" with scenarios {
+  with_server(() => {
+    expect send("a", "NURSE\nWAIT 1199\nNURSE") == "OK\nOK\nERR already_nursing"
+    expect send("a", "STATUS").ends_with("mode=nursing seconds_left=1")
+    expect send("a", "WAIT 1\nSTATUS").ends_with("mode=alternating")
+    expect send("a", "NURSE\nSTART\nSTATUS").ends_with("mode=alternating")
+  })
+}
+
+test "of clients that ask for nursing mode at once, only one starts it" with scenarios {
+  with_server(() => {
+    replies = simulate(only: [], () => tasks.map_index(3, i => send("client-{i}", "NURSE")))
+    expect replies.sorted() == ["ERR already_nursing", "ERR already_nursing", "OK"]
+  })
+}
+
 test "the waits of clients that act at once add up" with scenarios {
   with_server(() => {
     replies = simulate(only: [], () => tasks.map_index(3, i => send("client-{i}", "WAIT 700")))

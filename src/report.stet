@@ -1,7 +1,7 @@
 // The replies to the commands that only look.
 
 import ./bench { Bench }
-import ./controller { Controller }
+import ./controller { Controller, Mode }
 import ./hardware { Valves }
 import ./layout { Group, Region }
 
@@ -9,7 +9,7 @@ pub type Report = status | regions | groups | dummy
 
 pub fn Report.reply(self, bench: Bench) -> Text {
   match self {
-    :status => "OK time={bench.seconds} mode={bench.controller.mode}"
+    :status => "OK time={bench.seconds} mode={mode_words(bench.controller.mode)}"
     :regions => listing(Region.all.map(region => region_line(bench.controller, region)))
     :groups => listing(Group.all.map(group => group_line(bench, group)))
     :dummy => listing(Region.all.map(region => dummy_line(bench, region)))
@@ -17,6 +17,14 @@ pub fn Report.reply(self, bench: Bench) -> Text {
 }
 
 fn listing(lines: [Text]) -> Text { "OK {lines.size}\n{lines.join("\n")}" }
+
+fn mode_words(mode: Mode) -> Text {
+  match mode {
+    :idle => "idle"
+    :alternating => "alternating"
+    :nursing(seconds_left) => "nursing seconds_left={seconds_left}"
+  }
+}
 
 fn region_line(controller: Controller, region: Region) -> Text {
   estimate = controller.scale.estimate(region).map(load => thousandths(load)) else "unknown"

@@ -41,7 +41,10 @@ fn carry_out(request: Request) -> Text {
   match request {
     :show(report) => shared_state.read(Workshop, bench => report.reply(bench))
     :act(action) => {
-      shared_state.change(Workshop, (bench, _) => bench.act(action))
+      shared_state.change(Workshop, (bench, _) => bench.act(action)) catch refusal {
+        return "ERR {refusal.name}"
+      }
+
       "OK"
     }
     :wait(seconds) => {
