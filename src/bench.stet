@@ -10,6 +10,7 @@ pub type Bench {
   pub readonly dummy: Dummy = Dummy {},
   pub readonly mattress: Mattress = Mattress.new(),
   pub readonly controller: Controller = Controller.new(),
+  pub readonly has_power: Bool = true,
   pub readonly seconds: Size = 0,  // since the simulation began
 }
   // The controller never takes a region's load to be more than 4 kg lighter than it is.
@@ -22,7 +23,7 @@ pub type Bench {
   }
 
 // What the workshop does to the mattress.
-pub type Action = weight(Kilograms) | backrest(Degrees) | press(Command)
+pub type Action = weight(Kilograms) | backrest(Degrees) | power(is_on: Bool) | press(Command)
 
 pub fn Bench.new() -> Bench { Bench {} }
 
@@ -35,7 +36,8 @@ pub fn Bench.act(edit self, action: Action) fails Refusal {
   match action {
     :weight(weight) => @move_dummy(Dummy { ..@dummy, weight })
     :backrest(backrest) => @move_dummy(Dummy { ..@dummy, backrest })
-    :press(command) => @controller.obey(command)
+    :power(is_on) => @has_power = is_on
+    :press(command) => @controller.obey(command, @readings())
   }
 }
 
@@ -66,7 +68,11 @@ pub fn Bench.load_on(self, group: Group) -> Load {
 }
 
 fn Bench.readings(self) -> Readings {
-  Readings { pressures: for_each_group(group => @pressure(group)), is_occupied: @dummy.weight > 0 }
+  Readings {
+    pressures: for_each_group(group => @pressure(group)),
+    is_occupied: @dummy.weight > 0,
+    has_power: @has_power,
+  }
 }
 
 // How the valves are set for the next second.
@@ -83,6 +89,11 @@ pub fn Bench.run(edit self, seconds: Size) {
   // Nursing mode counts down by the second and gives way to alternation, within 20 minutes.
   claim if (old @controller).mode is :nursing(left) { @is_nursing_for(left - seconds) }
   claim if seconds >= 20 * 60 { @controller.mode is not :nursing(_) }
+
+  // However long a power cut lasts, each group keeps the air that it had.
+  claim every group: Group {
+    if not @has_power { @mattress.air_in(group) == (old @mattress).air_in(group) }
+  }
 
   for _ in 0..seconds { @run_second() }
 }

@@ -101,3 +101,17 @@ test "nursing mode makes every group extra firm, and relief resumes after it" {
   bench.run(900)
   expect bench.longest_unrelieved() < 600
 }
+
+test "a power cut holds the air at any point of the cycle, and alternation resumes" (when: u8) {
+  var bench = started(70)
+  bench.run(3 * Int(when))
+  held = bench.readings().pressures
+  bench.act(:power(false))
+  bench.run(1000)
+  expect bench.readings().pressures == held
+  expect bench.longest_unrelieved() >= 1000
+
+  bench.act(:power(true))
+  bench.run(1200)
+  expect bench.longest_unrelieved() < 600
+}

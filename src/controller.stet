@@ -1,4 +1,5 @@
-// The mattress's controller. Each second it sets the valves, going only by its sensors.
+// The mattress's controller. Each second it sets the valves, going only by its sensors. A
+// battery runs its clock and sensors through a power cut, but not its pump or valves.
 
 import ./hardware { Readings, Valves }
 import ./layout { Group, Pressure, Region, Side, for_each_group }
@@ -22,7 +23,7 @@ pub type Mode = idle | alternating | nursing(seconds_left: NursingSeconds)
 pub type Command = start | nurse
 
 // Why a command was refused, which leaves everything as it was.
-pub type Refusal = already_nursing
+pub type Refusal = no_power | already_nursing
 
 pub type Controller {
   pub readonly mode: Mode = :idle,
@@ -35,9 +36,10 @@ pub type Controller {
 
 pub fn Controller.new() -> Controller { Controller {} }
 
-pub fn Controller.obey(edit self, command: Command) fails Refusal {
+pub fn Controller.obey(edit self, command: Command, readings: Readings) fails Refusal {
   claim if fails { identical(self, old self) }
 
+  if not readings.has_power { fail Refusal.no_power }
   match command {
     :start => @mode = :alternating
     :nurse => {
@@ -59,6 +61,8 @@ pub fn Controller.valves(self, readings: Readings) -> Valves {
         and not result.is_venting(neighbor)
     }
   }
+
+  if not readings.has_power { return Valves {} }
 
   vents = for_each_group(group => @may_rest(group, readings))
   demands =

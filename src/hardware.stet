@@ -10,7 +10,7 @@ pub const pump_rate = 1000
 pub const doubling_load = 200_000
 
 // What the controller's sensors show. A mat tells it whether anyone is there, but not their weight.
-pub data Readings { pressures: [Pressure; group_count], is_occupied: Bool }
+pub data Readings { pressures: [Pressure; group_count], is_occupied: Bool, has_power: Bool }
 
 pub fn Readings.pressure(self, group: Group) -> Pressure { @pressures[Int(group)] }
 

@@ -26,7 +26,7 @@ test "every client sees the same dummy, and the backrest moves its weight" with 
 
 test "the pump fills one group after another" with scenarios {
   with_server(() => {
-    expect send("a", "START\nWAIT 25\nSTATUS") == "OK\nOK\nOK time=25 mode=alternating"
+    expect send("a", "START\nWAIT 25\nSTATUS") == "OK\nOK\nOK time=25 power=on mode=alternating"
     expect send("a", "GROUPS") == """
       OK 8
       head_a pressure=20.0 valve=closed
@@ -90,6 +90,15 @@ test "of clients that ask for nursing mode at once, only one starts it" with sce
   with_server(() => {
     replies = simulate(only: [], () => tasks.map_index(3, i => send("client-{i}", "NURSE")))
     expect replies.sorted() == ["ERR already_nursing", "ERR already_nursing", "OK"]
+  })
+}
+
+test "in a power cut the panel is dead, and nursing mode still times out" with scenarios {
+  with_server(() => {
+    expect send("a", "NURSE\nPOWER off\nSTART") == "OK\nOK\nERR no_power"
+    expect send("a", "WAIT 1200\nSTATUS").ends_with("power=off mode=alternating")
+    expect send("a", "GROUPS").count("valve=closed") == 8
+    expect send("a", "POWER on\nGROUPS").count("valve=filling") == 1
   })
 }
 

@@ -29,6 +29,7 @@ pub fn parse(line: [u8]) -> Request fails BadLine {
     "wait" => :wait(parse_wait(arguments) else fail BadLine.usage("WAIT 0..86400"))
     "weight" => :act(:weight(parse_weight(arguments) else fail BadLine.usage("WEIGHT 0..250")))
     "backrest" => :act(:backrest(parse_angle(arguments) else fail BadLine.usage("BACKREST 0..70")))
+    "power" => :act(:power(parse_switch(arguments) else fail BadLine.usage("POWER on|off")))
     else => fail BadLine.unknown_command
   }
 }
@@ -43,6 +44,14 @@ fn parse_wait(arguments: [Str]) -> WaitSeconds? { WaitSeconds.of(try one_number(
 fn parse_weight(arguments: [Str]) -> Kilograms? { Kilograms.of(try one_number(arguments)) }
 
 fn parse_angle(arguments: [Str]) -> Degrees? { Degrees.of(try one_number(arguments)) }
+
+fn parse_switch(arguments: [Str]) -> Bool? {
+  match arguments {
+    ["on"] => true
+    ["off"] => false
+    else => none
+  }
+}
 
 fn one_number(arguments: [Str]) -> Int? {
   [word] = arguments else return none

@@ -11,6 +11,7 @@ test "a number that's missing or out of range gets the command's usage" {
 
 expect parse("BACKREST 71") fails :usage("BACKREST 0..70")
 expect parse("WAIT 86401") fails :usage("WAIT 0..86400")
+expect parse("POWER") fails :usage("POWER on|off")
 expect parse("DUMMY 70") fails :usage("no arguments")
 expect parse("") fails :unknown_command
 

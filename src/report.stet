@@ -9,7 +9,7 @@ pub type Report = status | regions | groups | dummy
 
 pub fn Report.reply(self, bench: Bench) -> Text {
   match self {
-    :status => "OK time={bench.seconds} mode={mode_words(bench.controller.mode)}"
+    :status => status(bench)
     :regions => listing(Region.all.map(region => region_line(bench.controller, region)))
     :groups => listing(Group.all.map(group => group_line(bench, group)))
     :dummy => listing(Region.all.map(region => dummy_line(bench, region)))
@@ -17,6 +17,11 @@ pub fn Report.reply(self, bench: Bench) -> Text {
 }
 
 fn listing(lines: [Text]) -> Text { "OK {lines.size}\n{lines.join("\n")}" }
+
+fn status(bench: Bench) -> Text {
+  power = if bench.has_power { "on" } else { "off" }
+  "OK time={bench.seconds} power={power} mode={mode_words(bench.controller.mode)}"
+}
 
 fn mode_words(mode: Mode) -> Text {
   match mode {

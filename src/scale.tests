@@ -1,7 +1,7 @@
 import ./layout { group_count }
 
 fn readings_at(pressure: Pressure) -> Readings {
-  Readings { pressures: [pressure; group_count], is_occupied: true }
+  Readings { pressures: [pressure; group_count], is_occupied: true, has_power: true }
 }
 
 // Fills seat_a through these pressures, a second apart.
