@@ -33,12 +33,30 @@ pub fn Bench.act(edit self, action: Action) fails Refusal {
     after == before
   }
 
+  // CPR is always obeyed, and nothing else opens the emergency valve.
+  claim if action is :press(:cpr) { succeeds and @is_in_emergency() }
+  claim if @is_in_emergency() { (old self).is_in_emergency() or action is :press(:cpr) }
+
+  // Only RESET ends an emergency, and only once the mattress is flat.
+  claim if (old self).is_in_emergency() and not @is_in_emergency() {
+    action is :press(:reset) and @is_flat()
+  }
+
+  // Air moves only as time passes.
+  claim every group: Group { @mattress.air_in(group) == (old @mattress).air_in(group) }
+
   match action {
     :weight(weight) => @move_dummy(Dummy { ..@dummy, weight })
     :backrest(backrest) => @move_dummy(Dummy { ..@dummy, backrest })
     :power(is_on) => @has_power = is_on
     :press(command) => @controller.obey(command, @readings())
   }
+}
+
+spec fn Bench.is_in_emergency(self) -> Bool { @controller.mode is :emergency }
+
+spec fn Bench.is_flat(self) -> Bool {
+  every group: Group { @mattress.air_in(group) == 0 }
 }
 
 fn Bench.move_dummy(edit self, dummy: Dummy) {
@@ -82,6 +100,8 @@ pub fn Bench.valves(self) -> Valves {
     if result.is_venting(group) and group.is_next_to(neighbor) { @can_carry(neighbor) }
   }
 
+  claim result.is_dumping == @is_in_emergency()
+
   @controller.valves(@readings())
 }
 
@@ -90,12 +110,24 @@ pub fn Bench.run(edit self, seconds: Size) {
   claim if (old @controller).mode is :nursing(left) { @is_nursing_for(left - seconds) }
   claim if seconds >= 20 * 60 { @controller.mode is not :nursing(_) }
 
-  // However long a power cut lasts, each group keeps the air that it had.
+  // Time neither starts nor ends an emergency, and 14 seconds of one empty the mattress.
+  claim @is_in_emergency() == (old self).is_in_emergency()
+  claim if @is_in_emergency() and seconds >= 14 { @is_flat() }
+
+  // Otherwise, however long a power cut lasts, each group keeps the air that it had.
   claim every group: Group {
-    if not @has_power { @mattress.air_in(group) == (old @mattress).air_in(group) }
+    if not @has_power and not @is_in_emergency() {
+      @mattress.air_in(group) == (old @mattress).air_in(group)
+    }
   }
 
-  for _ in 0..seconds { @run_second() }
+  for second in 0..seconds {
+    invariant every group: Group {
+      if @is_in_emergency() { @mattress.air_in(group) <= max(111_000 - 8000 * second, 0) }
+    }
+
+    @run_second()
+  }
 }
 
 spec fn Bench.is_nursing_for(self, seconds: Int) -> Bool {

@@ -115,3 +115,19 @@ test "a power cut holds the air at any point of the cycle, and alternation resum
   bench.run(1200)
   expect bench.longest_unrelieved() < 600
 }
+
+test "CPR empties the mattress from any mode, with or without power" {
+  var bench = started(250)
+  bench.act(:press(each(Command.start, Command.nurse)))
+  bench.run(1000)
+  bench.act(:power(each(true, false)))
+  bench.act(:press(:cpr))
+  bench.run(1)
+  bench.act(:power(each(true, false)))
+  bench.run(13)
+  expect Group.all.all(group => bench.pressure(group) == 0)
+
+  // The end of nursing mode's time doesn't bring alternation back.
+  bench.run(1200)
+  expect bench.controller.mode is :emergency
+}

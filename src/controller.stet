@@ -17,13 +17,13 @@ const nursing_seconds = 20 * 60
 
 pub type NursingSeconds = Int where 1 <= it <= nursing_seconds
 
-pub type Mode = idle | alternating | nursing(seconds_left: NursingSeconds)
+pub type Mode = idle | alternating | nursing(seconds_left: NursingSeconds) | emergency
 
 // The buttons on the controller's panel.
-pub type Command = start | nurse
+pub type Command = start | nurse | cpr | reset
 
 // Why a command was refused, which leaves everything as it was.
-pub type Refusal = no_power | already_nursing
+pub type Refusal = emergency | no_power | already_nursing | no_emergency | still_deflating
 
 pub type Controller {
   pub readonly mode: Mode = :idle,
@@ -39,13 +39,23 @@ pub fn Controller.new() -> Controller { Controller {} }
 pub fn Controller.obey(edit self, command: Command, readings: Readings) fails Refusal {
   claim if fails { identical(self, old self) }
 
-  if not readings.has_power { fail Refusal.no_power }
+  if @refusal(command, readings) is some(refusal) { fail refusal }
+  @mode = match command {
+    :start | :reset => :alternating
+    :nurse => :nursing(nursing_seconds)
+    :cpr => :emergency
+  }
+}
+
+fn Controller.refusal(self, command: Command, readings: Readings) -> Refusal? {
   match command {
-    :start => @mode = :alternating
-    :nurse => {
-      if @mode is :nursing(_) { fail Refusal.already_nursing }
-      @mode = :nursing(nursing_seconds)
-    }
+    :cpr => none
+    :start | :nurse if @mode is :emergency => :emergency
+    _ if not readings.has_power => :no_power
+    :start => none
+    :nurse => if @mode is :nursing(_) { :already_nursing } else { none }
+    :reset if @mode is not :emergency => :no_emergency
+    :reset => if readings.pressures.any(pressure => pressure > 0) { :still_deflating } else { none }
   }
 }
 
@@ -62,6 +72,7 @@ pub fn Controller.valves(self, readings: Readings) -> Valves {
     }
   }
 
+  if @mode is :emergency { return Valves { is_dumping: true } }
   if not readings.has_power { return Valves {} }
 
   vents = for_each_group(group => @may_rest(group, readings))
@@ -88,7 +99,7 @@ fn Controller.is_firm(self, group: Group, readings: Readings) -> Bool {
 // What the region's groups are filled to, or none if they aren't being filled.
 pub fn Controller.target(self, region: Region) -> Pressure? {
   match @mode {
-    :idle => none
+    :idle | :emergency => none
     :alternating => pressures.target(@scale.assumed_load(region))
     :nursing(_) => pressures.nursing
   }
@@ -109,7 +120,7 @@ pub fn Controller.finish_second(edit self, valves: Valves, before: Readings, aft
 
 fn Mode.after_second(self) -> Mode {
   match self {
-    :idle | :alternating => self
+    :idle | :alternating | :emergency => self
     :nursing(seconds_left) => if seconds_left > 1 {
       :nursing(seconds_left - 1)
     } else {

@@ -18,6 +18,7 @@ pub fn Readings.pressure(self, group: Group) -> Pressure { @pressures[Int(group)
 pub data Valves {
   pumped: Group? = none,  // There's one pump, and it fills one group at a time.
   vents: [Bool; group_count] = [false; group_count],
+  is_dumping: Bool = false,  // The emergency valve empties every group at once, and needs no power.
 }
 
 pub fn Valves.is_venting(self, group: Group) -> Bool { @vents[Int(group)] }

@@ -102,6 +102,26 @@ test "in a power cut the panel is dead, and nursing mode still times out" with s
   })
 }
 
+test "an emergency refuses other commands, until it's reset on a flat mattress" with scenarios {
+  with_server(() => {
+    expect send("a", "WEIGHT 70\nSTART\nWAIT 600\nRESET").ends_with("OK\nERR no_emergency")
+    expect send("b", "CPR\nGROUPS").count("valve=dumping") == 8
+    expect send("a", "START\nNURSE\nRESET") == "ERR emergency\nERR emergency\nERR still_deflating"
+    expect send("a", "WAIT 14\nGROUPS").count("pressure=0.0") == 8
+    expect send("a", "RESET\nSTATUS").ends_with("mode=alternating")
+  })
+}
+
+test "CPR wins, whichever order clients that act at once are served in" with scenarios {
+  with_server(() => {
+    _ = send("a", "WEIGHT 70\nSTART\nWAIT 600")
+    commands = ["NURSE", "CPR", "START", "POWER off", "WAIT 700"]
+    replies = simulate(only: [], () => tasks.map_index(5, i => send("client-{i}", commands[i])))
+    expect replies[1] == "OK"
+    expect send("a", "STATUS").ends_with("mode=emergency")
+  })
+}
+
 test "the waits of clients that act at once add up" with scenarios {
   with_server(() => {
     replies = simulate(only: [], () => tasks.map_index(3, i => send("client-{i}", "WAIT 700")))

@@ -7,6 +7,9 @@ import ./layout { Group, Load, Pressure, for_each_group, group_count, mmhg }
 // The pump can't push against more than this.
 const stall_pressure = 110 * mmhg
 
+// The air that each group loses in a second through the emergency valve.
+const dump_rate = 8000
+
 // An amount of air, measured by the pressure that it would have with no load.
 pub type Air = Int where 0 <= it <= stall_pressure + pump_rate
 
@@ -29,17 +32,15 @@ pub fn Mattress.run_second(edit self, valves: Valves, dummy: Dummy) {
 fn Mattress.air_after_second(self, group: Group, valves: Valves, load: Load) -> Air {
   is_filling = valves.pumped == group and @pressure(group, load) < stall_pressure
   air = @air_in(group)
-  kept = if valves.is_venting(group) { after_venting(air, 12) } else { air }
+  if valves.is_dumping { return max(air - dump_rate, 0) }
+
+  kept = if valves.is_venting(group) { after_venting(air) } else { air }
   kept + (if is_filling { pump_rate } else { 0 })
 }
 
-// An open valve lets out one part in `parts` each second. The cell's own stretch pushes out a
+// An open valve lets out a twelfth of the air each second. The cell's own stretch pushes out a
 // little more, so that it does go flat.
-fn after_venting(air: Air, parts: Int) -> Air {
-  require parts > 0
-
-  max(air - air / parts - 100, 0)
-}
+fn after_venting(air: Air) -> Air { max(air - air / 12 - 100, 0) }
 
 // Below this pressure a group can't hold up that load, and the sleeper sinks to the bed frame.
 pub fn carrying_pressure(load: Load) -> Pressure { load * 2 / 5 }

@@ -17,6 +17,10 @@ pub fn parse(line: [u8]) -> Request fails BadLine {
   words = text.words().list()
   command = words.first() else fail BadLine.unknown_command
   arguments = words[1..]
+
+  // An emergency isn't refused over what follows the word.
+  if command == "cpr" { return :act(:press(:cpr)) }
+
   if Report.from_name(command) is some(report) {
     return without_arguments(arguments, :show(report))
   }

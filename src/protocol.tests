@@ -2,6 +2,7 @@ expect parse("WEIGHT 250") == :act(:weight(250))
 expect parse("  backrest\t70 ") == :act(:backrest(70))
 expect parse("START") == :act(:press(:start))
 expect parse("WAIT 86400") == :wait(86_400)
+expect parse("cpr NOW!") == :act(:press(:cpr))
 expect parse("Dummy") == :show(:dummy)
 
 test "a number that's missing or out of range gets the command's usage" {

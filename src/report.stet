@@ -26,6 +26,7 @@ fn status(bench: Bench) -> Text {
 fn mode_words(mode: Mode) -> Text {
   match mode {
     :idle => "idle"
+    :emergency => "emergency"
     :alternating => "alternating"
     :nursing(seconds_left) => "nursing seconds_left={seconds_left}"
   }
@@ -44,6 +45,7 @@ fn group_line(bench: Bench, group: Group) -> Text {
 }
 
 fn valve_word(valves: Valves, group: Group) -> Str {
+  if valves.is_dumping { return "dumping" }
   if valves.is_venting(group) { return "venting" }
   if valves.pumped == group { "filling" } else { "closed" }
 }
