@@ -4,7 +4,7 @@ import ./controller { Command, Controller, Refusal }
 import ./dummy { Degrees, Dummy, Kilograms }
 import ./hardware { Readings, Valves }
 import ./layout { Group, Load, Pressure, Region, Side, for_each_group }
-import ./mattress { Mattress }
+import ./mattress { Hole, Mattress, TooManyHoles }
 
 pub type Bench {
   pub readonly dummy: Dummy = Dummy {},
@@ -23,11 +23,17 @@ pub type Bench {
   }
 
 // What the workshop does to the mattress.
-pub type Action = weight(Kilograms) | backrest(Degrees) | power(is_on: Bool) | press(Command)
+pub type Action =
+  | weight(Kilograms)
+  | backrest(Degrees)
+  | power(is_on: Bool)
+  | puncture(Group, Hole)
+  | patch(Group)
+  | press(Command)
 
 pub fn Bench.new() -> Bench { Bench {} }
 
-pub fn Bench.act(edit self, action: Action) fails Refusal {
+pub fn Bench.act(edit self, action: Action) fails Refusal | TooManyHoles {
   // Nothing that's done in nursing mode puts off its end.
   claim if (old @controller).mode is :nursing(before) and @controller.mode is :nursing(after) {
     after == before
@@ -49,6 +55,8 @@ pub fn Bench.act(edit self, action: Action) fails Refusal {
     :weight(weight) => @move_dummy(Dummy { ..@dummy, weight })
     :backrest(backrest) => @move_dummy(Dummy { ..@dummy, backrest })
     :power(is_on) => @has_power = is_on
+    :puncture(group, hole) => @mattress.puncture(group, hole)
+    :patch(group) => @mattress.patch(group)
     :press(command) => @controller.obey(command, @readings())
   }
 }
@@ -114,9 +122,9 @@ pub fn Bench.run(edit self, seconds: Size) {
   claim @is_in_emergency() == (old self).is_in_emergency()
   claim if @is_in_emergency() and seconds >= 14 { @is_flat() }
 
-  // Otherwise, however long a power cut lasts, each group keeps the air that it had.
+  // Otherwise, however long a power cut lasts, each unpunctured group keeps the air that it had.
   claim every group: Group {
-    if not @has_power and not @is_in_emergency() {
+    if not @has_power and not @is_in_emergency() and not @mattress.is_punctured(group) {
       @mattress.air_in(group) == (old @mattress).air_in(group)
     }
   }
@@ -146,6 +154,10 @@ fn Bench.run_second(edit self) {
   before = @readings()
   valves = @valves()
   @mattress.run_second(valves, @dummy)
+  prove if valves.pumped is some(group) and before.pressure(group) == 0 {
+    @pressure(group) == 1000 + @dummy.load(group.region) / 200
+  }
+
   @controller.finish_second(valves, before, @readings())
   @seconds += 1
 }

@@ -131,3 +131,41 @@ test "CPR empties the mattress from any mode, with or without power" {
   bench.run(1200)
   expect bench.controller.mode is :emergency
 }
+
+test "a gash stops its neighbors from resting, and the rest of the mattress carries on" {
+  var bench = started(100)
+  bench.act(:puncture(:seat_a, 1000))
+  bench.run(1200)
+  for _ in 0..1800 {
+    bench.run(1)
+    expect not bench.valves().is_venting(:back_b) and not bench.valves().is_venting(:seat_b)
+    expect not Region.all.any(region => bench.is_bottomed_out(region))
+    expect bench.controller.relief.region_seconds(:head) < 600
+    expect bench.controller.relief.region_seconds(:legs) < 600
+  }
+
+  expect bench.controller.relief.region_seconds(:seat) == 3000
+  bench.act(:patch(:seat_a))
+  bench.run(1200)
+  expect bench.longest_unrelieved() < 600
+}
+
+test "a resting group is filled again when its partner bursts" {
+  var bench = started(100)
+  bench.run(1450)
+  expect bench.pressure(:seat_a) == 0
+
+  bench.act(:puncture(:seat_b, 1000))
+  bench.run(60)
+  expect bench.can_carry(:seat_a)
+}
+
+test "the pump keeps up with a pinhole in every group" (dummy: Dummy) {
+  var bench = started(dummy.weight, dummy.backrest)
+  for group in Group.all { bench.act(:puncture(group, 2)) }
+  bench.run(1200)
+  for _ in 0..1200 {
+    bench.run(1)
+    expect bench.longest_unrelieved() < 600
+  }
+}

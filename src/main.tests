@@ -122,6 +122,13 @@ test "CPR wins, whichever order clients that act at once are served in" with sce
   })
 }
 
+test "a group's holes add up, until it's patched" with scenarios {
+  with_server(() => {
+    expect send("a", "PUNCTURE legs_b 600\nPUNCTURE legs_b 401") == "OK\nERR too_many_holes"
+    expect send("a", "PATCH legs_b\nPUNCTURE legs_b 401") == "OK\nOK"
+  })
+}
+
 test "the waits of clients that act at once add up" with scenarios {
   with_server(() => {
     replies = simulate(only: [], () => tasks.map_index(3, i => send("client-{i}", "WAIT 700")))

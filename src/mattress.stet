@@ -13,11 +13,30 @@ const dump_rate = 8000
 // An amount of air, measured by the pressure that it would have with no load.
 pub type Air = Int where 0 <= it <= stall_pressure + pump_rate
 
-pub type Mattress { air: [Air; group_count] = [0; group_count] }
+// The size of a hole, as the ten-thousandths of its group's air that it lets out each second.
+pub type Hole = Int where 1 <= it <= 1000
+
+// The sizes of a group's holes add up to this.
+type Leak = Int where 0 <= it <= 1000
+
+pub data TooManyHoles {}
+
+pub type Mattress {
+  air: [Air; group_count] = [0; group_count],
+  leaks: [Leak; group_count] = [0; group_count],
+}
 
 pub fn Mattress.new() -> Mattress { Mattress {} }
 
 pub fn Mattress.air_in(self, group: Group) -> Air { @air[Int(group)] }
+
+pub fn Mattress.is_punctured(self, group: Group) -> Bool { @leaks[Int(group)] > 0 }
+
+pub fn Mattress.puncture(edit self, group: Group, hole: Hole) fails TooManyHoles {
+  @leaks[Int(group)] = Leak.of(@leaks[Int(group)] + hole) else fail TooManyHoles {}
+}
+
+pub fn Mattress.patch(edit self, group: Group) { @leaks[Int(group)] = 0 }
 
 // `load` is the load on the group's region.
 pub fn Mattress.pressure(self, group: Group, load: Load) -> Pressure {
@@ -31,7 +50,7 @@ pub fn Mattress.run_second(edit self, valves: Valves, dummy: Dummy) {
 
 fn Mattress.air_after_second(self, group: Group, valves: Valves, load: Load) -> Air {
   is_filling = valves.pumped == group and @pressure(group, load) < stall_pressure
-  air = @air_in(group)
+  air = @air_in(group) - (@air_in(group) * @leaks[Int(group)]).ceil_div(10_000)
   if valves.is_dumping { return max(air - dump_rate, 0) }
 
   kept = if valves.is_venting(group) { after_venting(air) } else { air }

@@ -3,6 +3,8 @@
 import ./bench { Action }
 import ./controller { Command }
 import ./dummy { Degrees, Kilograms }
+import ./layout { Group }
+import ./mattress { Hole }
 import ./report { Report }
 
 // One WAIT covers at most a day.
@@ -34,6 +36,8 @@ pub fn parse(line: [u8]) -> Request fails BadLine {
     "weight" => :act(:weight(parse_weight(arguments) else fail BadLine.usage("WEIGHT 0..250")))
     "backrest" => :act(:backrest(parse_angle(arguments) else fail BadLine.usage("BACKREST 0..70")))
     "power" => :act(:power(parse_switch(arguments) else fail BadLine.usage("POWER on|off")))
+    "puncture" => :act(parse_puncture(arguments) else fail BadLine.usage("PUNCTURE group 1..1000"))
+    "patch" => :act(parse_patch(arguments) else fail BadLine.usage("PATCH group"))
     else => fail BadLine.unknown_command
   }
 }
@@ -55,6 +59,16 @@ fn parse_switch(arguments: [Str]) -> Bool? {
     ["off"] => false
     else => none
   }
+}
+
+fn parse_puncture(arguments: [Str]) -> Action? {
+  [group, size] = arguments else return none
+  :puncture(try Group.from_name(group), try Hole.of(try size.to_int()))
+}
+
+fn parse_patch(arguments: [Str]) -> Action? {
+  [group] = arguments else return none
+  :patch(try Group.from_name(group))
 }
 
 fn one_number(arguments: [Str]) -> Int? {

@@ -54,6 +54,11 @@ fn is_steady(fill: Fill, pressure: Pressure) -> Bool {
 }
 
 fn load_from(fill: Fill, pressure: Pressure) -> Load {
+  require is_steady(fill, pressure)
+
+  // The estimate is never much less than the one that the first second alone would give.
+  claim result == fill.group.region.heaviest or result + 200_200 > fill.first_rise * 198
+
   rate = pressure / fill.seconds
   grams = (rate - pump_rate) * (doubling_load / pump_rate)
   grams.clamp(0, fill.group.region.heaviest)  // A small leak under no load comes out below 0.

@@ -5,6 +5,8 @@ import shared_state { SharedState }
 import tasks
 import server/listener
 import ./bench { Bench }
+import ./controller
+import ./mattress
 import ./protocol { Request }
 
 const max_line_size = 256
@@ -41,8 +43,11 @@ fn carry_out(request: Request) -> Text {
   match request {
     :show(report) => shared_state.read(Workshop, bench => report.reply(bench))
     :act(action) => {
-      shared_state.change(Workshop, (bench, _) => bench.act(action)) catch refusal {
-        return "ERR {refusal.name}"
+      shared_state.change(Workshop, (bench, _) => bench.act(action)) catch e {
+        return match e {
+          controller.Refusal(refusal) => "ERR {refusal.name}"
+          mattress.TooManyHoles(_) => "ERR too_many_holes"
+        }
       }
 
       "OK"
