@@ -21,6 +21,8 @@ pub type Bench {
   claim if @controller.scale.fill is some(fill) {
     fill.first_rise >= 1000 + @dummy.load(fill.group.region) / 200
   }
+  // A leak test runs only on an empty mattress that has power.
+  claim if @controller.mode is :testing(_) { @dummy.weight == 0 and @has_power }
 
 // What the workshop does to the mattress.
 pub type Action =
@@ -54,7 +56,10 @@ pub fn Bench.act(edit self, action: Action) fails Refusal | TooManyHoles {
   match action {
     :weight(weight) => @move_dummy(Dummy { ..@dummy, weight })
     :backrest(backrest) => @move_dummy(Dummy { ..@dummy, backrest })
-    :power(is_on) => @has_power = is_on
+    :power(is_on) => {
+      @has_power = is_on
+      if not is_on { @controller.notice_power_cut() }
+    }
     :puncture(group, hole) => @mattress.puncture(group, hole)
     :patch(group) => @mattress.patch(group)
     :press(command) => @controller.obey(command, @readings())
@@ -70,7 +75,7 @@ spec fn Bench.is_flat(self) -> Bool {
 fn Bench.move_dummy(edit self, dummy: Dummy) {
   if dummy == @dummy { return }
   @dummy = dummy
-  @controller.notice_movement()
+  @controller.notice_movement(dummy.is_present())
 }
 
 pub fn Bench.pressure(self, group: Group) -> Pressure {
@@ -96,7 +101,7 @@ pub fn Bench.load_on(self, group: Group) -> Load {
 fn Bench.readings(self) -> Readings {
   Readings {
     pressures: for_each_group(group => @pressure(group)),
-    is_occupied: @dummy.weight > 0,
+    is_occupied: @dummy.is_present(),
     has_power: @has_power,
   }
 }
@@ -130,6 +135,7 @@ pub fn Bench.run(edit self, seconds: Size) {
   }
 
   for second in 0..seconds {
+    invariant if @controller.mode is :nursing(left) { left <= 20 * 60 - second }
     invariant every group: Group {
       if @is_in_emergency() { @mattress.air_in(group) <= max(111_000 - 8000 * second, 0) }
     }

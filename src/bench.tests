@@ -169,3 +169,50 @@ test "the pump keeps up with a pinhole in every group" (dummy: Dummy) {
     expect bench.longest_unrelieved() < 600
   }
 }
+
+// Runs a whole leak test, which takes at most 20 minutes, and returns the groups that it blames.
+fn Bench.find_leaks(edit self) -> List<Group> {
+  @act(:press(:test))
+  @run(1200)
+  findings = @controller.findings else panic("the leak test didn't finish")
+  Group.all.filter(group => findings[Int(group)].is_leaking())
+}
+
+test "the leak test finds exactly the punctured groups, for every set of them" {
+  set = each(0..256)
+  hole: Hole = each(1, 1000)
+  punctured = Group.all.filter(group => (set >> Int(group)) % 2 == 1)
+  var bench = Bench.new()
+  for group in punctured { bench.act(:puncture(group, hole)) }
+  expect bench.find_leaks() == punctured
+}
+
+test "after any use, the leak test finds exactly the punctured groups" (
+  history: List<(Action, u8)>,
+) {
+  var bench = started(70)
+  for (action, seconds) in history {
+    bench.act(action) catch _ {}  // A refused action is part of the history too.
+    bench.run(seconds)
+  }
+
+  for action in [Action.weight(0), :power(true)] { bench.act(action) }
+  if bench.controller.mode is :emergency {
+    bench.run(14)
+    bench.act(:press(:reset))
+  }
+
+  bench.act(:press(:start))
+  expect bench.find_leaks() == Group.all.filter(group => bench.mattress.is_punctured(group))
+}
+
+test "a leak test that's interrupted has no result, not even the one before" {
+  var bench = Bench.new()
+  expect bench.find_leaks().is_empty()
+
+  bench.act(:press(:test))
+  bench.run(100)
+  bench.act(each(Action.weight(1), :power(false), :press(:start), :press(:nurse), :press(:cpr)))
+  bench.run(1200)
+  expect bench.controller.findings is none
+}

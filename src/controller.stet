@@ -3,6 +3,7 @@
 
 import ./hardware { Readings, Valves }
 import ./layout { Group, Pressure, Region, Side, for_each_group }
+import ./leak_test { Findings }
 import ./pressures
 import ./pump { Demand, Pump }
 import ./relief { Relief }
@@ -17,18 +18,31 @@ const nursing_seconds = 20 * 60
 
 pub type NursingSeconds = Int where 1 <= it <= nursing_seconds
 
-pub type Mode = idle | alternating | nursing(seconds_left: NursingSeconds) | emergency
+pub type Mode =
+  | idle
+  | alternating
+  | nursing(seconds_left: NursingSeconds)
+  | testing(leak_test.Stage)
+  | emergency
 
 // The buttons on the controller's panel.
-pub type Command = start | nurse | cpr | reset
+pub type Command = start | nurse | test | cpr | reset
 
 // Why a command was refused, which leaves everything as it was.
-pub type Refusal = emergency | no_power | already_nursing | no_emergency | still_deflating
+pub type Refusal =
+  | emergency
+  | no_power
+  | already_nursing
+  | already_testing
+  | occupied
+  | no_emergency
+  | still_deflating
 
 pub type Controller {
   pub readonly mode: Mode = :idle,
   pub readonly scale: Scale = Scale.new(),
   pub readonly relief: Relief = Relief.new(),
+  pub readonly findings: Findings? = none,  // from the latest leak test, if it ran to its end
   pump: Pump = Pump.new(),
   // This never stops or restarts, so that no run of commands can keep one side from its rest.
   cycle_second: CycleSecond = 0,
@@ -40,9 +54,11 @@ pub fn Controller.obey(edit self, command: Command, readings: Readings) fails Re
   claim if fails { identical(self, old self) }
 
   if @refusal(command, readings) is some(refusal) { fail refusal }
+  if command is :test { @findings = none }
   @mode = match command {
     :start | :reset => :alternating
     :nurse => :nursing(nursing_seconds)
+    :test => :testing(leak_test.first_stage())
     :cpr => :emergency
   }
 }
@@ -50,17 +66,29 @@ pub fn Controller.obey(edit self, command: Command, readings: Readings) fails Re
 fn Controller.refusal(self, command: Command, readings: Readings) -> Refusal? {
   match command {
     :cpr => none
-    :start | :nurse if @mode is :emergency => :emergency
+    :start | :nurse | :test if @mode is :emergency => :emergency
     _ if not readings.has_power => :no_power
     :start => none
     :nurse => if @mode is :nursing(_) { :already_nursing } else { none }
+    :test if readings.is_occupied => :occupied
+    :test => if @mode is :testing(_) { :already_testing } else { none }
     :reset if @mode is not :emergency => :no_emergency
     :reset => if readings.pressures.any(pressure => pressure > 0) { :still_deflating } else { none }
   }
 }
 
 // A mat under the cells senses that the load has moved, but not by how much.
-pub fn Controller.notice_movement(edit self) { @scale = Scale.new() }
+pub fn Controller.notice_movement(edit self, is_occupied: Bool) {
+  @scale = Scale.new()
+
+  // A sleeper needs relief, and their weight would hide a leak.
+  if @mode is :testing(_) and is_occupied { @mode = :alternating }
+}
+
+// Without the pump, a leak test would blame groups that had no chance to fill.
+pub fn Controller.notice_power_cut(edit self) {
+  if @mode is :testing(_) { @mode = :idle }
+}
 
 // How the valves are set for the next second.
 pub fn Controller.valves(self, readings: Readings) -> Valves {
@@ -99,7 +127,8 @@ fn Controller.is_firm(self, group: Group, readings: Readings) -> Bool {
 // What the region's groups are filled to, or none if they aren't being filled.
 pub fn Controller.target(self, region: Region) -> Pressure? {
   match @mode {
-    :idle | :emergency => none
+    :idle | :testing(:holding(_, _)) | :emergency => none
+    :testing(:filling(_)) => leak_test.fill_pressure
     :alternating => pressures.target(@scale.assumed_load(region))
     :nursing(_) => pressures.nursing
   }
@@ -115,16 +144,20 @@ pub fn Controller.finish_second(edit self, valves: Valves, before: Readings, aft
   @relief.record_second(for_each_group(group => @is_resting(group, after)))
   @pump.record(valves.pumped)
   @cycle_second = (@cycle_second + 1) % cycle_seconds
-  @mode = @mode.after_second()
+  @advance_mode(after)
 }
 
-fn Mode.after_second(self) -> Mode {
-  match self {
-    :idle | :alternating | :emergency => self
-    :nursing(seconds_left) => if seconds_left > 1 {
-      :nursing(seconds_left - 1)
-    } else {
-      :alternating
+fn Controller.advance_mode(edit self, readings: Readings) {
+  match @mode {
+    :idle | :alternating | :emergency => {}
+    :nursing(seconds_left) if seconds_left > 1 => @mode = :nursing(seconds_left - 1)
+    :nursing(_) => @mode = :alternating
+    :testing(stage) => match stage.after_second(readings) {
+      :running(next) => @mode = :testing(next)
+      :finished(findings) => {
+        @findings = findings
+        @mode = :idle
+      }
     }
   }
 }

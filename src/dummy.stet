@@ -8,6 +8,8 @@ pub type Degrees = Int where 0 <= it <= 70
 // A weight of 0 is an empty mattress.
 pub data Dummy { weight: Kilograms = 0, backrest: Degrees = 0 }
 
+pub fn Dummy.is_present(self) -> Bool { @weight > 0 }
+
 pub fn Dummy.load(self, region: Region) -> Load {
   claim result <= region.heaviest
 

@@ -129,6 +129,33 @@ test "a group's holes add up, until it's patched" with scenarios {
   })
 }
 
+test "a leak test locates a pinhole and a gash" with scenarios {
+  with_server(() => {
+    expect send("a", "LEAKS\nPUNCTURE back_b 1\nPUNCTURE legs_a 1000") == "ERR no_result\nOK\nOK"
+    expect send("a", "TEST\nTEST\nLEAKS") == "OK\nERR already_testing\nERR still_testing"
+    expect send("a", "WAIT 1000\nSTATUS").contains("mode=testing stage=holding")
+    expect send("a", "WAIT 200\nSTATUS").ends_with("mode=idle")
+    expect send("a", "LEAKS") == """
+      OK 8
+      head_a sound before=60.0 after=60.0
+      head_b sound before=60.0 after=60.0
+      back_a sound before=60.0 after=60.0
+      back_b leaking before=59.8 after=58.0
+      seat_a sound before=60.0 after=60.0
+      seat_b sound before=60.0 after=60.0
+      legs_a leaking before=10.0 after=0.0
+      legs_b sound before=60.0 after=60.0
+      """
+  })
+}
+
+test "a leak test gives way to a sleeper" with scenarios {
+  with_server(() => {
+    expect send("a", "TEST\nWEIGHT 70\nSTATUS").ends_with("mode=alternating")
+    expect send("a", "TEST") == "ERR occupied"
+  })
+}
+
 test "the waits of clients that act at once add up" with scenarios {
   with_server(() => {
     replies = simulate(only: [], () => tasks.map_index(3, i => send("client-{i}", "WAIT 700")))

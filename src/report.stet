@@ -4,14 +4,16 @@ import ./bench { Bench }
 import ./controller { Controller, Mode }
 import ./hardware { Valves }
 import ./layout { Group, Region }
+import ./leak_test { Finding }
 
-pub type Report = status | regions | groups | dummy
+pub type Report = status | regions | groups | leaks | dummy
 
 pub fn Report.reply(self, bench: Bench) -> Text {
   match self {
     :status => status(bench)
     :regions => listing(Region.all.map(region => region_line(bench.controller, region)))
     :groups => listing(Group.all.map(group => group_line(bench, group)))
+    :leaks => leaks(bench.controller)
     :dummy => listing(Region.all.map(region => dummy_line(bench, region)))
   }
 }
@@ -26,6 +28,8 @@ fn status(bench: Bench) -> Text {
 fn mode_words(mode: Mode) -> Text {
   match mode {
     :idle => "idle"
+    :testing(:filling(_)) => "testing stage=filling"
+    :testing(:holding(seconds_left, _)) => "testing stage=holding seconds_left={seconds_left}"
     :emergency => "emergency"
     :alternating => "alternating"
     :nursing(seconds_left) => "nursing seconds_left={seconds_left}"
@@ -48,6 +52,17 @@ fn valve_word(valves: Valves, group: Group) -> Str {
   if valves.is_dumping { return "dumping" }
   if valves.is_venting(group) { return "venting" }
   if valves.pumped == group { "filling" } else { "closed" }
+}
+
+fn leaks(controller: Controller) -> Text {
+  if controller.mode is :testing(_) { return "ERR still_testing" }
+  findings = controller.findings else return "ERR no_result"
+  listing(Group.all.map(group => finding_line(group, findings[Int(group)])))
+}
+
+fn finding_line(group: Group, finding: Finding) -> Text {
+  verdict = if finding.is_leaking() { "leaking" } else { "sound" }
+  "{group.name} {verdict} before={thousandths(finding.before)} after={thousandths(finding.after)}"
 }
 
 fn dummy_line(bench: Bench, region: Region) -> Text {

@@ -1,0 +1,56 @@
+// The self-test for leaks. It fills every group, then closes all the valves, which isolates each
+// group from the pump and from the others, and sees which ones lose pressure.
+
+import ./hardware { Readings }
+import ./layout { Group, Pressure, for_each_group, group_count, mmhg }
+import ./pressures
+
+pub const fill_pressure = 60 * mmhg
+
+// This is long enough for a sound group to fill, even if the other seven take all of their turns.
+const max_fill_seconds = 15 * 60
+
+// This is long enough for the smallest hole to let out 3% of the air.
+const hold_seconds = 5 * 60
+
+type FillSeconds = Int where 1 <= it <= max_fill_seconds
+type HoldSeconds = Int where 1 <= it <= hold_seconds
+
+pub type Stage =
+  | filling(seconds_left: FillSeconds)
+  | holding(seconds_left: HoldSeconds, start: Readings)
+
+// A group's pressure at the start and the end of the hold.
+pub data Finding { before: Pressure, after: Pressure }
+
+pub type Findings = [Finding; group_count]
+
+pub type Progress = running(Stage) | finished(Findings)
+
+pub fn first_stage() -> Stage { :filling(max_fill_seconds) }
+
+pub fn Stage.after_second(self, readings: Readings) -> Progress {
+  match self {
+    :filling(seconds_left) if seconds_left > 1 and not is_filled(readings) => {
+      :running(:filling(seconds_left - 1))
+    }
+    :filling(_) => :running(:holding(hold_seconds, readings))
+    :holding(seconds_left, start) if seconds_left > 1 => :running(:holding(seconds_left - 1, start))
+    :holding(_, start) => :finished(for_each_group(group => compare(group, start, readings)))
+  }
+}
+
+fn is_filled(readings: Readings) -> Bool {
+  readings.pressures.all(pressure => pressure >= fill_pressure - pressures.top_up_margin)
+}
+
+fn compare(group: Group, start: Readings, end: Readings) -> Finding {
+  Finding { before: start.pressure(group), after: end.pressure(group) }
+}
+
+// A group leaks if it wouldn't fill, or if it lost over 1% of its pressure.
+pub fn Finding.is_leaking(self) -> Bool { @before < 50 * mmhg or @after * 100 < @before * 99 }
+
+expect not Finding { before: 60_000, after: 59_400 }.is_leaking()
+expect Finding { before: 60_000, after: 59_399 }.is_leaking()
+expect Finding { before: 0, after: 0 }.is_leaking()
