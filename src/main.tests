@@ -1,9 +1,10 @@
 // These tests run the real main on a simulated network and clock.
 import tasks
-import server/scenarios { checkpoint, send_sigterm, write_bytes }
+import server/scenarios { checkpoint, send_sigterm, wait, write_bytes }
 
+// Only WAIT moves the bench's time, so that each reply is exact.
 fn with_server(scenario: fn()) {
-  scenarios.run(main, settings: ["--listen", "127.0.0.1:8090"], scenario)
+  scenarios.run(main, settings: ["--listen", "127.0.0.1:8090", "--speed", "0"], scenario)
 }
 
 // Sends lines on the named connection, which stays open, and returns the lines that come back.
@@ -161,6 +162,28 @@ test "the waits of clients that act at once add up" with scenarios {
     replies = simulate(only: [], () => tasks.map_index(3, i => send("client-{i}", "WAIT 700")))
     expect replies == ["OK", "OK", "OK"]
     expect send("a", "STATUS").starts_with("OK time=2100 ")
+  })
+}
+
+test "by default time passes by itself, so nursing mode ends with nobody connected" with scenarios {
+  scenarios.run(main, settings: ["--listen", "127.0.0.1:8090"], () => {
+    expect send("a", "NURSE") == "OK"
+    scenarios.close("a")
+    wait(1190s)
+    expect send("b", "STATUS").contains("mode=nursing")
+    wait(15s)
+    expect send("b", "STATUS").ends_with("mode=alternating")
+  })
+}
+
+test "at a higher speed, a second is a minute, and a shutdown stops the clock" with scenarios {
+  scenarios.run(main, settings: ["--listen", "127.0.0.1:8090", "--speed", "60"], () => {
+    wait(10.5s)
+    expect send("a", "STATUS").starts_with("OK time=600 ")
+
+    since = checkpoint()
+    send_sigterm()
+    expect since.exit_codes() == [0]
   })
 }
 

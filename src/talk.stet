@@ -1,21 +1,15 @@
 // Handles one connection: it reads each line, carries it out, and sends the reply.
 
 import net
-import shared_state { SharedState }
+import shared_state
 import tasks
 import server/listener
-import ./bench { Bench }
 import ./controller
 import ./mattress
 import ./protocol { Request }
+import ./workshop { Workshop }
 
 const max_line_size = 256
-
-// A long wait is run in batches of this many seconds, so that other clients get in between them.
-const batch_seconds = 600
-
-// There's one mattress, which every connection sees.
-pub shared port Workshop = SharedState<Bench>
 
 pub const options: listener.Options = listener.Options {
   shutdown_timeout: 4s,
@@ -35,6 +29,7 @@ pub fn handle_connection(edit connection: listener.Connection) {
       continue
     }
 
+    if request is :wait(_) { connection.flush() }  // so that earlier replies don't wait with it
     connection.send("{carry_out(request)}\n")
   }
 }
@@ -53,16 +48,9 @@ fn carry_out(request: Request) -> Text {
       "OK"
     }
     :wait(seconds) => {
-      pass_time(seconds)
+      if not workshop.pass_time(seconds) { fail listener.EndReason.aborted }
       "OK"
     }
-  }
-}
-
-fn pass_time(seconds: Size) fails listener.EndReason {
-  for done in 0..seconds by batch_seconds {
-    shared_state.change(Workshop, (bench, _) => bench.run(min(batch_seconds, seconds - done)))
-    if not tasks.yield_now() { fail listener.EndReason.aborted }
   }
 }
 

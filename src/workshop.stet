@@ -1,0 +1,31 @@
+// The one bench that every connection shares, and the passing of its time.
+
+import shared_state { SharedState }
+import tasks
+import ./bench { Bench }
+
+pub shared port Workshop = SharedState<Bench>
+
+// Simulated seconds for each real one.
+pub type Speed = Int where 0 <= it <= 3600
+
+// Time passes in batches, so that another client's CPR doesn't wait for the end of a long WAIT.
+const batch_seconds = 600
+
+// Returns false if the task was canceled partway.
+pub fn pass_time(seconds: Size) -> Bool {
+  for done in 0..seconds by batch_seconds {
+    shared_state.change(Workshop, (bench, _) => bench.run(min(batch_seconds, seconds - done)))
+    if not tasks.yield_now() { return false }
+  }
+
+  true
+}
+
+// Each tick is due at a fixed time after the start, so a late one doesn't make the clock drift.
+pub fn run_clock(speed: Speed) {
+  if speed == 0 { return }
+
+  var due = Clock.monotonic() + 1s
+  while tasks.sleep(max(due - Clock.monotonic(), 0s)) is :woke and pass_time(speed) { due += 1s }
+}
