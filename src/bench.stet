@@ -150,6 +150,14 @@ spec fn Bench.is_nursing_for(self, seconds: Int) -> Bool {
 }
 
 fn Bench.run_second(edit self) {
+  // Apart from a puncture or an emergency, a group loses air only if its neighbors can carry the
+  // load, and they aren't let down with it.
+  claim every group: Group, neighbor: Group {
+    if @was_let_down(old self, group) and group.is_next_to(neighbor) {
+      (old self).can_carry(neighbor) and not @was_let_down(old self, neighbor)
+    }
+  }
+
   // A group's time without relief keeps growing, unless the weight really is off it.
   claim every group: Group {
     @controller.relief.group_seconds(group) == (old @controller).relief.group_seconds(group) + 1
@@ -166,4 +174,10 @@ fn Bench.run_second(edit self) {
 
   @controller.finish_second(valves, before, @readings())
   @seconds += 1
+}
+
+spec fn Bench.was_let_down(self, earlier: Bench, group: Group) -> Bool {
+  @mattress.air_in(group) < earlier.mattress.air_in(group)
+    and not @mattress.is_punctured(group)
+    and not @is_in_emergency()
 }

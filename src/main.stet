@@ -2,6 +2,8 @@
 //
 // A simulated alternating air mattress on a workshop bench. README.md lists the commands.
 
+must only panic explicitly
+
 import cli
 import net
 import shared_state

@@ -18,8 +18,10 @@ fn Skin.after_second(self, is_resting: Bool) -> Skin {
   claim (result.unrelieved_seconds == 0) == (is_resting and @rest_seconds >= 59)
 
   rest_seconds = if is_resting { min(@rest_seconds + 1, min_rest_seconds) } else { 0 }
-  is_relieved = rest_seconds == min_rest_seconds
-  Skin { rest_seconds, unrelieved_seconds: if is_relieved { 0 } else { @unrelieved_seconds + 1 } }
+  if rest_seconds == min_rest_seconds { return Skin { rest_seconds, unrelieved_seconds: 0 } }
+
+  unrelieved_seconds = Size.of(@unrelieved_seconds + 1) else panic("two billion years have passed")
+  Skin { rest_seconds, unrelieved_seconds }
 }
 
 pub type Relief { skin: [Skin; group_count] = [Skin {}; group_count] }
