@@ -5,6 +5,7 @@ import ./dummy { Degrees, Dummy, Kilograms }
 import ./hardware { Readings, Valves }
 import ./layout { Group, Load, Pressure, Region, Side, for_each_group }
 import ./mattress { Hole, Mattress, TooManyHoles }
+import ./scale
 
 pub type Bench {
   pub readonly dummy: Dummy = Dummy {},
@@ -17,7 +18,11 @@ pub type Bench {
   claim every region: Region {
     @controller.scale.assumed_load(region) + 4000 >= @dummy.load(region)
   }
-  // That's because a fill that it's timing began under the load that's there now.
+  // That's because a movement keeps the error's proportion, and a fill that's being timed began
+  // under the load that's there now.
+  claim every region: Region {
+    is_close(@controller.scale.assumed_load(region), @dummy.load(region))
+  }
   claim if @controller.scale.fill is some(fill) {
     fill.first_rise >= 1000 + @dummy.load(fill.group.region) / 200
   }
@@ -74,8 +79,44 @@ spec fn Bench.is_flat(self) -> Bool {
 
 fn Bench.move_dummy(edit self, dummy: Dummy) {
   if dummy == @dummy { return }
+  before = @readings()
+  after = @readings_under(dummy)
+  spec earlier = @controller.scale
+  @controller.notice_movement(before, after)
+  prove every group: Group {
+    was = earlier.assumed_load(group.region)
+    now = @controller.scale.assumed_load(group.region)
+    if scale.has_followed(was, now, before.pressure(group), after.pressure(group)) {
+      is_close(now, dummy.load(group.region))
+    }
+  } by {
+    stays_close(
+      @mattress.air_in(group),
+      @dummy.load(group.region),
+      dummy.load(group.region),
+      earlier.assumed_load(group.region),
+      @controller.scale.assumed_load(group.region),
+    )
+  }
+
   @dummy = dummy
-  @controller.notice_movement(dummy.is_present())
+}
+
+// The estimate implies at least 98.9% of the filling rate that the load gives.
+spec fn is_close(estimate: Int, load: Int) -> Bool {
+  (estimate + 200_000) * 1000 >= (load + 200_000) * 989
+}
+
+proof fn stays_close(air: Size, load: Load, new_load: Load, estimate: Load, new_estimate: Load) {
+  spec before = air + air * load / 200_000
+  spec after = air + air * new_load / 200_000
+  claim if is_close(estimate, load) and scale.has_followed(estimate, new_estimate, before, after) {
+    is_close(new_estimate, new_load)
+  }
+
+  prove before * 200_000 <= air * (load + 200_000)
+  prove (after + 1) * 200_000 >= air * (new_load + 200_000)
+  prove (after + 1) * (load + 200_000) >= before * (new_load + 200_000)
 }
 
 pub fn Bench.pressure(self, group: Group) -> Pressure {
@@ -98,10 +139,12 @@ pub fn Bench.load_on(self, group: Group) -> Load {
   if total == 0 { load / 2 } else { load * @pressure(group) / total }
 }
 
-fn Bench.readings(self) -> Readings {
+fn Bench.readings(self) -> Readings { @readings_under(@dummy) }
+
+fn Bench.readings_under(self, dummy: Dummy) -> Readings {
   Readings {
-    pressures: for_each_group(group => @pressure(group)),
-    is_occupied: @dummy.is_present(),
+    pressures: for_each_group(group => @mattress.pressure(group, dummy.load(group.region))),
+    is_occupied: dummy.is_present(),
     has_power: @has_power,
   }
 }

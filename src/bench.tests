@@ -51,20 +51,28 @@ test "the first fill weighs each region to within 400 g" (weight: Kilograms, bac
   expect bench.has_weighed_the_dummy()
 }
 
-test "a dummy that moves is taken to be the heaviest, and weighed again within 15 minutes" (
+test "the estimates follow a dummy that moves, and the next fills agree" (
   first: Kilograms,
   second: Dummy,
   when: u8,
 ) {
   var bench = started(first)
   bench.run(600 + 3 * Int(when))
-  if second == bench.dummy { return }
-
   bench.act(:weight(second.weight))
   bench.act(:backrest(second.backrest))
-  expect bench.controller.scale.assumed_load(:seat) == Region.seat.heaviest
+  expect bench.has_weighed_the_dummy()
+
   bench.run(900)
   expect bench.has_weighed_the_dummy()
+}
+
+test "a dummy that moves on a flat mattress is taken to be the heaviest" {
+  var bench = started(70)
+  bench.run(600)
+  bench.act(:press(:cpr))
+  bench.run(14)
+  bench.act(:weight(71))
+  expect Region.all.all(region => bench.controller.scale.assumed_load(region) == region.heaviest)
 }
 
 fn Bench.longest_unrelieved(self) -> Size {
@@ -77,6 +85,17 @@ test "once the mattress has filled, no region goes ten minutes without relief" (
   for _ in 0..1200 {
     bench.run(1)
     expect bench.longest_unrelieved() < 600
+  }
+}
+
+test "a restless sleeper gets relief too" {
+  var bench = started(each(70, 250))
+  seconds_between_moves = each(1, 30, 120, 300)
+  bench.run(1200)
+  for second in 0..7200 {
+    if second % seconds_between_moves == 0 { bench.act(:backrest(second * 37 % 71)) }
+    bench.run(1)
+    expect bench.longest_unrelieved() < 1200
   }
 }
 

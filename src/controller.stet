@@ -78,11 +78,11 @@ fn Controller.refusal(self, command: Command, readings: Readings) -> Refusal? {
 }
 
 // A mat under the cells senses that the load has moved, but not by how much.
-pub fn Controller.notice_movement(edit self, is_occupied: Bool) {
-  @scale = Scale.new()
+pub fn Controller.notice_movement(edit self, before: Readings, after: Readings) {
+  @scale.follow_movement(before, after)
 
   // A sleeper needs relief, and their weight would hide a leak.
-  if @mode is :testing(_) and is_occupied { @mode = :alternating }
+  if @mode is :testing(_) and after.is_occupied { @mode = :alternating }
 }
 
 // Without the pump, a leak test would blame groups that had no chance to fill.

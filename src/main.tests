@@ -58,7 +58,7 @@ test "raising the backrest firms up the seat and softens the back" with scenario
     expect send("a", "REGIONS").contains("back estimate=34.0 target=34.6")
     expect send("a", "REGIONS").contains("seat estimate=42.0 target=37.8")
 
-    expect send("a", "BACKREST 70\nREGIONS").contains("seat estimate=unknown target=85.0")
+    expect send("a", "BACKREST 70\nREGIONS").contains("seat estimate=63.0 target=46.2")
     _ = send("a", "WAIT 900")
     expect send("a", "REGIONS").contains("back estimate=17.0 target=27.8")
     expect send("a", "REGIONS").contains("seat estimate=63.0 target=46.2")

@@ -1,6 +1,7 @@
 // Estimates each region's load from the time that a flat group takes to fill. A load squeezes the
 // cells, so the heavier it is, the sooner they reach a given pressure.
 
+import arrays
 import ./hardware { Readings, doubling_load, pump_rate }
 import ./layout { Group, Load, Pressure, Region, mmhg, region_count }
 
@@ -25,6 +26,46 @@ pub fn Scale.estimate(self, region: Region) -> Load? { @loads[Int(region)] }
 
 // Until a region has been weighed, it's taken to carry the most that it can.
 pub fn Scale.assumed_load(self, region: Region) -> Load { @estimate(region) else region.heaviest }
+
+// The load has just moved, which changes a region's pressures by the same ratio as its filling
+// rate. Forgetting the estimates instead would cut short every rest of a restless sleeper.
+pub fn Scale.follow_movement(edit self, before: Readings, after: Readings) {
+  claim every region: Region {
+    spec was = (old self).assumed_load(region)
+    spec now = @assumed_load(region)
+    spec a = region.group(:a)
+    spec b = region.group(:b)
+    now == region.heaviest
+      or has_followed(was, now, before.pressure(a), after.pressure(a))
+      or has_followed(was, now, before.pressure(b), after.pressure(b))
+  }
+
+  @loads = arrays.map(Region.all, region => @estimate_after_movement(region, before, after))
+  @fill = none
+}
+
+// An estimate has changed by at least the ratio that a pressure did.
+pub spec fn has_followed(estimate: Int, new_estimate: Int, before: Int, after: Int) -> Bool {
+  before > 0 and (new_estimate + doubling_load) * before >= (estimate + doubling_load) * (after + 1)
+}
+
+fn Scale.estimate_after_movement(self, region: Region, before: Readings, after: Readings) -> Load? {
+  load = try @estimate(region)
+  a = region.group(:a)
+  group = if before.pressure(a) >= mark { a } else { a.partner() }
+  if before.pressure(group) < mark { return none }
+
+  grams = rescaled(load + doubling_load, before.pressure(group), after.pressure(group))
+  (grams - doubling_load).clamp(0, region.heaviest)
+}
+
+// The readings are rounded down, so this rounds up, or many small moves could hide a load.
+fn rescaled(grams: Int, before: Pressure, after: Pressure) -> Int {
+  require 0 <= grams <= 360_000 and before > 0
+  claim result * before >= grams * (after + 1)
+
+  (grams * (after + 1)).ceil_div(before)
+}
 
 // Takes note of a second in which `pumped` was filled.
 pub fn Scale.observe(edit self, pumped: Group?, before: Readings, after: Readings) {
@@ -57,9 +98,9 @@ fn load_from(fill: Fill, pressure: Pressure) -> Load {
   require is_steady(fill, pressure)
 
   // The estimate is never much less than the one that the first second alone would give.
-  claim result == fill.group.region.heaviest or result + 200_200 > fill.first_rise * 198
+  claim result == fill.group.region.heaviest or result + 200_000 >= fill.first_rise * 198
 
-  rate = pressure / fill.seconds
+  rate = pressure.ceil_div(fill.seconds)
   grams = (rate - pump_rate) * (doubling_load / pump_rate)
   grams.clamp(0, fill.group.region.heaviest)  // A small leak under no load comes out below 0.
 }
