@@ -8,7 +8,7 @@ import unix
 fn main() {
   program = Env.get("PROGRAM") else panic("PROGRAM isn't set")
   port = settings.port("PORT") else panic("PORT isn't set")
-  command = exec.any_program(program, ["--listen", "127.0.0.1:{port}"])
+  command = exec.any_program(program, ["--listen", "127.0.0.1:{port}", "--speed", "0"])
   :started(server) = exec.start(command, exec.Start { output: :pipe, error: :inherit })
     else panic("the server didn't start")
   if Exec.stream(server, :output)?.next() is none { panic("the server didn't start") }
@@ -18,11 +18,30 @@ fn main() {
   for client in clients { client.add("WEIGHT 250\n".bytes) }
   for client in clients { expect_reply(client, "OK") }
 
+  nurse = net.connect("127.0.0.1", port)
+  ask(nurse, "BACKREST 70", "OK")
+  ask(nurse, "PUNCTURE seat_a 1000", "OK")
+  ask(nurse, "START", "OK")
+
+  // CPR gets through while every other client is running the longest wait.
+  for client in clients { client.add("WAIT 86400\n".bytes) }
+  asked_at = Clock.monotonic()
+  ask(nurse, "CPR", "OK")
+  if Clock.monotonic() - asked_at > 2s { panic("CPR was held up") }
+
+  for client in clients { expect_reply(client, "OK") }
+  ask(nurse, "STATUS", "OK time=8640000 power=on mode=emergency")
+
   // On Windows, :term is a kill.
   stopped = exec.stop(server, :term, 10s)
   if stopped is not :exited(0) and Process.system() is not :windows {
     panic("the server didn't stop cleanly")
   }
+}
+
+fn ask(client: net.Conn, request: Str, expected: Str) {
+  client.add("{request}\n".bytes)
+  expect_reply(client, expected)
 }
 
 // Reads one line, so the client must have only one request waiting.
