@@ -15,3 +15,24 @@
 5. One leaking group never keeps the pump from the others.
 6. A region is never reported as relieved when it wasn't.
 7. The leak test names the groups that leak and no others, and never runs under a sleeper.
+
+## Other rules
+- A group is firm at 15 mmHg plus 0.4 for each kg on its region, and is filled to 6 above that. One
+  that's above its target isn't bled, and comes down at its next rest.
+- A region that hasn't been weighed is taken to carry the most that it can, so it's made very firm.
+- A region is weighed whenever one of its groups fills from flat, unless a leak visibly slows that.
+  When the dummy moves, the estimate follows the jump in pressure, or is lost if the region is soft.
+- A resting group is filled again as soon as a neighbor stops being firm. Till then, a burst or a
+  sudden heavy load can let the dummy sink.
+- A group that can't be kept firm stops its neighbors from resting, which shows in `unrelieved`.
+- Relief is a full minute at 5 mmHg or less beside a firm partner, or a minute with no dummy. A flat
+  mattress is no relief. A region's time is the longer of its two groups' times.
+- In a power cut the controller's clock and sensors run on, so nursing mode still times out. The
+  cells stay as firm as they were until the power is back.
+- The workshop's commands and the reports work in an emergency and in a power cut.
+- A group fails the leak test if it's under 50 mmHg when it's isolated, or then loses over 1%. So a
+  hole that's made late in a test may be missed, and one that's patched during it may be reported.
+- A dummy, a power cut, START, NURSE or CPR abandons a leak test, and leaves no result. After a dummy
+  the mattress alternates, and after a power cut it's idle.
+- An idle mattress holds its air and doesn't start by itself, even with a dummy on it.
+- Other clients' commands take effect partway through a WAIT, and WAITs that overlap add up.

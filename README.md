@@ -1,3 +1,87 @@
 # Alternating air mattress
 
-A simulated pressure-relieving mattress, which a hospice's workshop software drives over TCP.
+A simulated pressure-relieving mattress, which a hospice's workshop software drives over TCP. Its
+controller weighs the sleeper by timing how fast the cells fill, chooses a pressure for each region,
+rests alternate cells in turn with one small pump, and tests itself for leaks.
+
+    stet build
+    tmp/main --listen 127.0.0.1:9000 --speed 0
+
+`--speed` is how many simulated seconds pass in a real one, up to 3600. It's 1 by default, and at 0
+only `WAIT` moves time. Connect with any line-based client, and type the lines marked `>`:
+
+    > WEIGHT 70
+    OK
+    > START
+    OK
+    > WAIT 850
+    OK
+    > REGIONS
+    OK 4
+    head estimate=5.6 target=23.2 unrelieved=226
+    back estimate=23.8 target=30.5 unrelieved=206
+    seat estimate=29.4 target=32.8 unrelieved=186
+    legs estimate=11.2 target=25.5 unrelieved=216
+
+## The mattress
+There are four regions, `head`, `back`, `seat` and `legs`. Each region's cells alternate between two
+groups, so from head to foot the groups are `head_a`, `head_b`, `back_a` and so on to `legs_b`. A
+group's neighbors are the ones before and after it in that order. The `a` groups rest in the first
+five minutes of every ten, and the `b` groups in the second. The figures are made up for the
+simulation, and aren't clinical advice.
+
+## The protocol
+A request is one line, in either case. The reply is `OK …` or `ERR word`, and a listing is `OK n`
+followed by n lines. Loads are in kg, pressures in mmHg and times in seconds.
+
+| The workshop | |
+|-|-|
+| `WEIGHT 0..250` | Places a dummy. 0 takes it off. |
+| `BACKREST 0..70` | Raises the backrest by degrees, which moves weight onto the seat. |
+| `PUNCTURE group 1..1000` | Adds a hole that lets out that many ten-thousandths of the air a second. A group's holes may add up to 1000, or it's `ERR too_many_holes`. |
+| `PATCH group` | Mends all of a group's holes. |
+| `POWER on`, `POWER off` | Restores or cuts the power. |
+| `WAIT 0..86400` | Skips ahead by that many seconds. |
+
+| The controller's panel | | Refused with |
+|-|-|-|
+| `START` | Alternates. It also ends nursing mode or a test. | |
+| `NURSE` | Fills every group to 95 mmHg. After 20 minutes, it alternates. | `already_nursing` |
+| `TEST` | Fills every group, isolates them for 5 minutes, and goes idle. It takes at most 20. | `occupied`, `already_testing` |
+| `CPR` | Emergency deflation. | Never |
+| `RESET` | Ends an emergency, and alternates. | `no_emergency`, `still_deflating` |
+
+In an emergency, `START`, `NURSE` and `TEST` get `ERR emergency`. Otherwise, in a power cut, all but
+`CPR` get `ERR no_power`.
+
+| Reports | |
+|-|-|
+| `STATUS` | The time, the power and the mode: `idle`, `alternating`, `nursing`, `testing` or `emergency`. |
+| `REGIONS` | Each region's estimated load (or `unknown`), target pressure (or `none`) and time without relief. |
+| `GROUPS` | Each group's pressure, and whether its valve is `closed`, `filling`, `venting` or `dumping`. |
+| `LEAKS` | Whether the latest test found each group `sound` or `leaking`, with its pressure before and after. Or `ERR still_testing`, or `ERR no_result`. |
+| `DUMMY` | What the controller can't see: each region's real load, how its groups share it, and whether it has sunk to the bed frame. |
+
+A bad argument gets `ERR usage …`. The server closes the connection after `ERR unknown_command`,
+`ERR too_long` (over 256 bytes), `ERR full` (too many clients) or a minute's silence. Every client
+shares the one mattress. There's no sign-in, and nothing is saved, so a restart gives a new, flat one.
+
+## What's proved
+These hold for the simulation in src/bench.stet, after any series of actions:
+- Apart from a puncture or an emergency, a group loses air only in a second that begins with each of
+  its neighbors able to carry its own region's real load, and those neighbors aren't let down with it.
+- The controller never takes a region's load to be more than 4 kg lighter than it is.
+- CPR is always obeyed, and empties the mattress within 14 seconds, with or without power. Only RESET
+  ends it, and only on a flat mattress.
+- In a power cut with no emergency, a group with no puncture keeps exactly the air that it had.
+- Nursing mode gives way to alternation within 20 minutes, and nothing done during it adds time.
+- A group's time without relief goes up every second, unless the mattress is empty, or the group is
+  soft and its partner can carry the load. A region's time is at least that of either group.
+- A group that keeps asking for the pump gets it within 160 seconds, whatever the others ask for.
+- A leak test runs only on an empty mattress that has power.
+
+## What's only tested
+That the groups do ask for the pump, fill and take their rests, so that a sleeper gets relief and
+doesn't sink. That estimates aren't too high. That the leak test names the right groups, for every
+set of pinholes or gashes and after random use. The parsing, the replies, the real-time clock, and
+clients that act at once.
