@@ -21,7 +21,7 @@ only `WAIT` moves time. Connect with any line-based client, and type the lines m
     head estimate=5.6 target=23.2 unrelieved=226
     back estimate=23.8 target=30.5 unrelieved=206
     seat estimate=29.4 target=32.8 unrelieved=186
-    legs estimate=11.2 target=25.5 unrelieved=216
+    legs estimate=11.2 target=25.5 unrelieved=246
 
 ## The mattress
 There are four regions, `head`, `back`, `seat` and `legs`. Each region's cells alternate between two
