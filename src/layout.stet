@@ -1,7 +1,5 @@
 // The shape of the mattress and its units, which the simulation and the controller both use.
 
-import arrays
-
 // Pressure above the room's, in thousandths of a mmHg.
 pub type Pressure = Int where 0 <= it <= 200_000
 
@@ -59,6 +57,22 @@ pub fn Group.is_next_to(self, other: Group) -> Bool {
 }
 
 // A value for each group, in the order above.
-pub fn for_each_group<T: Copy>(value: fn(Group) -> T) -> [T; group_count] {
-  arrays.map(Group.all, value)
+pub fn for_each_group<T>(value: fn(Group) -> T) -> [T; group_count] {
+  [
+    value(:head_a),
+    value(:head_b),
+    value(:back_a),
+    value(:back_b),
+    value(:seat_a),
+    value(:seat_b),
+    value(:legs_a),
+    value(:legs_b),
+  ]
 }
+
+pub fn for_each_region<T>(value: fn(Region) -> T) -> [T; region_count] {
+  [value(:head), value(:back), value(:seat), value(:legs)]
+}
+
+expect for_each_group(group => group) == Group.all
+expect for_each_region(region => region) == Region.all

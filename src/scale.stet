@@ -1,9 +1,8 @@
 // Estimates each region's load from the time that a flat group takes to fill. A load squeezes the
 // cells, so the heavier it is, the sooner they reach a given pressure.
 
-import arrays
 import ./hardware { Readings, doubling_load, pump_rate }
-import ./layout { Group, Load, Pressure, Region, mmhg, region_count }
+import ./layout { Group, Load, Pressure, Region, for_each_region, mmhg, region_count }
 
 // A fill is timed up to this pressure, which is low so that a small leak hardly slows it.
 const mark = 10 * mmhg
@@ -40,7 +39,7 @@ pub fn Scale.follow_movement(edit self, before: Readings, after: Readings) {
       or has_followed(was, now, before.pressure(b), after.pressure(b))
   }
 
-  @loads = arrays.map(Region.all, region => @estimate_after_movement(region, before, after))
+  @loads = for_each_region(region => @estimate_after_movement(region, before, after))
   @fill = none
 }
 
