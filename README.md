@@ -75,8 +75,9 @@ These hold for the simulation in src/bench.stet, after any series of actions:
   ends it, and only on a flat mattress.
 - In a power cut with no emergency, a group with no puncture keeps exactly the air that it had.
 - Nursing mode gives way to alternation within 20 minutes, and nothing done during it adds time.
-- A group's time without relief goes up every second, unless the mattress is empty, or the group is
-  soft and its partner can carry the load. A region's time is at least that of either group.
+- A region's time without relief is never less than the time since either of its groups last had a
+  full minute's rest. A group rests while the mattress is empty, or while it's at 5 mmHg or less and
+  its partner can carry the real load.
 - A group that keeps asking for the pump gets it within 160 seconds, whatever the others ask for.
 - A leak test runs only on an empty mattress that has power.
 

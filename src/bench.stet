@@ -3,6 +3,7 @@
 import ./controller { Command, Controller, Refusal }
 import ./dummy { Degrees, Dummy, Kilograms }
 import ./hardware { Readings, Valves }
+import ./history { History, Second }
 import ./layout { Group, Load, Pressure, Region, Side, for_each_group }
 import ./mattress { Hole, Mattress, TooManyHoles }
 import ./scale
@@ -13,6 +14,7 @@ pub type Bench {
   pub readonly controller: Controller = Controller.new(),
   pub readonly has_power: Bool = true,
   pub readonly seconds: Size = 0,  // since the simulation began
+  history: ProofOnly<History> = proof_only(History {}),
 }
   // The controller never takes a region's load to be more than 4 kg lighter than it is.
   claim every region: Region {
@@ -28,6 +30,16 @@ pub type Bench {
   }
   // A leak test runs only on an empty mattress that has power.
   claim if @controller.mode is :testing(_) { @dummy.weight == 0 and @has_power }
+  // A region's time without relief is never less than the time since either of its groups last had
+  // the weight off it for a full minute.
+  claim every group: Group {
+    @controller.relief.region_seconds(group.region) >= @seconds - @history.of(group).relieved_at
+  }
+  // That's because each group's own counts err on the safe side.
+  claim every group: Group {
+    @controller.relief.group_seconds(group) >= @seconds - @history.of(group).relieved_at
+      and @controller.relief.rest_seconds(group) <= @seconds - @history.of(group).rest_began
+  }
 
 // What the workshop does to the mattress.
 pub type Action =
@@ -80,7 +92,7 @@ spec fn Bench.is_flat(self) -> Bool {
 fn Bench.move_dummy(edit self, dummy: Dummy) {
   if dummy == @dummy { return }
   before = @readings()
-  after = @readings_under(dummy)
+  after = read_sensors(@mattress, dummy, @has_power)
   spec earlier = @controller.scale
   @controller.notice_movement(before, after)
   prove every group: Group {
@@ -139,13 +151,18 @@ pub fn Bench.load_on(self, group: Group) -> Load {
   if total == 0 { load / 2 } else { load * @pressure(group) / total }
 }
 
-fn Bench.readings(self) -> Readings { @readings_under(@dummy) }
+fn Bench.readings(self) -> Readings { read_sensors(@mattress, @dummy, @has_power) }
 
-fn Bench.readings_under(self, dummy: Dummy) -> Readings {
+// This takes the parts, since the bench's claims don't hold partway through a change.
+fn read_sensors(cells: Mattress, dummy: Dummy, has_power: Bool) -> Readings {
+  claim every group: Group {
+    result.pressure(group) == cells.pressure(group, dummy.load(group.region))
+  }
+
   Readings {
-    pressures: for_each_group(group => @mattress.pressure(group, dummy.load(group.region))),
+    pressures: for_each_group(group => cells.pressure(group, dummy.load(group.region))),
     is_occupied: dummy.is_present(),
-    has_power: @has_power,
+    has_power,
   }
 }
 
@@ -153,7 +170,9 @@ fn Bench.readings_under(self, dummy: Dummy) -> Readings {
 pub fn Bench.valves(self) -> Valves {
   // Whatever the controller believes, a vented group's neighbors can carry the real dummy.
   claim every group: Group, neighbor: Group {
-    if result.is_venting(group) and group.is_next_to(neighbor) { @can_carry(neighbor) }
+    if result.is_venting(group) and group.is_next_to(neighbor) {
+      @can_carry(neighbor) and not result.is_venting(neighbor)
+    }
   }
 
   claim result.is_dumping == @is_in_emergency()
@@ -211,12 +230,35 @@ fn Bench.run_second(edit self) {
   before = @readings()
   valves = @valves()
   @mattress.run_second(valves, @dummy)
-  prove if valves.pumped is some(group) and before.pressure(group) == 0 {
-    @pressure(group) == 1000 + @dummy.load(group.region) / 200
+  prove every group: Group {
+    if not valves.is_dumping
+        and not valves.is_venting(group)
+        and not @mattress.is_punctured(group) {
+      @mattress.air_in(group) >= (old @mattress).air_in(group)
+    }
   }
 
-  @controller.finish_second(valves, before, @readings())
+  after = read_sensors(@mattress, @dummy, @has_power)
+  prove if valves.pumped is some(group) and before.pressure(group) == 0 {
+    after.pressure(group) == 1000 + @dummy.load(group.region) / 200
+  }
+
+  @controller.finish_second(valves, before, after)
+  prove every region: Region {
+    is_close(@controller.scale.assumed_load(region), @dummy.load(region))
+  }
+
+  prove every group: Group {
+    @controller.relief.rest_seconds(group) == 0
+      or @dummy.weight == 0
+      or (after.pressure(group) <= 5000
+        and after.pressure(group.partner())
+          >= mattress.carrying_pressure(@dummy.load(group.region)))
+  }
+
   @seconds += 1
+  spec second = Second { ended_at: @seconds, dummy: @dummy, after: @mattress }
+  @history = proof_only(@history.after(second))
 }
 
 spec fn Bench.was_let_down(self, earlier: Bench, group: Group) -> Bool {

@@ -110,6 +110,41 @@ test "a flat mattress is no relief, and an empty one is" {
   expect bench.longest_unrelieved() == 0
 }
 
+test "no action wipes the time without relief" {
+  var bench = Bench.new()
+  bench.act(:weight(70))
+  bench.run(500)
+  for action in [
+    Action.power(false),
+    :power(true),
+    :press(:cpr),
+    :press(:reset),
+    :press(:nurse),
+    :press(:start),
+    :puncture(:seat_a, 1),
+    :patch(:seat_a),
+    :backrest(30),
+    :weight(0),
+    :press(:test),
+    :weight(70),
+  ] {
+    bench.act(action)
+    expect Region.all.all(region => bench.controller.relief.region_seconds(region) == 500)
+  }
+}
+
+test "time off the mattress is no relief until it has lasted a whole minute" {
+  var bench = Bench.new()
+  for (weight, seconds) in [(70, 100), (0, 59), (70, 1), (0, 59)] {
+    bench.act(:weight(weight))
+    bench.run(seconds)
+  }
+
+  expect bench.longest_unrelieved() == 219
+  bench.run(1)
+  expect bench.longest_unrelieved() == 0
+}
+
 test "nursing mode makes every group extra firm, and relief resumes after it" {
   var bench = started(each(0, 70, 250))
   bench.run(each(0, 1000))

@@ -140,6 +140,13 @@ fn Controller.demand(self, group: Group, readings: Readings) -> Demand {
 
 // Takes note of a second that has passed with these valves.
 pub fn Controller.finish_second(edit self, valves: Valves, before: Readings, after: Readings) {
+  // A second counts toward a rest only on an empty mattress, or beside a firm partner.
+  claim every group: Group {
+    @relief.rest_seconds(group) == 0
+      or not after.is_occupied
+      or (after.pressure(group) <= 5000 and @is_firm(group.partner(), after))
+  }
+
   @scale.observe(valves.pumped, before, after)
   @relief.record_second(for_each_group(group => @is_resting(group, after)))
   @pump.record(valves.pumped)

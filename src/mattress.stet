@@ -45,6 +45,10 @@ pub fn Mattress.pressure(self, group: Group, load: Load) -> Pressure {
 }
 
 pub fn Mattress.run_second(edit self, valves: Valves, dummy: Dummy) {
+  claim every group: Group {
+    @air_in(group) == (old self).air_after_second(group, valves, dummy.load(group.region))
+  }
+
   @air = for_each_group(group => @air_after_second(group, valves, dummy.load(group.region)))
 }
 

@@ -29,16 +29,34 @@ pub type Relief { skin: [Skin; group_count] = [Skin {}; group_count] }
 pub fn Relief.new() -> Relief { Relief {} }
 
 pub fn Relief.record_second(edit self, is_resting: [Bool; group_count]) {
+  // Only a full minute's rest stops the count.
+  claim every group: Group {
+    spec rested = if is_resting[Int(group)] {
+      min((old self).rest_seconds(group) + 1, 60)
+    } else {
+      0
+    }
+
+    @rest_seconds(group) == rested
+      and @group_seconds(group)
+        == (if rested == 60 { 0 } else { (old self).group_seconds(group) + 1 })
+  }
+
   @skin = for_each_group(group => @skin[Int(group)].after_second(is_resting[Int(group)]))
 }
 
 pub fn Relief.group_seconds(self, group: Group) -> Size { @skin[Int(group)].unrelieved_seconds }
+
+// How much of a minute the group's present rest has lasted.
+pub spec fn Relief.rest_seconds(self, group: Group) -> Int { @skin[Int(group)].rest_seconds }
 
 // A region has gone without relief for as long as any part of it has.
 pub fn Relief.region_seconds(self, region: Region) -> Size {
   claim every group: Group {
     if group.region == region { result >= @group_seconds(group) }
   }
+
+  claim result == @group_seconds(region.group(:a)) or result == @group_seconds(region.group(:b))
 
   max(@group_seconds(region.group(:a)), @group_seconds(region.group(:b)))
 }

@@ -1,0 +1,42 @@
+// What really happened to each group, as someone who watched the bench would have noted it. The
+// bench's claims hold the controller to this account, which the controller can neither read nor
+// reset. Only proofs use it, so it takes no time or memory.
+
+import ./dummy { Dummy }
+import ./layout { Group, for_each_group, group_count }
+import ./mattress { Mattress }
+
+pub data History { groups: [GroupHistory; group_count] = [GroupHistory {}; group_count] }
+
+// The times are by the bench's clock. A new mattress has been empty for a minute.
+pub data GroupHistory {
+  rest_began: Int = -60,  // when the weight was last on the group
+  relieved_at: Int = 0,   // when the weight had last been off it for a full minute
+}
+
+pub spec fn History.of(self, group: Group) -> GroupHistory { @groups[Int(group)] }
+
+// What was seen in one second.
+pub data Second { ended_at: Size, dummy: Dummy, after: Mattress }
+
+pub spec fn History.after(self, second: Second) -> History {
+  History { groups: for_each_group(group => @of(group).after(second, group)) }
+}
+
+// The figures here come from NOTES.md, so that a slip in the controller's constants can't move
+// them.
+spec fn GroupHistory.after(self, second: Second, group: Group) -> GroupHistory {
+  now = second.ended_at
+  is_resting = second.is_weight_off(group)
+  GroupHistory {
+    rest_began: if is_resting { @rest_began } else { now },
+    relieved_at: if is_resting and now - @rest_began >= 60 { now } else { @relieved_at },
+  }
+}
+
+spec fn Second.is_weight_off(self, group: Group) -> Bool {
+  load = @dummy.load(group.region)
+  is_soft = @after.pressure(group, load) <= 5000
+  can_partner_carry = @after.pressure(group.partner(), load) >= mattress.carrying_pressure(load)
+  @dummy.weight == 0 or (is_soft and can_partner_carry)
+}
