@@ -70,6 +70,9 @@ shares the one mattress. There's no sign-in, and nothing is saved, so a restart 
 These hold for the simulation in src/bench.stet, after any series of actions:
 - Apart from a puncture or an emergency, a group loses air only in a second that begins with each of
   its neighbors able to carry its own region's real load, and those neighbors aren't let down with it.
+- While the mattress alternates and has power, a group is vented in each second of its five minutes
+  in which its neighbors are firm for their estimated loads, and at no other time. No action moves
+  those five minutes.
 - The controller never takes a region's load to be more than 4 kg lighter than it is.
 - CPR is always obeyed, and empties the mattress within 14 seconds, with or without power. Only RESET
   ends it, and only on a flat mattress.

@@ -1,6 +1,6 @@
 // The workshop's bench: a mattress, its controller and a dummy, which move on a second at a time.
 
-import ./controller { Command, Controller, Refusal }
+import ./controller { Command, Controller, Mode, Refusal }
 import ./dummy { Degrees, Dummy, Kilograms }
 import ./hardware { Readings, Valves }
 import ./history { History, Second }
@@ -28,6 +28,8 @@ pub type Bench {
   claim if @controller.scale.fill is some(fill) {
     fill.first_rise >= 1000 + @dummy.load(fill.group.region) / 200
   }
+  // The cycle keeps to the bench's clock, so no action can restart it or hold it up.
+  claim @controller.cycle_second == @seconds % 600
   // A leak test runs only on an empty mattress that has power.
   claim if @controller.mode is :testing(_) { @dummy.weight == 0 and @has_power }
   // A region's time without relief is never less than the time since either of its groups last had
@@ -67,7 +69,8 @@ pub fn Bench.act(edit self, action: Action) fails Refusal | TooManyHoles {
     action is :press(:reset) and @is_flat()
   }
 
-  // Air moves only as time passes.
+  // An action takes no time, and air moves only as time passes.
+  claim @seconds == old @seconds
   claim every group: Group { @mattress.air_in(group) == (old @mattress).air_in(group) }
 
   match action {
@@ -175,12 +178,32 @@ pub fn Bench.valves(self) -> Valves {
     }
   }
 
+  // A group is vented just when its rest is due and its neighbors are firm.
+  claim every group: Group {
+    result.is_venting(group) == (@is_due_to_rest(group) and @has_firm_neighbors(group))
+  }
+
   claim result.is_dumping == @is_in_emergency()
 
   @controller.valves(@readings())
 }
 
+// The `a` groups rest in the first five minutes of every ten, and the `b` groups in the second.
+spec fn Bench.is_due_to_rest(self, group: Group) -> Bool {
+  @controller.mode is :alternating and @has_power and (group.side is :a) == (@seconds % 600 < 300)
+}
+
+spec fn Bench.has_firm_neighbors(self, group: Group) -> Bool {
+  every other: Group {
+    if group.is_next_to(other) {
+      @pressure(other) >= 15_000 + @controller.scale.assumed_load(other.region) * 2 / 5
+    }
+  }
+}
+
 pub fn Bench.run(edit self, seconds: Size) {
+  claim @seconds == old @seconds + seconds
+
   // Nursing mode counts down by the second and gives way to alternation, within 20 minutes.
   claim if (old @controller).mode is :nursing(left) { @is_nursing_for(left - seconds) }
   claim if seconds >= 20 * 60 { @controller.mode is not :nursing(_) }
@@ -197,6 +220,8 @@ pub fn Bench.run(edit self, seconds: Size) {
   }
 
   for second in 0..seconds {
+    invariant @seconds == old @seconds + second
+    invariant if (old @controller).mode is :nursing(left) { @is_nursing_for(left - second) }
     invariant if @controller.mode is :nursing(left) { left <= 20 * 60 - second }
     invariant every group: Group {
       if @is_in_emergency() { @mattress.air_in(group) <= max(111_000 - 8000 * second, 0) }
@@ -212,6 +237,9 @@ spec fn Bench.is_nursing_for(self, seconds: Int) -> Bool {
 }
 
 fn Bench.run_second(edit self) {
+  claim @seconds == old @seconds + 1
+  claim mode_follows((old @controller).mode, @controller.mode)
+
   // Apart from a puncture or an emergency, a group loses air only if its neighbors can carry the
   // load, and they aren't let down with it.
   claim every group: Group, neighbor: Group {
@@ -259,6 +287,16 @@ fn Bench.run_second(edit self) {
   @seconds += 1
   spec second = Second { ended_at: @seconds, dummy: @dummy, after: @mattress }
   @history = proof_only(@history.after(second))
+}
+
+// How a second's passing changes the mode.
+spec fn mode_follows(before: Mode, after: Mode) -> Bool {
+  match before {
+    :idle | :alternating | :emergency => after == before
+    :nursing(1) => after is :alternating
+    :nursing(left) => after is :nursing(now_left) and now_left == left - 1
+    :testing(_) => after is :testing(_) | :idle
+  }
 }
 
 spec fn Bench.was_let_down(self, earlier: Bench, group: Group) -> Bool {

@@ -99,6 +99,26 @@ test "a restless sleeper gets relief too" {
   }
 }
 
+test "both sides get their rests, however often the panel or the power is fiddled with" {
+  var bench = started(70)
+  actions: List<Action> = each(
+    [:press(:start)],
+    [:press(:nurse), :press(:start)],
+    [:power(false), :power(true)],
+    [:weight(0), :press(:test), :weight(70)],
+  )
+  seconds_between = each(1, 240)
+  bench.run(1200)
+  for second in 0..2400 {
+    if second % seconds_between == 0 {
+      for action in actions { bench.act(action) }
+    }
+
+    bench.run(1)
+    expect bench.longest_unrelieved() < 600
+  }
+}
+
 test "a flat mattress is no relief, and an empty one is" {
   var bench = Bench.new()
   bench.act(:weight(70))

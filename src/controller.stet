@@ -12,7 +12,7 @@ import ./scale { Scale }
 // Each side rests for half of a cycle.
 const cycle_seconds = 600
 
-type CycleSecond = Int where 0 <= it < cycle_seconds
+pub type CycleSecond = Int where 0 <= it < cycle_seconds
 
 const nursing_seconds = 20 * 60
 
@@ -45,7 +45,7 @@ pub type Controller {
   pub readonly findings: Findings? = none,  // from the latest leak test, if it ran to its end
   pump: Pump = Pump.new(),
   // This never stops or restarts, so that no run of commands can keep one side from its rest.
-  cycle_second: CycleSecond = 0,
+  pub readonly cycle_second: CycleSecond = 0,
 }
 
 pub fn Controller.new() -> Controller { Controller {} }
