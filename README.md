@@ -68,15 +68,17 @@ shares the one mattress. There's no sign-in, and nothing is saved, so a restart 
 
 ## What's proved
 These hold for the simulation in src/bench.stet, after any series of actions:
-- Apart from a puncture or an emergency, a group loses air only in a second that begins with each of
-  its neighbors able to carry its own region's real load, and those neighbors aren't let down with it.
+- Outside an emergency, a group loses more air than its holes let out only in a second that begins
+  with each of its neighbors able to carry its own region's real load, and those neighbors aren't
+  let down with it.
 - While the mattress alternates and has power, a group is vented in each second of its five minutes
   in which its neighbors are firm for their estimated loads, and at no other time. No action moves
   those five minutes.
 - The controller never takes a region's load to be more than 4 kg lighter than it is.
 - CPR is always obeyed, and empties the mattress within 14 seconds, with or without power. Only RESET
   ends it, and only on a flat mattress.
-- In a power cut with no emergency, a group with no puncture keeps exactly the air that it had.
+- In a power cut with no emergency, a group loses exactly what its holes let out, so one with no
+  puncture keeps the air that it had.
 - Nursing mode gives way to alternation within 20 minutes, and nothing done during it adds time.
 - A region's time without relief is never less than the time since either of its groups last had a
   full minute's rest. A group rests while the mattress is empty, or while it's at 5 mmHg or less and

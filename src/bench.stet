@@ -183,6 +183,9 @@ pub fn Bench.valves(self) -> Valves {
     result.is_venting(group) == (@is_due_to_rest(group) and @has_firm_neighbors(group))
   }
 
+  // In a power cut the pump stops. A vented group is never pumped.
+  claim if result.pumped is some(group) { @has_power and not result.is_venting(group) }
+
   claim result.is_dumping == @is_in_emergency()
 
   @controller.valves(@readings())
@@ -212,7 +215,21 @@ pub fn Bench.run(edit self, seconds: Size) {
   claim @is_in_emergency() == (old self).is_in_emergency()
   claim if @is_in_emergency() and seconds >= 14 { @is_flat() }
 
-  // Otherwise, however long a power cut lasts, each unpunctured group keeps the air that it had.
+  // That's so however those seconds are split up, since each one lets out its share.
+  claim every group: Group {
+    if @is_in_emergency() {
+      @mattress.air_in(group) <= max((old @mattress).air_in(group) - 8000 * seconds, 0)
+    }
+  }
+
+  // Otherwise, however long a power cut lasts, a group loses just what its holes let out.
+  claim every group: Group {
+    if not @has_power and not @is_in_emergency() {
+      @mattress.air_in(group) == (old @mattress).air_if_sealed(group, seconds)
+    }
+  }
+
+  // So an unpunctured group keeps the air that it had.
   claim every group: Group {
     if not @has_power and not @is_in_emergency() and not @mattress.is_punctured(group) {
       @mattress.air_in(group) == (old @mattress).air_in(group)
@@ -224,7 +241,22 @@ pub fn Bench.run(edit self, seconds: Size) {
     invariant if (old @controller).mode is :nursing(left) { @is_nursing_for(left - second) }
     invariant if @controller.mode is :nursing(left) { left <= 20 * 60 - second }
     invariant every group: Group {
-      if @is_in_emergency() { @mattress.air_in(group) <= max(111_000 - 8000 * second, 0) }
+      if @is_in_emergency() {
+        @mattress.air_in(group) <= max((old @mattress).air_in(group) - 8000 * second, 0)
+      }
+    }
+
+    invariant every group: Group { @mattress.holes_in(group) == (old @mattress).holes_in(group) }
+    invariant every group: Group {
+      if not @has_power and not @is_in_emergency() {
+        @mattress.air_in(group) == (old @mattress).air_if_sealed(group, second)
+      }
+    }
+
+    invariant every group: Group {
+      if not @has_power and not @is_in_emergency() and not @mattress.is_punctured(group) {
+        @mattress.air_in(group) == (old @mattress).air_in(group)
+      }
     }
 
     @run_second()
@@ -240,8 +272,25 @@ fn Bench.run_second(edit self) {
   claim @seconds == old @seconds + 1
   claim mode_follows((old @controller).mode, @controller.mode)
 
-  // Apart from a puncture or an emergency, a group loses air only if its neighbors can carry the
-  // load, and they aren't let down with it.
+  claim every group: Group { @mattress.holes_in(group) == (old @mattress).holes_in(group) }
+
+  // The air goes where the valves send it.
+  claim every group: Group {
+    spec air = @mattress.air_in(group)
+    spec left = (old self).air_left_by_holes(group)
+    if @is_in_emergency() {
+      air == max(left - 8000, 0)
+    } else if not @has_power {
+      air == left
+    } else if (old self).valves().is_venting(group) {
+      air <= max(left - 100, 0)
+    } else {
+      air >= left
+    }
+  }
+
+  // Outside an emergency, a group loses more than its holes let out only if its neighbors can carry
+  // the load, and they aren't let down with it.
   claim every group: Group, neighbor: Group {
     if @was_let_down(old self, group) and group.is_next_to(neighbor) {
       (old self).can_carry(neighbor) and not @was_let_down(old self, neighbor)
@@ -259,10 +308,8 @@ fn Bench.run_second(edit self) {
   valves = @valves()
   @mattress.run_second(valves, @dummy)
   prove every group: Group {
-    if not valves.is_dumping
-        and not valves.is_venting(group)
-        and not @mattress.is_punctured(group) {
-      @mattress.air_in(group) >= (old @mattress).air_in(group)
+    if not valves.is_dumping and not valves.is_venting(group) {
+      @mattress.air_in(group) >= (old self).air_left_by_holes(group)
     }
   }
 
@@ -300,7 +347,9 @@ spec fn mode_follows(before: Mode, after: Mode) -> Bool {
 }
 
 spec fn Bench.was_let_down(self, earlier: Bench, group: Group) -> Bool {
-  @mattress.air_in(group) < earlier.mattress.air_in(group)
-    and not @mattress.is_punctured(group)
-    and not @is_in_emergency()
+  @mattress.air_in(group) < earlier.air_left_by_holes(group) and not @is_in_emergency()
+}
+
+spec fn Bench.air_left_by_holes(self, group: Group) -> Int {
+  mattress.left_by_holes(@mattress.air_in(group), @mattress.holes_in(group))
 }

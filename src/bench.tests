@@ -190,6 +190,22 @@ test "a power cut holds the air at any point of the cycle, and alternation resum
   expect bench.longest_unrelieved() < 600
 }
 
+test "in a power cut, a punctured group that was being let down loses only what its hole lets out" {
+  var bench = started(70)
+  bench.run(1200)
+  while bench.mattress.air_in(:seat_a) > 20_000 and bench.seconds < 1500 { bench.run(1) }
+  expect bench.valves().is_venting(:seat_a)
+
+  bench.act(:puncture(:seat_a, 1))
+  bench.act(:power(false))
+  held = bench.mattress.air_in(:seat_a)
+  expect 10_000 < held <= 20_000  // A ten-thousandth of this rounds up to 2.
+
+  bench.run(100)
+  expect bench.valves() == Valves {}
+  expect bench.mattress.air_in(:seat_a) == held - 200
+}
+
 test "CPR empties the mattress from any mode, with or without power" {
   var bench = started(250)
   bench.act(:press(each(Command.start, Command.nurse)))

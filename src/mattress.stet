@@ -17,7 +17,7 @@ pub type Air = Int where 0 <= it <= stall_pressure + pump_rate
 pub type Hole = Int where 1 <= it <= 1000
 
 // The sizes of a group's holes add up to this.
-type Leak = Int where 0 <= it <= 1000
+pub type Leak = Int where 0 <= it <= 1000
 
 pub data TooManyHoles {}
 
@@ -32,6 +32,22 @@ pub fn Mattress.air_in(self, group: Group) -> Air { @air[Int(group)] }
 
 pub fn Mattress.is_punctured(self, group: Group) -> Bool { @leaks[Int(group)] > 0 }
 
+pub spec fn Mattress.holes_in(self, group: Group) -> Leak { @leaks[Int(group)] }
+
+// What the group would have left after this long, if only its holes let air out.
+pub spec fn Mattress.air_if_sealed(self, group: Group, seconds: Size) -> Air {
+  if seconds == 0 { return @air_in(group) }
+  left_by_holes(@air_if_sealed(group, seconds - 1), @holes_in(group))
+}
+
+// What's left of some air, once holes of this size have been open for a second.
+pub spec fn left_by_holes(air: Air, holes: Leak) -> Air {
+  claim result <= air
+  claim (result == air) == (holes == 0 or air == 0)
+
+  air * (10_000 - holes) / 10_000
+}
+
 pub fn Mattress.puncture(edit self, group: Group, hole: Hole) fails TooManyHoles {
   @leaks[Int(group)] = Leak.of(@leaks[Int(group)] + hole) else fail TooManyHoles {}
 }
@@ -45,6 +61,7 @@ pub fn Mattress.pressure(self, group: Group, load: Load) -> Pressure {
 }
 
 pub fn Mattress.run_second(edit self, valves: Valves, dummy: Dummy) {
+  claim every group: Group { @holes_in(group) == (old self).holes_in(group) }
   claim every group: Group {
     @air_in(group) == (old self).air_after_second(group, valves, dummy.load(group.region))
   }
@@ -53,6 +70,16 @@ pub fn Mattress.run_second(edit self, valves: Valves, dummy: Dummy) {
 }
 
 fn Mattress.air_after_second(self, group: Group, valves: Valves, load: Load) -> Air {
+  spec left = left_by_holes(@air_in(group), @holes_in(group))
+  spec gets_air = valves.pumped == group and @pressure(group, load) < 110_000
+  claim if valves.is_dumping {
+    result == max(left - 8000, 0)
+  } else if not valves.is_venting(group) {
+    result == left + (if gets_air { 1000 } else { 0 })
+  } else if not gets_air {
+    result <= max(left - 100, 0)
+  }
+
   is_filling = valves.pumped == group and @pressure(group, load) < stall_pressure
   air = @air_in(group) - (@air_in(group) * @leaks[Int(group)]).ceil_div(10_000)
   if valves.is_dumping { return max(air - dump_rate, 0) }
