@@ -83,11 +83,12 @@ These hold for the simulation in src/bench.stet, after any series of actions:
 - A region's time without relief is never less than the time since either of its groups last had a
   full minute's rest. A group rests while the mattress is empty, or while it's at 5 mmHg or less and
   its partner can carry the real load.
-- A group that keeps asking for the pump gets it within 160 seconds, whatever the others ask for.
+- While there's power, a group that's over 3 mmHg below its target, and isn't being vented, never
+  waits more than 160 seconds for air, whatever the other groups need.
 - A leak test runs only on an empty mattress that has power.
 
 ## What's only tested
-That the groups do ask for the pump, fill and take their rests, so that a sleeper gets relief and
+That the targets are right, and that the groups reach them in time to take their rests, so that a sleeper gets relief and
 doesn't sink. That estimates aren't too high. That the leak test names the right groups, for every
 set of pinholes or gashes and after random use. The parsing, the replies, the real-time clock, and
 clients that act at once.

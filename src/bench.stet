@@ -42,6 +42,12 @@ pub type Bench {
     @controller.relief.group_seconds(group) >= @seconds - @history.of(group).relieved_at
       and @controller.relief.rest_seconds(group) <= @seconds - @history.of(group).rest_began
   }
+  // A group that needs air never waits more than 160 seconds for it.
+  claim every group: Group { @seconds - @history.of(group).wait_began <= 160 }
+  // That's because its turn comes nearer with every second that it waits.
+  claim every group: Group {
+    @seconds - @history.of(group).wait_began + @controller.pump.longest_wait(group) <= 160
+  }
 
 // What the workshop does to the mattress.
 pub type Action =
@@ -179,16 +185,28 @@ pub fn Bench.valves(self) -> Valves {
   }
 
   // A group is vented just when its rest is due and its neighbors are firm.
-  claim every group: Group {
-    result.is_venting(group) == (@is_due_to_rest(group) and @has_firm_neighbors(group))
-  }
+  claim every group: Group { result.is_venting(group) == @should_rest(group) }
 
   // In a power cut the pump stops. A vented group is never pumped.
   claim if result.pumped is some(group) { @has_power and not result.is_venting(group) }
 
+  claim every group: Group {
+    if @needs_air(group) { @controller.pump.is_fair_to(group, result.pumped) }
+  }
+
   claim result.is_dumping == @is_in_emergency()
 
   @controller.valves(@readings())
+}
+
+// The group is over 3 mmHg below its target, and there's no reason not to fill it.
+spec fn Bench.needs_air(self, group: Group) -> Bool {
+  target = @controller.target(group.region) else return false
+  @pressure(group) < target - 3000 and @has_power and not @should_rest(group)
+}
+
+spec fn Bench.should_rest(self, group: Group) -> Bool {
+  @is_due_to_rest(group) and @has_firm_neighbors(group)
 }
 
 // The `a` groups rest in the first five minutes of every ten, and the `b` groups in the second.
@@ -304,6 +322,7 @@ fn Bench.run_second(edit self) {
       or (@pressure(group) <= 5000 and @can_carry(group.partner()))
   }
 
+  spec needed_air = for_each_group(group => @needs_air(group))
   before = @readings()
   valves = @valves()
   @mattress.run_second(valves, @dummy)
@@ -332,7 +351,20 @@ fn Bench.run_second(edit self) {
   }
 
   @seconds += 1
-  spec second = Second { ended_at: @seconds, dummy: @dummy, after: @mattress }
+  spec second = Second {
+    ended_at: @seconds,
+    dummy: @dummy,
+    before: old @mattress,
+    after: @mattress,
+    needed_air,
+  }
+
+  prove every group: Group {
+    if second.was_kept_waiting(group) {
+      @controller.pump.longest_wait(group) < (old @controller).pump.longest_wait(group)
+    }
+  }
+
   @history = proof_only(@history.after(second))
 }
 

@@ -240,6 +240,29 @@ test "a gash stops its neighbors from resting, and the rest of the mattress carr
   expect bench.longest_unrelieved() < 600
 }
 
+test "seven gashes don't keep the pump from the eighth group, whatever is done meanwhile" {
+  actions: List<Action> = each(
+    [],
+    [:weight(0), :weight(70)],
+    [:backrest(70), :backrest(0)],
+    [:power(false), :power(true)],
+    [:press(:start)],
+    [:press(:nurse), :press(:start)],
+    [:patch(:head_a), :puncture(:head_a, 1000)],
+  )
+  var bench = started(70)
+  for group in Group.all {
+    if group is not :legs_b { bench.act(:puncture(group, 1000)) }
+  }
+
+  for _ in 0..160 {
+    for action in actions { bench.act(action) }
+    bench.run(1)
+  }
+
+  expect bench.mattress.air_in(:legs_b) == 20 * mmhg
+}
+
 test "a resting group is filled again when its partner bursts" {
   var bench = started(100)
   bench.run(1450)

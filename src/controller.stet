@@ -43,7 +43,7 @@ pub type Controller {
   pub readonly scale: Scale = Scale.new(),
   pub readonly relief: Relief = Relief.new(),
   pub readonly findings: Findings? = none,  // from the latest leak test, if it ran to its end
-  pump: Pump = Pump.new(),
+  pub readonly pump: Pump = Pump.new(),
   // This never stops or restarts, so that no run of commands can keep one side from its rest.
   pub readonly cycle_second: CycleSecond = 0,
 }
@@ -100,13 +100,29 @@ pub fn Controller.valves(self, readings: Readings) -> Valves {
     }
   }
 
+  claim every group: Group {
+    if @is_low(group, readings) and readings.has_power and not result.is_venting(group) {
+      @pump.is_fair_to(group, result.pumped)
+    }
+  }
+
   if @mode is :emergency { return Valves { is_dumping: true } }
   if not readings.has_power { return Valves {} }
 
   vents = for_each_group(group => @may_rest(group, readings))
   demands =
     for_each_group(group => if vents[Int(group)] { :full } else { @demand(group, readings) })
+  prove every group: Group {
+    if demands[Int(group)] is :low { @pump.is_fair_to(group, @pump.choose(demands)) }
+  } by {
+    pump.no_group_starves(@pump, demands, group)
+  }
+
   Valves { pumped: @pump.choose(demands), vents }
+}
+
+spec fn Controller.is_low(self, group: Group, readings: Readings) -> Bool {
+  @target(group.region) is some(target) and readings.pressure(group) < target - 3000
 }
 
 // This is asked every second, so a resting group is filled again as soon as a neighbor goes soft.
@@ -140,6 +156,8 @@ fn Controller.demand(self, group: Group, readings: Readings) -> Demand {
 
 // Takes note of a second that has passed with these valves.
 pub fn Controller.finish_second(edit self, valves: Valves, before: Readings, after: Readings) {
+  claim @pump == pump.after(old @pump, valves.pumped)
+
   // A second counts toward a rest only on an empty mattress, or beside a firm partner.
   claim every group: Group {
     @relief.rest_seconds(group) == 0

@@ -12,12 +12,19 @@ pub data History { groups: [GroupHistory; group_count] = [GroupHistory {}; group
 pub data GroupHistory {
   rest_began: Int = -60,  // when the weight was last on the group
   relieved_at: Int = 0,   // when the weight had last been off it for a full minute
+  wait_began: Int = 0,    // when the group last got air from the pump, or needed none
 }
 
 pub spec fn History.of(self, group: Group) -> GroupHistory { @groups[Int(group)] }
 
 // What was seen in one second.
-pub data Second { ended_at: Size, dummy: Dummy, after: Mattress }
+pub data Second {
+  ended_at: Size,
+  dummy: Dummy,
+  before: Mattress,
+  after: Mattress,
+  needed_air: [Bool; group_count],
+}
 
 pub spec fn History.after(self, second: Second) -> History {
   History { groups: for_each_group(group => @of(group).after(second, group)) }
@@ -31,6 +38,7 @@ spec fn GroupHistory.after(self, second: Second, group: Group) -> GroupHistory {
   GroupHistory {
     rest_began: if is_resting { @rest_began } else { now },
     relieved_at: if is_resting and now - @rest_began >= 60 { now } else { @relieved_at },
+    wait_began: if second.was_kept_waiting(group) { @wait_began } else { now },
   }
 }
 
@@ -39,4 +47,11 @@ spec fn Second.is_weight_off(self, group: Group) -> Bool {
   is_soft = @after.pressure(group, load) <= 5000
   can_partner_carry = @after.pressure(group.partner(), load) >= mattress.carrying_pressure(load)
   @dummy.weight == 0 or (is_soft and can_partner_carry)
+}
+
+// This goes by the air that arrived, and not by what the pump was told to do.
+pub spec fn Second.was_kept_waiting(self, group: Group) -> Bool {
+  @needed_air[Int(group)]
+    and @after.air_in(group)
+      <= mattress.left_by_holes(@before.air_in(group), @before.holes_in(group))
 }

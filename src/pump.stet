@@ -59,20 +59,26 @@ fn Pump.turns_before(self, group: Group) -> Int {
 }
 
 // The longest that a low group can still have to wait, in seconds.
-spec fn Pump.longest_wait(self, group: Group) -> Int {
+pub spec fn Pump.longest_wait(self, group: Group) -> Int {
+  claim 0 <= result <= 160
+
   @turn_seconds_left + @turns_before(group) * max_turn_seconds
 }
 
-spec fn after(pump: Pump, pumped: Group?) -> Pump {
+pub spec fn after(pump: Pump, pumped: Group?) -> Pump {
   var next = pump
   next.record(pumped)
   next
 }
 
+// Whether this choice fills the group, or else brings its turn nearer.
+pub spec fn Pump.is_fair_to(self, group: Group, pumped: Group?) -> Bool {
+  opaque
+  pumped == group or after(self, pumped).longest_wait(group) < @longest_wait(group)
+}
+
 // Whatever the others ask for, a group that stays low waits no more than 160 seconds.
 pub proof fn no_group_starves(pump: Pump, demands: Demands, group: Group) {
   require demands[Int(group)] is :low
-  claim 0 <= pump.longest_wait(group) <= 160
-  claim pump.choose(demands) == group
-    or after(pump, pump.choose(demands)).longest_wait(group) < pump.longest_wait(group)
+  claim pump.is_fair_to(group, pump.choose(demands))
 }
