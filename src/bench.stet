@@ -5,6 +5,7 @@ import ./dummy { Degrees, Dummy, Kilograms }
 import ./hardware { Readings, Valves }
 import ./history { History, Second }
 import ./layout { Group, Load, Pressure, Region, Side, for_each_group }
+import ./leak_test
 import ./mattress { Hole, Mattress, TooManyHoles }
 import ./scale
 
@@ -48,6 +49,19 @@ pub type Bench {
   claim every group: Group {
     @seconds - @history.of(group).wait_began + @controller.pump.longest_wait(group) <= 160
   }
+  // A leak test blames every group that had a hole all the time that it was isolated.
+  claim every group: Group {
+    if @controller.findings is some(findings) and not @history.of(group).was_whole_in_hold {
+      findings[Int(group)].is_leaking()
+    }
+  }
+  // That's because a test starts with no findings, and such a group drains in every second.
+  claim if @controller.mode is :testing(_) { @controller.findings is none }
+  claim every group: Group {
+    if @controller.mode is :testing(stage) and not @history.of(group).was_whole_in_hold {
+      stage.is_draining(group, @mattress.air_in(group))
+    }
+  }
 
 // What the workshop does to the mattress.
 pub type Action =
@@ -65,6 +79,9 @@ pub fn Bench.act(edit self, action: Action) fails Refusal | TooManyHoles {
   claim if (old @controller).mode is :nursing(before) and @controller.mode is :nursing(after) {
     after == before
   }
+
+  // Nor does anything put off the end of a leak test.
+  claim if (old self).is_testing() and @is_testing() { @controller.mode == (old @controller).mode }
 
   // CPR is always obeyed, and nothing else opens the emergency valve.
   claim if action is :press(:cpr) { succeeds and @is_in_emergency() }
@@ -88,11 +105,20 @@ pub fn Bench.act(edit self, action: Action) fails Refusal | TooManyHoles {
     }
     :puncture(group, hole) => @mattress.puncture(group, hole)
     :patch(group) => @mattress.patch(group)
-    :press(command) => @controller.obey(command, @readings())
+    :press(command) => {
+      @controller.obey(command, @readings())
+      @history = proof_only(if command is :test { @history.with_new_test() } else { @history })
+    }
   }
 }
 
 spec fn Bench.is_in_emergency(self) -> Bool { @controller.mode is :emergency }
+
+spec fn Bench.is_testing(self) -> Bool { @controller.mode is :testing(_) }
+
+spec fn Bench.has_finished_test(self) -> Bool {
+  @controller.mode is :idle and @controller.findings is not none
+}
 
 spec fn Bench.is_flat(self) -> Bool {
   every group: Group { @mattress.air_in(group) == 0 }
@@ -194,6 +220,9 @@ pub fn Bench.valves(self) -> Valves {
     if @needs_air(group) { @controller.pump.is_fair_to(group, result.pumped) }
   }
 
+  // A leak test isolates every group.
+  claim if @controller.mode is :testing(:holding(_, _)) { result.pumped is none }
+
   claim result.is_dumping == @is_in_emergency()
 
   @controller.valves(@readings())
@@ -229,6 +258,13 @@ pub fn Bench.run(edit self, seconds: Size) {
   claim if (old @controller).mode is :nursing(left) { @is_nursing_for(left - seconds) }
   claim if seconds >= 20 * 60 { @controller.mode is not :nursing(_) }
 
+  // A leak test that's left alone has its findings within 20 minutes.
+  claim if (old @controller).mode is :testing(stage) {
+    @ends_test_within(stage.longest_left() - seconds)
+  }
+
+  claim if (old self).is_testing() and seconds >= 20 * 60 { @has_finished_test() }
+
   // Time neither starts nor ends an emergency, and 14 seconds of one empty the mattress.
   claim @is_in_emergency() == (old self).is_in_emergency()
   claim if @is_in_emergency() and seconds >= 14 { @is_flat() }
@@ -258,6 +294,10 @@ pub fn Bench.run(edit self, seconds: Size) {
     invariant @seconds == old @seconds + second
     invariant if (old @controller).mode is :nursing(left) { @is_nursing_for(left - second) }
     invariant if @controller.mode is :nursing(left) { left <= 20 * 60 - second }
+    invariant if (old @controller).mode is :testing(stage) {
+      @ends_test_within(stage.longest_left() - second)
+    }
+
     invariant every group: Group {
       if @is_in_emergency() {
         @mattress.air_in(group) <= max((old @mattress).air_in(group) - 8000 * second, 0)
@@ -281,6 +321,10 @@ pub fn Bench.run(edit self, seconds: Size) {
   }
 }
 
+spec fn Bench.ends_test_within(self, seconds: Int) -> Bool {
+  @has_finished_test() or (@controller.mode is :testing(stage) and stage.longest_left() <= seconds)
+}
+
 spec fn Bench.is_nursing_for(self, seconds: Int) -> Bool {
   if seconds <= 0 { return @controller.mode is :alternating }
   @controller.mode is :nursing(left) and left == seconds
@@ -289,6 +333,8 @@ spec fn Bench.is_nursing_for(self, seconds: Int) -> Bool {
 fn Bench.run_second(edit self) {
   claim @seconds == old @seconds + 1
   claim mode_follows((old @controller).mode, @controller.mode)
+  claim if (old self).is_testing() { @is_testing() or @has_finished_test() }
+  claim if not (old self).is_testing() { @controller.findings == (old @controller).findings }
 
   claim every group: Group { @mattress.holes_in(group) == (old @mattress).holes_in(group) }
 
@@ -353,6 +399,7 @@ fn Bench.run_second(edit self) {
   @seconds += 1
   spec second = Second {
     ended_at: @seconds,
+    mode: (old @controller).mode,
     dummy: @dummy,
     before: old @mattress,
     after: @mattress,
@@ -366,6 +413,28 @@ fn Bench.run_second(edit self) {
   }
 
   @history = proof_only(@history.after(second))
+  prove every group: Group {
+    if second.mode is :testing(_) { after.pressure(group) == @mattress.air_in(group) }
+  }
+
+  prove every group: Group {
+    if second.mode is :testing(:holding(_, _)) {
+      @mattress.air_in(group) == (old self).air_left_by_holes(group)
+    }
+  }
+
+  prove every group: Group {
+    if second.mode is :testing(stage) and not @history.of(group).was_whole_in_hold {
+      match stage.after_second(after) {
+        :running(next) => next.is_draining(group, @mattress.air_in(group))
+        :finished(findings) => findings[Int(group)].is_leaking()
+      }
+    }
+  } by {
+    if second.mode is :testing(stage) and not @history.of(group).was_whole_in_hold {
+      leak_test.hole_is_found(stage, after, group, (old @mattress).air_in(group))
+    }
+  }
 }
 
 // How a second's passing changes the mode.
@@ -374,7 +443,9 @@ spec fn mode_follows(before: Mode, after: Mode) -> Bool {
     :idle | :alternating | :emergency => after == before
     :nursing(1) => after is :alternating
     :nursing(left) => after is :nursing(now_left) and now_left == left - 1
-    :testing(_) => after is :testing(_) | :idle
+    :testing(stage) => {
+      after is :idle or (after is :testing(next) and next.longest_left() < stage.longest_left())
+    }
   }
 }
 

@@ -319,6 +319,16 @@ test "after any use, the leak test finds exactly the punctured groups" (
   expect bench.find_leaks() == Group.all.filter(group => bench.mattress.is_punctured(group))
 }
 
+test "a pinhole that's made just as the groups are isolated is found" {
+  var bench = Bench.new()
+  bench.act(:press(:test))
+  while bench.controller.mode is :testing(:filling(_)) { bench.run(1) }
+  bench.act(:puncture(:back_a, 1))
+  bench.run(300)
+  findings = bench.controller.findings else panic("the leak test didn't finish")
+  expect Group.all.filter(group => findings[Int(group)].is_leaking()) == [:back_a]
+}
+
 test "a leak test that's interrupted has no result, not even the one before" {
   var bench = Bench.new()
   expect bench.find_leaks().is_empty()

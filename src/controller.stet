@@ -157,6 +157,14 @@ fn Controller.demand(self, group: Group, readings: Readings) -> Demand {
 // Takes note of a second that has passed with these valves.
 pub fn Controller.finish_second(edit self, valves: Valves, before: Readings, after: Readings) {
   claim @pump == pump.after(old @pump, valves.pumped)
+  claim if old @mode is :testing(stage) {
+    match stage.after_second(after) {
+      :running(next) => @mode == :testing(next) and @findings == old @findings
+      :finished(findings) => @mode is :idle and @findings == findings
+    }
+  } else {
+    @mode is not :testing(_) and @findings == old @findings
+  }
 
   // A second counts toward a rest only on an empty mattress, or beside a firm partner.
   claim every group: Group {

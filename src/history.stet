@@ -2,6 +2,7 @@
 // bench's claims hold the controller to this account, which the controller can neither read nor
 // reset. Only proofs use it, so it takes no time or memory.
 
+import ./controller { Mode }
 import ./dummy { Dummy }
 import ./layout { Group, for_each_group, group_count }
 import ./mattress { Mattress }
@@ -10,16 +11,24 @@ pub data History { groups: [GroupHistory; group_count] = [GroupHistory {}; group
 
 // The times are by the bench's clock. A new mattress has been empty for a minute.
 pub data GroupHistory {
-  rest_began: Int = -60,  // when the weight was last on the group
-  relieved_at: Int = 0,   // when the weight had last been off it for a full minute
-  wait_began: Int = 0,    // when the group last got air from the pump, or needed none
+  rest_began: Int = -60,            // when the weight was last on the group
+  relieved_at: Int = 0,             // when the weight had last been off it for a full minute
+  wait_began: Int = 0,              // when the group last got air from the pump, or needed none
+  was_whole_in_hold: Bool = false,  // It had no hole in some second of the latest test's isolation.
 }
 
 pub spec fn History.of(self, group: Group) -> GroupHistory { @groups[Int(group)] }
 
+pub spec fn History.with_new_test(self) -> History {
+  History {
+    groups: for_each_group(group => GroupHistory { ..@of(group), was_whole_in_hold: false }),
+  }
+}
+
 // What was seen in one second.
 pub data Second {
   ended_at: Size,
+  mode: Mode,
   dummy: Dummy,
   before: Mattress,
   after: Mattress,
@@ -34,11 +43,14 @@ pub spec fn History.after(self, second: Second) -> History {
 // them.
 spec fn GroupHistory.after(self, second: Second, group: Group) -> GroupHistory {
   now = second.ended_at
+  has_hole = second.before.is_punctured(group)
   is_resting = second.is_weight_off(group)
   GroupHistory {
     rest_began: if is_resting { @rest_began } else { now },
     relieved_at: if is_resting and now - @rest_began >= 60 { now } else { @relieved_at },
     wait_began: if second.was_kept_waiting(group) { @wait_began } else { now },
+    was_whole_in_hold: @was_whole_in_hold
+      or (second.mode is :testing(:holding(_, _)) and not has_hole),
   }
 }
 

@@ -51,6 +51,31 @@ fn compare(group: Group, start: Readings, end: Readings) -> Finding {
 // A group leaks if it wouldn't fill, or if it lost over 1% of its pressure.
 pub fn Finding.is_leaking(self) -> Bool { @before < 50 * mmhg or @after * 100 < @before * 99 }
 
+// The most seconds that the test can still take.
+pub spec fn Stage.longest_left(self) -> Int {
+  match self {
+    :filling(seconds_left) => seconds_left + hold_seconds
+    :holding(seconds_left, _) => seconds_left
+  }
+}
+
+// While a group is above 40 mmHg, the smallest hole lets out over 0.004 mmHg a second.
+pub spec fn Stage.is_draining(self, group: Group, pressure: Int) -> Bool {
+  :holding(seconds_left, start) = self else return true
+  start.pressure(group) <= 111 * mmhg
+    and pressure <= max(start.pressure(group) - 4 * (hold_seconds - seconds_left), 40 * mmhg)
+}
+
+// A group that goes on draining is reported. `before` is its pressure a second before `readings`.
+pub proof fn hole_is_found(stage: Stage, readings: Readings, group: Group, before: Int) {
+  require stage.is_draining(group, before) and readings.pressure(group) <= 111 * mmhg
+  require stage is :filling(_) or readings.pressure(group) <= max(before - 4, 40 * mmhg)
+  claim match stage.after_second(readings) {
+    :running(next) => next.is_draining(group, readings.pressure(group))
+    :finished(findings) => findings[Int(group)].is_leaking()
+  }
+}
+
 expect not Finding { before: 60_000, after: 59_400 }.is_leaking()
 expect Finding { before: 60_000, after: 59_399 }.is_leaking()
 expect Finding { before: 0, after: 0 }.is_leaking()
