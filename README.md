@@ -86,10 +86,10 @@ These hold for the simulation in src/bench.stet, after any series of actions:
 - While there's power, a group that's over 3 mmHg below its target, and isn't being vented, never
   waits more than 160 seconds for air, whatever the other groups need.
 - A leak test runs only on an empty mattress that has power. Unless it's abandoned, it has its
-  findings within 20 minutes. It blames every group that had a hole all the time that it was isolated.
+  findings within 20 minutes. It blames every group that had a hole all the time that it was isolated,
+  and none that had no hole during the test, however badly the others leak.
 
 ## What's only tested
 That the targets are right, and that the groups reach them in time to take their rests, so that a sleeper gets relief and
-doesn't sink. That estimates aren't too high. That the leak test blames no sound group, for every
-set of pinholes or gashes and after random use. The parsing, the replies, the real-time clock, and
+doesn't sink. That estimates aren't too high. The parsing, the replies, the real-time clock, and
 clients that act at once.

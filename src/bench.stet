@@ -62,6 +62,24 @@ pub type Bench {
       stage.is_draining(group, @mattress.air_in(group))
     }
   }
+  // A leak test never blames a group that had no hole while it ran.
+  claim every group: Group {
+    if @controller.findings is some(findings) and not @history.of(group).had_hole_in_test {
+      not findings[Int(group)].is_leaking()
+    }
+  }
+  // That's because such a group gets enough of the pump to fill, however badly the others leak.
+  claim every group: Group {
+    if @controller.mode is :testing(stage) and not @history.of(group).had_hole_in_test {
+      stage.is_keeping_up(group, @mattress.air_in(group), @controller.pump.lag(group))
+    }
+  }
+  // What an earlier test saw isn't held against a new one.
+  claim every group: Group {
+    if @has_just_begun_test() {
+      not @history.of(group).had_hole_in_test and not @history.of(group).was_whole_in_hold
+    }
+  }
 
 // What the workshop does to the mattress.
 pub type Action =
@@ -80,7 +98,8 @@ pub fn Bench.act(edit self, action: Action) fails Refusal | TooManyHoles {
     after == before
   }
 
-  // Nor does anything put off the end of a leak test.
+  // TEST begins a leak test afresh, and nothing puts off its end.
+  claim if action is :press(:test) and succeeds { @has_just_begun_test() }
   claim if (old self).is_testing() and @is_testing() { @controller.mode == (old @controller).mode }
 
   // CPR is always obeyed, and nothing else opens the emergency valve.
@@ -115,6 +134,10 @@ pub fn Bench.act(edit self, action: Action) fails Refusal | TooManyHoles {
 spec fn Bench.is_in_emergency(self) -> Bool { @controller.mode is :emergency }
 
 spec fn Bench.is_testing(self) -> Bool { @controller.mode is :testing(_) }
+
+spec fn Bench.has_just_begun_test(self) -> Bool {
+  @controller.mode == :testing(leak_test.first_stage())
+}
 
 spec fn Bench.has_finished_test(self) -> Bool {
   @controller.mode is :idle and @controller.findings is not none
@@ -265,6 +288,13 @@ pub fn Bench.run(edit self, seconds: Size) {
 
   claim if (old self).is_testing() and seconds >= 20 * 60 { @has_finished_test() }
 
+  // If it's left alone from its start, it blames the punctured groups and no others.
+  claim every group: Group {
+    if (old self).has_just_begun_test() and @controller.findings is some(findings) {
+      findings[Int(group)].is_leaking() == @mattress.is_punctured(group)
+    }
+  }
+
   // Time neither starts nor ends an emergency, and 14 seconds of one empty the mattress.
   claim @is_in_emergency() == (old self).is_in_emergency()
   claim if @is_in_emergency() and seconds >= 14 { @is_flat() }
@@ -317,6 +347,12 @@ pub fn Bench.run(edit self, seconds: Size) {
       }
     }
 
+    invariant every group: Group {
+      if (old self).has_just_begun_test() {
+        @history.of(group).agrees_with(@mattress.is_punctured(group))
+      }
+    }
+
     @run_second()
   }
 }
@@ -337,6 +373,11 @@ fn Bench.run_second(edit self) {
   claim if not (old self).is_testing() { @controller.findings == (old @controller).findings }
 
   claim every group: Group { @mattress.holes_in(group) == (old @mattress).holes_in(group) }
+
+  claim every group: Group {
+    spec has_hole = @mattress.is_punctured(group)
+    if (old @history).of(group).agrees_with(has_hole) { @history.of(group).agrees_with(has_hole) }
+  }
 
   // The air goes where the valves send it.
   claim every group: Group {
@@ -433,6 +474,46 @@ fn Bench.run_second(edit self) {
   } by {
     if second.mode is :testing(stage) and not @history.of(group).was_whole_in_hold {
       leak_test.hole_is_found(stage, after, group, (old @mattress).air_in(group))
+    }
+  }
+
+  prove every group: Group {
+    if second.mode is :testing(_) and not @history.of(group).had_hole_in_test {
+      (old self).air_left_by_holes(group) == (old @mattress).air_in(group)
+    }
+  }
+
+  prove every group: Group {
+    if second.mode is :testing(:filling(_)) and (old @mattress).air_in(group) < 57_000 {
+      (old self).needs_air(group)
+    }
+  }
+
+  prove every group: Group {
+    if (old self).needs_air(group) {
+      @mattress.air_in(group) - (old self).air_left_by_holes(group)
+        >= 125 * (1 + @controller.pump.lag(group) - (old @controller).pump.lag(group))
+    }
+  }
+
+  prove every group: Group {
+    if second.mode is :testing(stage) and not @history.of(group).had_hole_in_test {
+      match stage.after_second(after) {
+        :running(next) =>
+          next.is_keeping_up(group, @mattress.air_in(group), @controller.pump.lag(group))
+        :finished(findings) => not findings[Int(group)].is_leaking()
+      }
+    }
+  } by {
+    if second.mode is :testing(stage) and not @history.of(group).had_hole_in_test {
+      leak_test.sound_group_passes(
+        stage,
+        after,
+        group,
+        (old @mattress).air_in(group),
+        (old @controller).pump.lag(group),
+        @controller.pump.lag(group),
+      )
     }
   }
 }

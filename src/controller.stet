@@ -173,6 +173,11 @@ pub fn Controller.finish_second(edit self, valves: Valves, before: Readings, aft
       or (after.pressure(group) <= 5000 and @is_firm(group.partner(), after))
   }
 
+  claim every group: Group {
+    @relief.rest_seconds(group) == 60
+      or @relief.group_seconds(group) == (old @relief).group_seconds(group) + 1
+  }
+
   @scale.observe(valves.pumped, before, after)
   @relief.record_second(for_each_group(group => @is_resting(group, after)))
   @pump.record(valves.pumped)

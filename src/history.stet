@@ -14,14 +14,24 @@ pub data GroupHistory {
   rest_began: Int = -60,            // when the weight was last on the group
   relieved_at: Int = 0,             // when the weight had last been off it for a full minute
   wait_began: Int = 0,              // when the group last got air from the pump, or needed none
-  was_whole_in_hold: Bool = false,  // It had no hole in some second of the latest test's isolation.
+  had_hole_in_test: Bool = false,   // It had a hole in some second of the latest leak test.
+  was_whole_in_hold: Bool = false,  // It had no hole in some second of that test's isolation.
 }
 
 pub spec fn History.of(self, group: Group) -> GroupHistory { @groups[Int(group)] }
 
+// Whether all that the latest test saw of the group fits its having a hole, or having none.
+pub spec fn GroupHistory.agrees_with(self, has_hole: Bool) -> Bool {
+  if has_hole { not @was_whole_in_hold } else { not @had_hole_in_test }
+}
+
 pub spec fn History.with_new_test(self) -> History {
   History {
-    groups: for_each_group(group => GroupHistory { ..@of(group), was_whole_in_hold: false }),
+    groups: for_each_group(group => GroupHistory {
+      ..@of(group),
+      had_hole_in_test: false,
+      was_whole_in_hold: false,
+    }),
   }
 }
 
@@ -49,6 +59,7 @@ spec fn GroupHistory.after(self, second: Second, group: Group) -> GroupHistory {
     rest_began: if is_resting { @rest_began } else { now },
     relieved_at: if is_resting and now - @rest_began >= 60 { now } else { @relieved_at },
     wait_began: if second.was_kept_waiting(group) { @wait_began } else { now },
+    had_hole_in_test: @had_hole_in_test or (second.mode is :testing(_) and has_hole),
     was_whole_in_hold: @was_whole_in_hold
       or (second.mode is :testing(:holding(_, _)) and not has_hole),
   }

@@ -76,6 +76,41 @@ pub proof fn hole_is_found(stage: Stage, readings: Readings, group: Group, befor
   }
 }
 
+// An eighth of the pump raises a sound group by 0.125 mmHg a second, apart from a lag of up to 160
+// seconds. Once it's isolated, it stays as it is.
+pub spec fn Stage.is_keeping_up(self, group: Group, pressure: Int, lag: Int) -> Bool {
+  match self {
+    :filling(seconds_left) => {
+      pressure >= min(125 * (max_fill_seconds - seconds_left + lag - 160), 57 * mmhg)
+    }
+    :holding(_, start) => pressure == start.pressure(group) and pressure >= 57 * mmhg
+  }
+}
+
+// A group that goes on keeping up passes. `before` and `lag_before` are from a second earlier.
+pub proof fn sound_group_passes(
+  stage: Stage,
+  readings: Readings,
+  group: Group,
+  before: Int,
+  lag_before: Int,
+  lag: Int,
+) {
+  spec rise = readings.pressure(group) - before
+
+  require stage.is_keeping_up(group, before, lag_before) and lag >= 0
+  require if stage is :filling(_) {
+    rise >= 0 and (before >= 57 * mmhg or rise >= 125 * (1 + lag - lag_before))
+  } else {
+    rise == 0
+  }
+
+  claim match stage.after_second(readings) {
+    :running(next) => next.is_keeping_up(group, readings.pressure(group), lag)
+    :finished(findings) => not findings[Int(group)].is_leaking()
+  }
+}
+
 expect not Finding { before: 60_000, after: 59_400 }.is_leaking()
 expect Finding { before: 60_000, after: 59_399 }.is_leaking()
 expect Finding { before: 0, after: 0 }.is_leaking()

@@ -65,19 +65,31 @@ pub spec fn Pump.longest_wait(self, group: Group) -> Int {
   @turn_seconds_left + @turns_before(group) * max_turn_seconds
 }
 
+// How far the group may yet fall behind an even share of the pump, in seconds. Each second of its
+// own turn earns the other seven groups one apiece.
+pub spec fn Pump.lag(self, group: Group) -> Int {
+  claim 0 <= result <= 160
+
+  is_its_turn = group == @last_served and @turn_seconds_left > 0
+  if is_its_turn { 7 * (max_turn_seconds - @turn_seconds_left) } else { @longest_wait(group) }
+}
+
 pub spec fn after(pump: Pump, pumped: Group?) -> Pump {
   var next = pump
   next.record(pumped)
   next
 }
 
-// Whether this choice fills the group, or else brings its turn nearer.
+// Whether this choice fills the group or brings its turn nearer, and keeps to its even share.
 pub spec fn Pump.is_fair_to(self, group: Group, pumped: Group?) -> Bool {
   opaque
-  pumped == group or after(self, pumped).longest_wait(group) < @longest_wait(group)
+  next = after(self, pumped)
+  if pumped == group { return next.lag(group) <= @lag(group) + 7 }
+  next.longest_wait(group) < @longest_wait(group) and next.lag(group) < @lag(group)
 }
 
-// Whatever the others ask for, a group that stays low waits no more than 160 seconds.
+// Whatever the others ask for, a group that stays low waits no more than 160 seconds, and gets an
+// eighth of the pump's time.
 pub proof fn no_group_starves(pump: Pump, demands: Demands, group: Group) {
   require demands[Int(group)] is :low
   claim pump.is_fair_to(group, pump.choose(demands))
