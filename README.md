@@ -68,6 +68,8 @@ shares the one mattress. There's no sign-in, and nothing is saved, so a restart 
 
 ## What's proved
 These hold for the simulation in src/bench.stet, after any series of actions:
+- An action is refused just when the tables above say, and then changes nothing. Only the workshop's
+  commands change the dummy, the power or the holes.
 - Outside an emergency, a group loses more air than its holes let out only in a second that begins
   with each of its neighbors able to carry its own region's real load, and those neighbors aren't
   let down with it.

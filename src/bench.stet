@@ -93,13 +93,43 @@ pub type Action =
 pub fn Bench.new() -> Bench { Bench {} }
 
 pub fn Bench.act(edit self, action: Action) fails Refusal | TooManyHoles {
+  // An action is refused only for the reasons in README.md, and then changes nothing.
+  claim succeeds == (old self).allows(action)
+  claim if fails { identical(self, old self) }
+
+  // The dummy, the power and the holes are just as the workshop left them.
+  claim @dummy.weight == (if action is :weight(weight) { weight } else { (old @dummy).weight })
+  claim @dummy.backrest == (if action is :backrest(angle) { angle } else { (old @dummy).backrest })
+  claim @has_power == (if action is :power(is_on) { is_on } else { old @has_power })
+  claim every group: Group {
+    spec holes = (old @mattress).holes_in(group)
+    @mattress.holes_in(group) == match action {
+      :puncture(target, hole) if target == group and succeeds => holes + hole
+      :patch(target) if target == group => 0
+      else => holes
+    }
+  }
+
+  // Only a button changes the mode, except that a sleeper or a power cut abandons a leak test.
+  claim match action {
+    :press(:start | :reset) if succeeds => @controller.mode is :alternating
+    :press(:nurse) if succeeds => @is_nursing_for(20 * 60)
+    :press(:test) if succeeds => @has_just_begun_test()
+    :press(:cpr) => @is_in_emergency()
+    :weight(weight) if weight > 0 and (old self).is_testing() => @controller.mode is :alternating
+    :power(false) if (old self).is_testing() => @controller.mode is :idle
+    else => @controller.mode == (old @controller).mode
+  }
+
+  // Findings stand until the next TEST.
+  claim @controller.findings == (old @controller).findings or (action is :press(:test) and succeeds)
+
   // Nothing that's done in nursing mode puts off its end.
   claim if (old @controller).mode is :nursing(before) and @controller.mode is :nursing(after) {
     after == before
   }
 
-  // TEST begins a leak test afresh, and nothing puts off its end.
-  claim if action is :press(:test) and succeeds { @has_just_begun_test() }
+  // Nor does anything put off the end of a leak test.
   claim if (old self).is_testing() and @is_testing() { @controller.mode == (old @controller).mode }
 
   // CPR is always obeyed, and nothing else opens the emergency valve.
@@ -128,6 +158,18 @@ pub fn Bench.act(edit self, action: Action) fails Refusal | TooManyHoles {
       @controller.obey(command, @readings())
       @history = proof_only(if command is :test { @history.with_new_test() } else { @history })
     }
+  }
+}
+
+spec fn Bench.allows(self, action: Action) -> Bool {
+  is_panel_live = @has_power and not @is_in_emergency()
+  match action {
+    :weight(_) | :backrest(_) | :power(_) | :patch(_) | :press(:cpr) => true
+    :puncture(group, hole) => @mattress.holes_in(group) + hole <= 1000
+    :press(:start) => is_panel_live
+    :press(:nurse) => is_panel_live and @controller.mode is not :nursing(_)
+    :press(:test) => is_panel_live and @dummy.weight == 0 and not @is_testing()
+    :press(:reset) => @has_power and @is_in_emergency() and @is_flat()
   }
 }
 

@@ -113,6 +113,16 @@ test "an emergency refuses other commands, until it's reset on a flat mattress" 
   })
 }
 
+test "with no power, CPR is obeyed and RESET isn't, and the emergency outlasts the cut"
+    with scenarios {
+  with_server(() => {
+    expect send("a", "POWER off\nNURSE\nTEST\nRESET") == "OK{"\nERR no_power".repeat(3)}"
+    expect send("a", "CPR\nCPR\nTEST\nRESET") == "OK\nOK\nERR emergency\nERR no_power"
+    expect send("a", "STATUS") == "OK time=0 power=off mode=emergency"
+    expect send("a", "POWER on\nSTATUS") == "OK\nOK time=0 power=on mode=emergency"
+  })
+}
+
 test "CPR wins, whichever order clients that act at once are served in" with scenarios {
   with_server(() => {
     _ = send("a", "WEIGHT 70\nSTART\nWAIT 600")
