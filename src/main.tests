@@ -1,6 +1,10 @@
 // These tests run the real main on a simulated network and clock.
 import tasks
 import server/scenarios { checkpoint, send_sigterm, wait, write_bytes }
+import ./bench { Action }
+import ./controller
+import ./mattress
+import ./report { Report }
 
 // Only WAIT moves the bench's time, so that each reply is exact.
 fn with_server(scenario: fn()) {
@@ -22,6 +26,60 @@ test "every client sees the same dummy, and the backrest moves its weight" with 
       seat load=52.5 on_a=26.3 on_b=26.3 bottomed_out=yes
       legs load=16.0 on_a=8.0 on_b=8.0 bottomed_out=yes
       """
+  })
+}
+
+test "the README's example" with scenarios {
+  with_server(() => {
+    expect send("a", "WEIGHT 70\nSTART\nWAIT 850") == "OK\nOK\nOK"
+    expect send("a", "REGIONS") == """
+      OK 4
+      head estimate=5.6 target=23.2 unrelieved=226
+      back estimate=23.8 target=30.5 unrelieved=206
+      seat estimate=29.4 target=32.8 unrelieved=186
+      legs estimate=11.2 target=25.5 unrelieved=246
+      """
+  })
+}
+
+fn line_for(action: Action) -> Text {
+  match action {
+    :weight(weight) => "WEIGHT {weight}"
+    :backrest(angle) => "BACKREST {angle}"
+    :power(is_on) => if is_on { "POWER on" } else { "POWER off" }
+    :puncture(group, hole) => "PUNCTURE {group.name} {hole}"
+    :patch(group) => "PATCH {group.name}"
+    :press(command) => command.name.upper_ascii()
+  }
+}
+
+fn reply_to(edit model: Bench, action: Action) -> Text {
+  model.act(action) catch e {
+    return match e {
+      controller.Refusal(refusal) => "ERR {refusal.name}"
+      mattress.TooManyHoles(_) => "ERR too_many_holes"
+    }
+  }
+
+  "OK"
+}
+
+// A wait may span three of the server's batches.
+type Seconds = Int where 0 <= it <= 1300
+type Session = List<(Action, Seconds)> where it.size <= 12
+
+// The proofs are about a Bench, so this checks that the server is no more than a way to reach one.
+test "the server does to its bench just what its clients ask" (session: Session) with scenarios {
+  with_server(() => {
+    var model = Bench.new()
+    for at, (action, seconds) in session {
+      client = "client-{at}"
+      expect send(client, line_for(action)) == reply_to(edit model, action)
+      expect send(client, "WAIT {seconds}") == "OK"
+      for _ in 0..seconds { model.run(1) }
+      for kind in Report.all { expect send(client, kind.name) == kind.reply(model) }
+      scenarios.close(client)
+    }
   })
 }
 
@@ -144,6 +202,7 @@ test "a leak test locates a pinhole and a gash" with scenarios {
   with_server(() => {
     expect send("a", "LEAKS\nPUNCTURE back_b 1\nPUNCTURE legs_a 1000") == "ERR no_result\nOK\nOK"
     expect send("a", "TEST\nTEST\nLEAKS") == "OK\nERR already_testing\nERR still_testing"
+    expect send("a", "STATUS").ends_with("mode=testing stage=filling")
     expect send("a", "WAIT 1000\nSTATUS").contains("mode=testing stage=holding")
     expect send("a", "WAIT 200\nSTATUS").ends_with("mode=idle")
     expect send("a", "LEAKS") == """

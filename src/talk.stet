@@ -4,6 +4,7 @@ import net
 import shared_state
 import tasks
 import server/listener
+import ./bench { Bench }
 import ./controller
 import ./mattress
 import ./protocol { Request }
@@ -17,6 +18,9 @@ pub const options: listener.Options = listener.Options {
 }
 
 pub fn handle_connection(edit connection: listener.Connection) {
+  // A new bench would forget an emergency, and the time without relief.
+  claim never uses Bench.new
+
   loop {
     connection.mark_idle()  // A shutdown doesn't wait for a connection that is between requests.
     request = protocol.parse(connection.read_line(max_line_size)) catch protocol.BadLine(bad) {

@@ -24,6 +24,8 @@ pub fn pass_time(seconds: Size) -> Bool {
 
 // Each tick is due at a fixed time after the start, so a late one doesn't make the clock drift.
 pub fn run_clock(speed: Speed) {
+  claim never uses Bench.new
+
   if speed == 0 { return }
 
   var due = Clock.monotonic() + 1s
