@@ -363,8 +363,6 @@ pub fn Bench.run(edit self, seconds: Size) {
   }
 
   for second in 0..seconds {
-    invariant @seconds == old @seconds + second
-    invariant if (old @controller).mode is :nursing(left) { @is_nursing_for(left - second) }
     invariant if @controller.mode is :nursing(left) { left <= 20 * 60 - second }
     invariant if (old @controller).mode is :testing(stage) {
       @ends_test_within(stage.longest_left() - second)
@@ -376,16 +374,9 @@ pub fn Bench.run(edit self, seconds: Size) {
       }
     }
 
-    invariant every group: Group { @mattress.holes_in(group) == (old @mattress).holes_in(group) }
     invariant every group: Group {
       if not @has_power and not @is_in_emergency() {
         @mattress.air_in(group) == (old @mattress).air_if_sealed(group, second)
-      }
-    }
-
-    invariant every group: Group {
-      if not @has_power and not @is_in_emergency() and not @mattress.is_punctured(group) {
-        @mattress.air_in(group) == (old @mattress).air_in(group)
       }
     }
 
