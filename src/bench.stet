@@ -1,5 +1,7 @@
 // The workshop's bench: a mattress, its controller and a dummy, which move on a second at a time.
 
+part proofs/leak_verdicts
+
 import ./controller { Command, Controller, Mode, Refusal }
 import ./dummy { Degrees, Dummy, Kilograms }
 import ./hardware { Readings, Valves }
@@ -7,6 +9,7 @@ import ./history { History, Second }
 import ./layout { Group, Load, Pressure, Region, Side, for_each_group }
 import ./leak_test
 import ./mattress { Hole, Mattress, TooManyHoles }
+import ./pump
 import ./scale
 
 pub type Bench {
@@ -442,6 +445,10 @@ fn Bench.run_second(edit self) {
       or (@pressure(group) <= 5000 and @can_carry(group.partner()))
   }
 
+  prove every group: Group { @will_find_hole(group) and @will_pass_sound_group(group) } by {
+    test_stays_on_course(self, group)
+  }
+
   spec needed_air = for_each_group(group => @needs_air(group))
   before = @readings()
   valves = @valves()
@@ -487,68 +494,6 @@ fn Bench.run_second(edit self) {
   }
 
   @history = proof_only(@history.after(second))
-  prove every group: Group {
-    if second.mode is :testing(_) { after.pressure(group) == @mattress.air_in(group) }
-  }
-
-  prove every group: Group {
-    if second.mode is :testing(:holding(_, _)) {
-      @mattress.air_in(group) == (old self).air_left_by_holes(group)
-    }
-  }
-
-  prove every group: Group {
-    if second.mode is :testing(stage) and not @history.of(group).was_whole_in_hold {
-      match stage.after_second(after) {
-        :running(next) => next.is_draining(group, @mattress.air_in(group))
-        :finished(findings) => findings[Int(group)].is_leaking()
-      }
-    }
-  } by {
-    if second.mode is :testing(stage) and not @history.of(group).was_whole_in_hold {
-      leak_test.hole_is_found(stage, after, group, (old @mattress).air_in(group))
-    }
-  }
-
-  prove every group: Group {
-    if second.mode is :testing(_) and not @history.of(group).had_hole_in_test {
-      (old self).air_left_by_holes(group) == (old @mattress).air_in(group)
-    }
-  }
-
-  prove every group: Group {
-    if second.mode is :testing(:filling(_)) and (old @mattress).air_in(group) < 57_000 {
-      (old self).needs_air(group)
-    }
-  }
-
-  prove every group: Group {
-    if (old self).needs_air(group) {
-      @mattress.air_in(group) - (old self).air_left_by_holes(group)
-        >= 125 * (1 + @controller.pump.lag(group) - (old @controller).pump.lag(group))
-    }
-  }
-
-  prove every group: Group {
-    if second.mode is :testing(stage) and not @history.of(group).had_hole_in_test {
-      match stage.after_second(after) {
-        :running(next) =>
-          next.is_keeping_up(group, @mattress.air_in(group), @controller.pump.lag(group))
-        :finished(findings) => not findings[Int(group)].is_leaking()
-      }
-    }
-  } by {
-    if second.mode is :testing(stage) and not @history.of(group).had_hole_in_test {
-      leak_test.sound_group_passes(
-        stage,
-        after,
-        group,
-        (old @mattress).air_in(group),
-        (old @controller).pump.lag(group),
-        @controller.pump.lag(group),
-      )
-    }
-  }
 }
 
 // How a second's passing changes the mode.

@@ -1,0 +1,74 @@
+// Why a second's passing keeps a leak test on course for the right verdicts. This applies the two
+// lemmas in leak_test.stet to the bench's air and pump.
+
+part of bench
+
+// A group that has had a hole since it was isolated goes on draining, and is blamed at the end.
+spec fn Bench.will_find_hole(self, group: Group) -> Bool {
+  :testing(stage) = @controller.mode else return true
+  if @history.of(group).was_whole_in_hold { return true }
+  if stage is :holding(_, _) and not @mattress.is_punctured(group) { return true }
+
+  match stage.after_second(@next_readings()) {
+    :running(next) => next.is_draining(group, @next_mattress().air_in(group))
+    :finished(findings) => findings[Int(group)].is_leaking()
+  }
+}
+
+// A group that has had no hole goes on keeping up, and passes at the end.
+spec fn Bench.will_pass_sound_group(self, group: Group) -> Bool {
+  :testing(stage) = @controller.mode else return true
+  if @history.of(group).had_hole_in_test or @mattress.is_punctured(group) { return true }
+
+  match stage.after_second(@next_readings()) {
+    :running(next) => next.is_keeping_up(group, @next_mattress().air_in(group), @next_lag(group))
+    :finished(findings) => not findings[Int(group)].is_leaking()
+  }
+}
+
+proof fn test_stays_on_course(bench: Bench, group: Group) {
+  claim bench.will_find_hole(group)
+  claim bench.will_pass_sound_group(group)
+
+  if bench.controller.mode is :testing(stage) {
+    spec readings = bench.next_readings()
+    spec before = bench.mattress.air_in(group)
+    spec air = bench.next_mattress().air_in(group)
+    spec lag = bench.controller.pump.lag(group)
+    spec seen = bench.history.of(group)
+    spec has_hole = bench.mattress.is_punctured(group)
+
+    // The mattress is empty, so a group's pressure is its air.
+    prove bench.pressure(group) == before and readings.pressure(group) == air
+
+    // An isolated group loses what its holes let out, and no more.
+    prove if stage is :holding(_, _) { air == bench.air_left_by_holes(group) }
+
+    // Until then, a low group gets its share of the pump.
+    prove if stage is :filling(_) and before < 57_000 {
+      air - bench.air_left_by_holes(group) >= 125 * (1 + bench.next_lag(group) - lag)
+    } by {
+      prove bench.needs_air(group)
+    }
+
+    if not seen.was_whole_in_hold and (has_hole or stage is :filling(_)) {
+      leak_test.hole_is_found(stage, readings, group, before)
+    }
+
+    if not seen.had_hole_in_test and not has_hole {
+      leak_test.sound_group_passes(stage, readings, group, before, lag, bench.next_lag(group))
+    }
+  }
+}
+
+spec fn Bench.next_mattress(self) -> Mattress {
+  var next = @mattress
+  next.run_second(@valves(), @dummy)
+  next
+}
+
+spec fn Bench.next_readings(self) -> Readings { read_sensors(@next_mattress(), @dummy, @has_power) }
+
+spec fn Bench.next_lag(self, group: Group) -> Int {
+  pump.after(@controller.pump, @valves().pumped).lag(group)
+}
