@@ -17,8 +17,8 @@
 7. The leak test names the groups that leak and no others, and never runs under a sleeper.
 
 ## Other rules
-- A group is firm at 15 mmHg plus 0.4 for each kg on its region, and is filled to 6 above that. One
-  that's above its target isn't bled, and comes down at its next rest.
+- A group can carry its region's load at 0.4 mmHg for each kg. It's firm at 15 above that, and is
+  filled to 6 more. One that's above its target isn't bled, and comes down at its next rest.
 - A region that hasn't been weighed is taken to carry the most that it can, so it's made very firm.
 - A region is weighed whenever one of its groups fills from flat, unless a leak visibly slows that.
   When the dummy moves, the estimate follows the jump in pressure, or is lost if the region is soft.

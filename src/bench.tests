@@ -38,6 +38,14 @@ test "once the mattress has filled, the dummy never bottoms out" {
   }
 }
 
+test "a region is bottomed out until one of its groups has 0.4 mmHg for each kg" {
+  var bench = started(250)  // 20 kg of this is on the head, whose `a` group is filled first.
+  bench.run(7)
+  expect bench.pressure(:head_a) == 7700 and bench.is_bottomed_out(:head)
+  bench.run(1)
+  expect bench.pressure(:head_a) == 8800 and not bench.is_bottomed_out(:head)
+}
+
 fn Bench.has_weighed_the_dummy(self) -> Bool {
   Region.all.all(region => {
     estimate = @controller.scale.estimate(region) else return false

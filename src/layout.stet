@@ -51,6 +51,8 @@ pub fn Group.partner(self) -> Group {
 // A group's neighbors are its partner and the nearest group of the next region, if there is one.
 pub fn Group.is_next_to(self, other: Group) -> Bool {
   claim if other == @partner() { result }
+  claim if @side is :b and other.side is :a and Int(other.region) == Int(@region) + 1 { result }
+  claim if @side is :a and other.side is :b and Int(other.region) == Int(@region) - 1 { result }
   claim if result { other.side != @side }
 
   (Int(self) - Int(other)).abs() == 1
@@ -76,3 +78,17 @@ pub fn for_each_region<T>(value: fn(Region) -> T) -> [T; region_count] {
 
 expect for_each_group(group => group) == Group.all
 expect for_each_region(region => region) == Region.all
+
+test "a group's neighbors are the ones before and after it" {
+  neighbors = Group.all.map(group => Group.all.filter(other => group.is_next_to(other)))
+  expect neighbors == [
+    [:head_b],
+    [:head_a, :back_a],
+    [:head_b, :back_b],
+    [:back_a, :seat_a],
+    [:back_b, :seat_b],
+    [:seat_a, :legs_a],
+    [:seat_b, :legs_b],
+    [:legs_a],
+  ]
+}

@@ -93,4 +93,9 @@ fn Mattress.air_after_second(self, group: Group, valves: Valves, load: Load) -> 
 fn after_venting(air: Air) -> Air { max(air - air / 12 - 100, 0) }
 
 // Below this pressure a group can't hold up that load, and the sleeper sinks to the bed frame.
-pub fn carrying_pressure(load: Load) -> Pressure { load * 2 / 5 }
+pub fn carrying_pressure(load: Load) -> Pressure {
+  // It takes 0.4 mmHg for each kg. Every claim that a group can carry a load rests on this.
+  claim result * 10 <= load * 4 < (result + 1) * 10
+
+  load * 2 / 5
+}
