@@ -67,7 +67,7 @@ A bad argument gets `ERR usage …`. The server closes the connection after `ERR
 shares the one mattress. There's no sign-in, and nothing is saved, so a restart gives a new, flat one.
 
 ## What's proved
-These hold for the simulation in src/bench.stet, after any series of actions:
+These hold for the simulation in src/bench.stet, after any series of actions and waits:
 - An action is refused just when the tables above say, and then changes nothing. Only the workshop's
   commands change the dummy, the power or the holes.
 - Outside an emergency, a group loses more air than its holes let out only in a second that begins
@@ -81,17 +81,33 @@ These hold for the simulation in src/bench.stet, after any series of actions:
   ends it, and only on a flat mattress.
 - In a power cut with no emergency, a group loses exactly what its holes let out, so one with no
   puncture keeps the air that it had.
-- Nursing mode gives way to alternation within 20 minutes, and nothing done during it adds time.
+- Only NURSE starts nursing mode. Unless START or CPR ends it sooner, it gives way to alternation
+  after 20 minutes, and nothing done during it adds time.
 - A region's time without relief is never less than the time since either of its groups last had a
   full minute's rest. A group rests while the mattress is empty, or while it's at 5 mmHg or less and
   its partner can carry the real load.
 - While there's power, a group that's over 3 mmHg below its target, and isn't being vented, never
   waits more than 160 seconds for air, whatever the other groups need.
 - A leak test runs only on an empty mattress that has power. Unless it's abandoned, it has its
-  findings within 20 minutes. It blames every group that had a hole all the time that it was isolated,
-  and none that had no hole during the test, however badly the others leak.
+  findings within 20 minutes.
+- A leak test blames every group that had a hole all the time that it was isolated. It blames none
+  that had no hole during the test, however badly the others leak.
+
+## Where the proofs stop
+- They're about the simulated air and the simulated clock, and end at the bench. Reading a line and
+  writing a reply are only tested, though the compiler checks that neither a connection nor the clock
+  can make a new bench. So CPR is proved only once it reaches the bench: it waits behind an earlier
+  `WAIT` on its own connection, and a client that gets `ERR full` can't send it.
+- A group that's punctured during the isolation, or patched during the test, may get either verdict.
+- The neighbor rule is about the second in which air is let out. A burst or a heavier dummy can still
+  sink a region whose other group is already down.
+- The program can't panic in its own code, unless a count of seconds overflows after two billion
+  years. That's checked at run time, and none of the rules above is.
 
 ## What's only tested
-That the targets are right, and that the groups reach them in time to take their rests, so that a sleeper gets relief and
-doesn't sink. That estimates aren't too high. The parsing, the replies, the real-time clock, and
-clients that act at once.
+- That the targets are right, and that the groups reach them in time to take their rests, so that a
+  sleeper gets relief and doesn't sink.
+- That the estimates and the times without relief aren't too high.
+- The parsing, the replies and which word a refusal gets. Generated sessions compare the server's
+  replies with those of a bench that's driven directly.
+- The real-time clock, and clients that act at once.
