@@ -101,8 +101,8 @@ These hold for the simulation in src/bench.stet, after any series of actions and
 - A group that's punctured during the isolation, or patched during the test, may get either verdict.
 - The neighbor rule is about the second in which air is let out. A burst or a heavier dummy can still
   sink a region whose other group is already down.
-- The program can't panic in its own code, unless a count of seconds overflows after two billion
-  years. That's checked at run time, and none of the rules above is.
+- The program's own code is proved not to panic, except if a count of seconds overflows after two
+  billion years. That alone is checked at run time.
 
 ## What's only tested
 - That the targets are right, and that the groups reach them in time to take their rests, so that a
