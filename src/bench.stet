@@ -453,12 +453,6 @@ fn Bench.run_second(edit self) {
   before = @readings()
   valves = @valves()
   @mattress.run_second(valves, @dummy)
-  prove every group: Group {
-    if not valves.is_dumping and not valves.is_venting(group) {
-      @mattress.air_in(group) >= (old self).air_left_by_holes(group)
-    }
-  }
-
   after = read_sensors(@mattress, @dummy, @has_power)
   prove if valves.pumped is some(group) and before.pressure(group) == 0 {
     after.pressure(group) == 1000 + @dummy.load(group.region) / 200

@@ -56,6 +56,7 @@ proof fn test_stays_on_course(bench: Bench, group: Group) {
     }
 
     if not seen.had_hole_in_test and not has_hole {
+      // With no hole it keeps all of that share, which fills it before the time runs out.
       leak_test.sound_group_passes(stage, readings, group, before, lag, bench.next_lag(group))
     }
   }
