@@ -281,6 +281,17 @@ test "a resting group is filled again when its partner bursts" {
   expect bench.can_carry(:seat_a)
 }
 
+test "a group isn't let down beside a partner that leaks too fast to wait for the pump" {
+  var bench = started(70)
+  bench.run(1200)
+  bench.act(:puncture(:seat_b, 200))
+  bench.run(600)
+  for _ in 0..1200 {
+    bench.run(1)
+    expect not bench.is_bottomed_out(:seat)
+  }
+}
+
 test "the pump keeps up with a pinhole in every group" (dummy: Dummy) {
   var bench = started(dummy.weight, dummy.backrest)
   for group in Group.all { bench.act(:puncture(group, 2)) }
