@@ -1,5 +1,5 @@
 // These tests run the controller against the simulated mattress.
-import ./layout { mmhg }
+import ./layout { mmhg, region_count }
 
 fn started(weight: Kilograms, backrest: Degrees = 0) -> Bench {
   var bench = Bench.new()
@@ -289,6 +289,30 @@ test "a group isn't let down beside a partner that leaks too fast to wait for th
   for _ in 0..1200 {
     bench.run(1)
     expect not bench.is_bottomed_out(:seat)
+  }
+}
+
+// Sizes from a pinhole to a gash, since drawn numbers would seldom fall in the middle.
+const hole_sizes: [Hole] = [1, 5, 10, 15, 20, 30, 40, 60, 80, 100, 150, 200, 300, 400, 1000]
+
+// A sound group could carry the load by itself, so only the controller's choices can sink it.
+test "whatever else leaks, a region that has a sound group never bottoms out" (
+  dummy: Dummy,
+  leaky_sides: [Side?; region_count],
+  nurse_at: u8?,
+) {
+  hole = each(hole_sizes)
+  var bench = started(dummy.weight, dummy.backrest)
+  for region in Region.all {
+    if leaky_sides[Int(region)] is some(side) { bench.act(:puncture(region.group(side), hole)) }
+  }
+
+  bench.run(1200)
+  for second in 0..1200 {
+    // Nursing mode has every group ask for the pump at once.
+    if nurse_at is some(at) and second == 3 * Int(at) { bench.act(:press(:nurse)) }
+    bench.run(1)
+    expect not Region.all.any(region => bench.is_bottomed_out(region))
   }
 }
 
