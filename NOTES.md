@@ -6,6 +6,11 @@
   came first, because chest compressions need a hard surface. Its valve is taken to be mechanical.
 - **May nursing mode be asked for again as soon as it has ended?** Here it may. Asking while it's
   on doesn't extend it.
+- **Beside a fast leak, is it worse to sink or to go without relief?** Here sinking is worse. A group
+  isn't let down if its partner leaks too fast to carry the load through the other groups' seven
+  turns of the pump, and `unrelieved` shows it. That takes a hole of about 55 under a 70 kg dummy's
+  seat, 125 under its head, or 15 under the heaviest seat. With only one leak the wait is shorter, so
+  a hole of twice that size, or more under the head, could still allow a rest without sinking.
 
 ## Rules that must always hold
 1. A group is never let down under the sleeper unless its neighbors are firm enough to carry them.
@@ -22,8 +27,9 @@
 - A region that hasn't been weighed is taken to carry the most that it can, so it's made very firm.
 - A region is weighed whenever one of its groups fills from flat, unless a leak visibly slows that.
   When the dummy moves, the estimate follows the jump in pressure, or is lost if the region is soft.
-- A resting group is filled again as soon as a neighbor stops being firm. Till then, a burst or a
+- A resting group is filled again as soon as a neighbor stops being firm. Till then, a new hole or a
   sudden heavy load can let the dummy sink.
+- A group's leak is measured in each second that its valve is closed, unless it's flat.
 - A group that can't be kept firm stops its neighbors from resting, which shows in `unrelieved`.
 - Relief is a full minute at 5 mmHg or less beside a firm partner, or a minute with no dummy. A flat
   mattress is no relief. A region's time is the longer of its two groups' times.

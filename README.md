@@ -74,7 +74,8 @@ These hold for the simulation in src/bench.stet, after any series of actions and
   with each of its neighbors able to carry its own region's real load, and those neighbors aren't
   let down with it.
 - While the mattress alternates and has power, a group is vented in each second of its five minutes
-  in which its neighbors are firm for their estimated loads, and at no other time. No action moves
+  in which its neighbors are firm for their estimated loads and its partner isn't judged to leak too
+  fast, and at no other time. A group that has never had a hole is never judged so. No action moves
   those five minutes.
 - The controller never takes a region's load to be more than 4 kg lighter than it is.
 - CPR is always obeyed, and empties the mattress within 14 seconds, with or without power. Only RESET
@@ -99,14 +100,15 @@ These hold for the simulation in src/bench.stet, after any series of actions and
   can make a new bench. So CPR is proved only once it reaches the bench: it waits behind an earlier
   `WAIT` on its own connection, and a client that gets `ERR full` can't send it.
 - A group that's punctured during the isolation, or patched during the test, may get either verdict.
-- The neighbor rule is about the second in which air is let out. A burst or a heavier dummy can still
-  sink a region whose other group is already down.
+- The neighbor rule is about the second in which air is let out. A new hole, a heavier dummy or a
+  leak in a power cut can still sink a region whose other group is already down.
 - The program's own code is proved not to panic, except if a count of seconds overflows after two
   billion years. That alone is checked at run time.
 
 ## What's only tested
 - That the targets are right, and that the groups reach them in time to take their rests, so that a
   sleeper gets relief and doesn't sink.
+- Which leaks are too fast, and that a steady leak doesn't sink a region that has a sound group.
 - That the estimates and the times without relief aren't too high.
 - The parsing, the replies and which word a refusal gets. Generated sessions compare the server's
   replies with those of a bench that's driven directly.

@@ -52,6 +52,10 @@ pub type Bench {
   claim every group: Group {
     @seconds - @history.of(group).wait_began + @controller.pump.longest_wait(group) <= 160
   }
+  // A group that has never had a hole is never taken to leak, so it can't cost its partner a rest.
+  claim every group: Group {
+    @history.of(group).ever_had_hole or @controller.leak_gauge.rate(group) == 0
+  }
   // A leak test blames every group that had a hole all the time that it was isolated.
   claim every group: Group {
     if @controller.findings is some(findings) and not @history.of(group).was_whole_in_hold {
@@ -278,7 +282,7 @@ pub fn Bench.valves(self) -> Valves {
     }
   }
 
-  // A group is vented just when its rest is due and its neighbors are firm.
+  // A group is vented just when its rest is due, its neighbors are firm and its partner will last.
   claim every group: Group { result.is_venting(group) == @should_rest(group) }
 
   // In a power cut the pump stops. A vented group is never pumped.
@@ -303,7 +307,13 @@ spec fn Bench.needs_air(self, group: Group) -> Bool {
 }
 
 spec fn Bench.should_rest(self, group: Group) -> Bool {
-  @is_due_to_rest(group) and @has_firm_neighbors(group)
+  @is_due_to_rest(group) and @has_firm_neighbors(group) and @has_lasting_partner(group)
+}
+
+spec fn Bench.has_lasting_partner(self, group: Group) -> Bool {
+  load = @controller.scale.assumed_load(group.region)
+  @controller.leak_gauge.rate(group.partner()) == 0
+    or @controller.leak_gauge.can_wait_for_pump(group.partner(), load)
 }
 
 // The `a` groups rest in the first five minutes of every ten, and the `b` groups in the second.

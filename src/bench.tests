@@ -292,6 +292,21 @@ test "a group isn't let down beside a partner that leaks too fast to wait for th
   }
 }
 
+test "a leak that's too fast costs only its own region's relief, and only until it's patched" {
+  (hole, is_relieved) = each((Hole(54), true), (Hole(56), false))
+  var bench = started(70)
+  bench.act(:puncture(Region.seat.group(each(Side.all)), hole))
+  bench.run(3600)
+  for region in Region.all {
+    is_recent = bench.controller.relief.region_seconds(region) < 600
+    expect is_recent == (is_relieved or region is not :seat)
+  }
+
+  for side in Side.all { bench.act(:patch(Region.seat.group(side))) }
+  bench.run(900)
+  expect bench.longest_unrelieved() < 600
+}
+
 // Sizes from a pinhole to a gash, since drawn numbers would seldom fall in the middle.
 const hole_sizes: [Hole] = [1, 5, 10, 15, 20, 30, 40, 60, 80, 100, 150, 200, 300, 400, 1000]
 

@@ -3,6 +3,7 @@
 
 import ./hardware { Readings, Valves }
 import ./layout { Group, Pressure, Region, Side, for_each_group }
+import ./leak_gauge { LeakGauge }
 import ./leak_test { Findings }
 import ./pressures
 import ./pump { Demand, Pump }
@@ -41,6 +42,7 @@ pub type Refusal =
 pub type Controller {
   pub readonly mode: Mode = :idle,
   pub readonly scale: Scale = Scale.new(),
+  pub readonly leak_gauge: LeakGauge = LeakGauge.new(),
   pub readonly relief: Relief = Relief.new(),
   pub readonly findings: Findings? = none,  // from the latest leak test, if it ran to its end
   pub readonly pump: Pump = Pump.new(),
@@ -130,6 +132,7 @@ fn Controller.may_rest(self, group: Group, readings: Readings) -> Bool {
   @mode is :alternating
     and group.side == @resting_side()
     and Group.all.all(other => not group.is_next_to(other) or @is_firm(other, readings))
+    and @leak_gauge.can_wait_for_pump(group.partner(), @scale.assumed_load(group.region))
 }
 
 fn Controller.resting_side(self) -> Side {
@@ -179,6 +182,7 @@ pub fn Controller.finish_second(edit self, valves: Valves, before: Readings, aft
   }
 
   @scale.observe(valves.pumped, before, after)
+  @leak_gauge.observe(valves, before, after)
   @relief.record_second(for_each_group(group => @is_resting(group, after)))
   @pump.record(valves.pumped)
   @cycle_second = (@cycle_second + 1) % cycle_seconds

@@ -22,3 +22,7 @@ pub data Valves {
 }
 
 pub fn Valves.is_venting(self, group: Group) -> Bool { @vents[Int(group)] }
+
+pub fn Valves.is_closed(self, group: Group) -> Bool {
+  not @is_dumping and not @is_venting(group) and @pumped != group
+}

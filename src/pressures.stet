@@ -2,8 +2,11 @@
 
 import ./layout { Load, Pressure, mmhg }
 
-// At this pressure one group carries its whole region's load, with 15 mmHg to spare.
-pub fn firm(load: Load) -> Pressure { 15 * mmhg + load * 2 / 5 }
+// The least pressure at which one group carries its whole region's load.
+pub fn carrying(load: Load) -> Pressure { load * 2 / 5 }
+
+// A firm group carries that load with 15 mmHg to spare.
+pub fn firm(load: Load) -> Pressure { carrying(load) + 15 * mmhg }
 
 // What a group is filled to. It's topped up before it has fallen back to `firm`.
 pub fn target(load: Load) -> Pressure { firm(load) + 6 * mmhg }

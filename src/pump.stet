@@ -4,7 +4,7 @@
 import ./layout { Group, Pressure, group_count }
 import ./pressures
 
-const max_turn_seconds = 20
+pub const max_turn_seconds = 20
 
 // A group that's nearly full may finish its turn, but doesn't start one.
 pub type Demand = full | nearly_full | low

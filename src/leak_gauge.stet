@@ -1,0 +1,42 @@
+// Measures how fast each group leaks while the mattress is in use, from the pressure that it loses
+// when its valve is closed.
+
+import ./hardware { Readings, Valves }
+import ./layout { Group, Load, for_each_group, group_count }
+import ./pressures
+import ./pump
+
+// The ten-thousandths of its pressure that a group loses in a second.
+type LeakRate = Int where 0 <= it <= 10_000
+
+pub type LeakGauge { rates: [LeakRate; group_count] = [0; group_count] }
+
+pub fn LeakGauge.new() -> LeakGauge { LeakGauge {} }
+
+pub fn LeakGauge.rate(self, group: Group) -> LeakRate { @rates[Int(group)] }
+
+// Takes note of a second that has passed with these valves.
+pub fn LeakGauge.observe(edit self, valves: Valves, before: Readings, after: Readings) {
+  @rates = for_each_group(group => {
+    is_measurable = valves.is_closed(group) and before.pressure(group) > 0
+    if is_measurable { rate_between(before, after, group) } else { @rate(group) }
+  })
+}
+
+fn rate_between(before: Readings, after: Readings, group: Group) -> LeakRate {
+  require before.pressure(group) > 0
+
+  lost = before.pressure(group) - after.pressure(group)
+  if lost > 0 { (lost * 10_000).ceil_div(before.pressure(group)) } else { 0 }
+}
+
+// Whether the group, once firm, would still carry this load after all the others had had a turn.
+pub fn LeakGauge.can_wait_for_pump(self, group: Group, load: Load) -> Bool {
+  if @rate(group) == 0 { return true }
+
+  // A leak slows as the pressure falls, so taking each turn at its first second's pace is safe.
+  lost_in_turn = min(@rate(group) * pump.max_turn_seconds, 10_000)
+  var pressure = pressures.firm(load)
+  for _ in 1..group_count { pressure = pressure * (10_000 - lost_in_turn) / 10_000 }
+  pressure >= pressures.carrying(load)
+}
