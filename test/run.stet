@@ -3,16 +3,32 @@
 import exec
 import net
 import settings
+import tasks
 import unix
 
 fn main() {
-  program = Env.get("PROGRAM") else panic("PROGRAM isn't set")
   port = settings.port("PORT") else panic("PORT isn't set")
+  with_server(port, () => check_longest_waits(port))
+  with_server(port, () => check_cpr_in_a_crowd(port))
+}
+
+fn with_server<E>(port: net.Port, run_check: fn() fails E) {
+  program = Env.get("PROGRAM") else panic("PROGRAM isn't set")
   command = exec.any_program(program, ["--listen", "127.0.0.1:{port}", "--speed", "0"])
   :started(server) = exec.start(command, exec.Start { output: :pipe, error: :inherit })
     else panic("the server didn't start")
   if Exec.stream(server, :output)?.next() is none { panic("the server didn't start") }
 
+  run_check()
+
+  // On Windows, :term is a kill.
+  stopped = exec.stop(server, :term, 10s)
+  if stopped is not :exited(0) and Process.system() is not :windows {
+    panic("the server didn't stop cleanly")
+  }
+}
+
+fn check_longest_waits(port: net.Port) {
   var clients = List<net.Conn>()
   for _ in 0..100 { clients.push(net.connect("127.0.0.1", port)) }
   for client in clients { client.add("WEIGHT 250\n".bytes) }
@@ -31,11 +47,20 @@ fn main() {
 
   for client in clients { expect_reply(client, "OK") }
   ask(nurse, "STATUS", "OK time=8640000 power=on mode=emergency")
+}
 
-  // On Windows, :term is a kill.
-  stopped = exec.stop(server, :term, 10s)
-  if stopped is not :exited(0) and Process.system() is not :windows {
-    panic("the server didn't stop cleanly")
+// CPR gets through from a new client too, when a crowd has many seconds of work lined up.
+fn check_cpr_in_a_crowd(port: net.Port) {
+  ask(net.connect("127.0.0.1", port), "START", "OK")
+  var crowd = List<net.Conn>()
+  for _ in 0..400 { crowd.push(net.connect("127.0.0.1", port)) }
+  for client in crowd { client.add("WAIT 86400\n".repeat(5).bytes) }
+
+  for _ in 0..4 {
+    _ = tasks.sleep(250ms)
+    asked_at = Clock.monotonic()
+    ask(net.connect("127.0.0.1", port), "CPR", "OK")
+    if Clock.monotonic() - asked_at > 2s { panic("a new client's CPR was held up") }
   }
 }
 
