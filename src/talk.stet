@@ -14,6 +14,7 @@ const max_line_size = 256
 
 pub const options: listener.Options = listener.Options {
   shutdown_timeout: 4s,
+  queues_new_callers: false,  // A new client may be bringing CPR, so it can't wait for a lull.
   limits: tasks.Limits { cpu: :per_slice(10s), memory: 1 << 20 },
 }
 

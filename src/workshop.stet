@@ -16,7 +16,9 @@ const batch_seconds = 600
 pub fn pass_time(seconds: Size) -> Bool {
   for done in 0..seconds by batch_seconds {
     shared_state.change(Workshop, (bench, _) => bench.run(min(batch_seconds, seconds - done)))
-    if not tasks.yield_now() { return false }
+
+    // `yield_now` would give each of a crowd of waits a whole millisecond before CPR had its turn.
+    if tasks.sleep(0s) is not :woke { return false }
   }
 
   true
