@@ -387,6 +387,17 @@ test "a pinhole that's made just as the groups are isolated is found" {
   expect Group.all.filter(group => findings[Int(group)].is_leaking()) == [:back_a]
 }
 
+test "a pinhole that's made late in the isolation is found" {
+  var bench = Bench.new()
+  bench.act(:press(:test))
+  bench.run(690)
+  bench.act(:puncture(:seat_a, 1))
+  bench.run(200)
+  findings = bench.controller.findings else panic("the leak test didn't finish")
+  expect findings[Int(Group.seat_a)].after < findings[Int(Group.seat_a)].before
+  expect Group.all.filter(group => findings[Int(group)].is_leaking()) == [:seat_a]
+}
+
 test "a leak test that's interrupted has no result, not even the one before" {
   var bench = Bench.new()
   expect bench.find_leaks().is_empty()
