@@ -56,17 +56,17 @@ pub type Bench {
   claim every group: Group {
     @history.of(group).ever_had_hole or @controller.leak_gauge.rate(group) == 0
   }
-  // A leak test blames every group that had a hole all the time that it was isolated.
+  // A leak test blames every group that had a hole at any time while it was isolated.
   claim every group: Group {
-    if @controller.findings is some(findings) and not @history.of(group).was_whole_in_hold {
+    if @controller.findings is some(findings) and @history.of(group).had_hole_in_hold {
       findings[Int(group)].is_leaking()
     }
   }
-  // That's because a test starts with no findings, and such a group drains in every second.
+  // That's because a test starts with no findings, and an isolated group never regains air.
   claim if @controller.mode is :testing(_) { @controller.findings is none }
   claim every group: Group {
-    if @controller.mode is :testing(stage) and not @history.of(group).was_whole_in_hold {
-      stage.is_draining(group, @mattress.air_in(group))
+    if @controller.mode is :testing(stage) {
+      stage.shows_leak(group, @mattress.air_in(group), @history.of(group).had_hole_in_hold)
     }
   }
   // A leak test never blames a group that had no hole while it ran.
@@ -84,7 +84,7 @@ pub type Bench {
   // What an earlier test saw isn't held against a new one.
   claim every group: Group {
     if @has_just_begun_test() {
-      not @history.of(group).had_hole_in_test and not @history.of(group).was_whole_in_hold
+      not @history.of(group).had_hole_in_test and not @history.of(group).had_hole_in_hold
     }
   }
 
@@ -394,13 +394,18 @@ pub fn Bench.run(edit self, seconds: Size) {
     }
 
     invariant every group: Group {
-      if (old self).has_just_begun_test() {
-        @history.of(group).agrees_with(@mattress.is_punctured(group))
-      }
+      if (old self).has_just_begun_test() { @test_agrees_with_holes(group) }
     }
 
     @run_second()
   }
+}
+
+// Whether all that the latest test saw of the group fits the holes that it has now.
+spec fn Bench.test_agrees_with_holes(self, group: Group) -> Bool {
+  seen = @history.of(group)
+  if not @mattress.is_punctured(group) { return not seen.had_hole_in_test }
+  seen.had_hole_in_hold or @controller.findings is none
 }
 
 spec fn Bench.ends_test_within(self, seconds: Int) -> Bool {
@@ -421,8 +426,7 @@ fn Bench.run_second(edit self) {
   claim every group: Group { @mattress.holes_in(group) == (old @mattress).holes_in(group) }
 
   claim every group: Group {
-    spec has_hole = @mattress.is_punctured(group)
-    if (old @history).of(group).agrees_with(has_hole) { @history.of(group).agrees_with(has_hole) }
+    if (old self).test_agrees_with_holes(group) { @test_agrees_with_holes(group) }
   }
 
   // The air goes where the valves send it.

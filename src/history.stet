@@ -11,27 +11,22 @@ pub data History { groups: [GroupHistory; group_count] = [GroupHistory {}; group
 
 // The times are by the bench's clock. A new mattress has been empty for a minute.
 pub data GroupHistory {
-  rest_began: Int = -60,            // when the weight was last on the group
-  relieved_at: Int = 0,             // when the weight had last been off it for a full minute
-  wait_began: Int = 0,              // when the group last got air from the pump, or needed none
-  ever_had_hole: Bool = false,      // It had a hole in some second since the mattress was new.
-  had_hole_in_test: Bool = false,   // It had a hole in some second of the latest leak test.
-  was_whole_in_hold: Bool = false,  // It had no hole in some second of that test's isolation.
+  rest_began: Int = -60,           // when the weight was last on the group
+  relieved_at: Int = 0,            // when the weight had last been off it for a full minute
+  wait_began: Int = 0,             // when the group last got air from the pump, or needed none
+  ever_had_hole: Bool = false,     // It had a hole in some second since the mattress was new.
+  had_hole_in_test: Bool = false,  // It had a hole in some second of the latest leak test.
+  had_hole_in_hold: Bool = false,  // It had a hole in some second of that test's isolation.
 }
 
 pub spec fn History.of(self, group: Group) -> GroupHistory { @groups[Int(group)] }
-
-// Whether all that the latest test saw of the group fits its having a hole, or having none.
-pub spec fn GroupHistory.agrees_with(self, has_hole: Bool) -> Bool {
-  if has_hole { not @was_whole_in_hold } else { not @had_hole_in_test }
-}
 
 pub spec fn History.with_new_test(self) -> History {
   History {
     groups: for_each_group(group => GroupHistory {
       ..@of(group),
       had_hole_in_test: false,
-      was_whole_in_hold: false,
+      had_hole_in_hold: false,
     }),
   }
 }
@@ -62,8 +57,7 @@ spec fn GroupHistory.after(self, second: Second, group: Group) -> GroupHistory {
     wait_began: if second.was_kept_waiting(group) { @wait_began } else { now },
     ever_had_hole: @ever_had_hole or has_hole,
     had_hole_in_test: @had_hole_in_test or (second.mode is :testing(_) and has_hole),
-    was_whole_in_hold: @was_whole_in_hold
-      or (second.mode is :testing(:holding(_, _)) and not has_hole),
+    had_hole_in_hold: @had_hole_in_hold or (second.mode is :testing(:holding(_, _)) and has_hole),
   }
 }
 

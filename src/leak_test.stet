@@ -59,21 +59,10 @@ pub spec fn Stage.longest_left(self) -> Int {
   }
 }
 
-// While a group is above 40 mmHg, the smallest hole lets out over 0.004 mmHg a second.
-pub spec fn Stage.is_draining(self, group: Group, pressure: Int) -> Bool {
-  :holding(seconds_left, start) = self else return true
-  start.pressure(group) <= 111 * mmhg
-    and pressure <= max(start.pressure(group) - 4 * (hold_seconds - seconds_left), 40 * mmhg)
-}
-
-// A group that goes on draining is reported. `before` is its pressure a second before `readings`.
-pub proof fn hole_is_found(stage: Stage, readings: Readings, group: Group, before: Int) {
-  require stage.is_draining(group, before) and readings.pressure(group) <= 111 * mmhg
-  require stage is :filling(_) or readings.pressure(group) <= max(before - 4, 40 * mmhg)
-  claim match stage.after_second(readings) {
-    :running(next) => next.is_draining(group, readings.pressure(group))
-    :finished(findings) => findings[Int(group)].is_leaking()
-  }
+// An isolated group gains no air, and once it has had a hole it has lost some, unless it had none.
+pub spec fn Stage.shows_leak(self, group: Group, pressure: Int, had_hole: Bool) -> Bool {
+  :holding(_, start) = self else return not had_hole
+  pressure <= start.pressure(group) - (if had_hole and start.pressure(group) > 0 { 1 } else { 0 })
 }
 
 // An eighth of the pump raises a sound group by 0.125 mmHg a second, apart from a lag of up to 160

@@ -1,17 +1,17 @@
-// Why a second's passing keeps a leak test on course for the right verdicts. This applies the two
-// lemmas in leak_test.stet to the bench's air and pump.
+// Why a second's passing keeps a leak test on course for the right verdicts. This applies the
+// lemma in leak_test.stet to the bench's air and pump.
 
 part of bench
 
-// A group that has had a hole since it was isolated goes on draining, and is blamed at the end.
+// A group that has had a hole while it was isolated has lost air, and is blamed at the end.
 spec fn Bench.will_find_hole(self, group: Group) -> Bool {
   :testing(stage) = @controller.mode else return true
-  if @history.of(group).was_whole_in_hold { return true }
-  if stage is :holding(_, _) and not @mattress.is_punctured(group) { return true }
+  had_hole = @history.of(group).had_hole_in_hold
+    or (stage is :holding(_, _) and @mattress.is_punctured(group))
 
   match stage.after_second(@next_readings()) {
-    :running(next) => next.is_draining(group, @next_mattress().air_in(group))
-    :finished(findings) => findings[Int(group)].is_leaking()
+    :running(next) => next.shows_leak(group, @next_mattress().air_in(group), had_hole)
+    :finished(findings) => not had_hole or findings[Int(group)].is_leaking()
   }
 }
 
@@ -49,10 +49,6 @@ proof fn test_stays_on_course(bench: Bench, group: Group) {
       air - bench.air_left_by_holes(group) >= 125 * (1 + bench.next_lag(group) - lag)
     } by {
       prove bench.needs_air(group)
-    }
-
-    if not seen.was_whole_in_hold and (has_hole or stage is :filling(_)) {
-      leak_test.hole_is_found(stage, readings, group, before)
     }
 
     if not seen.had_hole_in_test and not has_hole {
