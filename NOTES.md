@@ -36,8 +36,8 @@
 - In a power cut the controller's clock and sensors run on, so nursing mode still times out. The
   cells stay as firm as they were until the power is back.
 - The workshop's commands and the reports work in an emergency and in a power cut.
-- A group fails the leak test if it's under 50 mmHg when it's isolated, or then loses over 1%. So a
-  hole that's made late in a test may be missed, and one that's patched during it may be reported.
+- A group fails the leak test if it's under 50 mmHg when it's isolated, or then loses any air, even
+  too little to show in `LEAKS`. So a hole that's patched during a test may still be reported.
 - A dummy, a power cut, START, NURSE or CPR abandons a leak test, and leaves no result. After a dummy
   the mattress alternates, and after a power cut it's idle.
 - An idle mattress holds its air and doesn't start by itself, even with a dummy on it.

@@ -91,7 +91,7 @@ These hold for the simulation in src/bench.stet, after any series of actions and
   waits more than 160 seconds for air, whatever the other groups need.
 - A leak test runs only on an empty mattress that has power. Unless it's abandoned, it has its
   findings within 20 minutes.
-- A leak test blames every group that had a hole all the time that it was isolated. It blames none
+- A leak test blames every group that had a hole in any second of the isolation. It blames none
   that had no hole during the test, however badly the others leak.
 
 ## Where the proofs stop
@@ -99,7 +99,7 @@ These hold for the simulation in src/bench.stet, after any series of actions and
   writing a reply are only tested, though the compiler checks that neither a connection nor the clock
   can make a new bench. So CPR is proved only once it reaches the bench: it waits behind an earlier
   `WAIT` on its own connection, and a client that gets `ERR full` can't send it.
-- A group that's punctured during the isolation, or patched during the test, may get either verdict.
+- A group that's patched during a test, before the isolation, may get either verdict.
 - The neighbor rule is about the second in which air is let out. A new hole, a heavier dummy or a
   leak in a power cut can still sink a region whose other group is already down.
 - The program's own code is proved not to panic, except if a count of seconds overflows after two

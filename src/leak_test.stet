@@ -48,8 +48,8 @@ fn compare(group: Group, start: Readings, end: Readings) -> Finding {
   Finding { before: start.pressure(group), after: end.pressure(group) }
 }
 
-// A group leaks if it wouldn't fill, or if it lost over 1% of its pressure.
-pub fn Finding.is_leaking(self) -> Bool { @before < 50 * mmhg or @after * 100 < @before * 99 }
+// A group leaks if it wouldn't fill, or if it lost any pressure. A sound one loses none.
+pub fn Finding.is_leaking(self) -> Bool { @before < 50 * mmhg or @after < @before }
 
 // The most seconds that the test can still take.
 pub spec fn Stage.longest_left(self) -> Int {
@@ -100,6 +100,6 @@ pub proof fn sound_group_passes(
   }
 }
 
-expect not Finding { before: 60_000, after: 59_400 }.is_leaking()
-expect Finding { before: 60_000, after: 59_399 }.is_leaking()
+expect not Finding { before: 60_000, after: 60_000 }.is_leaking()
+expect Finding { before: 60_000, after: 59_999 }.is_leaking()
 expect Finding { before: 0, after: 0 }.is_leaking()
