@@ -74,6 +74,19 @@ test "the estimates follow a dummy that moves, and the next fills agree" (
   expect bench.has_weighed_the_dummy()
 }
 
+test "a restless sleeper doesn't come to seem heavier" {
+  var bench = started(50)
+  bench.run(850)
+  for second in 0..7200 {
+    if second % 5 == 0 { bench.act(:backrest(second % 2)) }
+    bench.run(1)
+  }
+
+  for region in Region.all {
+    expect bench.controller.scale.assumed_load(region) - bench.dummy.load(region) <= 1000
+  }
+}
+
 test "a dummy that moves on a flat mattress is taken to be the heaviest" {
   var bench = started(70)
   bench.run(600)
