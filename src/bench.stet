@@ -452,6 +452,15 @@ fn Bench.run_second(edit self) {
     }
   }
 
+  // As soon as a flat group gets air, its region's estimate is right to within 200 g. No movement
+  // or leak can prevent that, so no error outlasts it.
+  claim every group: Group {
+    if (old @mattress).air_in(group) == 0 and @mattress.air_in(group) > 0 {
+      @controller.scale.estimate(group.region) is some(estimate)
+        and (estimate - @dummy.load(group.region)).abs() <= 200
+    }
+  }
+
   // A group's time without relief keeps growing, unless the weight really is off it.
   claim every group: Group {
     @controller.relief.group_seconds(group) == (old @controller).relief.group_seconds(group) + 1

@@ -87,6 +87,27 @@ test "a restless sleeper doesn't come to seem heavier" {
   }
 }
 
+type SecondsBetweenMoves = Int where 1 <= it <= 15
+
+// A move may add some grams, and a cycle has up to 600 moves.
+test "however the dummy moves and a group leaks, no estimate drifts over 8 kg too high" (
+  dummy: Dummy,
+  other_angle: Degrees,
+  pause: SecondsBetweenMoves,
+  puncture: (Group, Hole)?,
+) {
+  var bench = started(dummy.weight, dummy.backrest)
+  if puncture is some((group, hole)) { bench.act(:puncture(group, hole)) }
+  for move in 0..7200 / pause {
+    bench.act(:backrest(if move % 2 == 0 { other_angle } else { dummy.backrest }))
+    bench.run(pause)
+    if bench.seconds < 1200 { continue }
+    for region in Region.all {
+      expect bench.controller.scale.assumed_load(region) - bench.dummy.load(region) <= 8000
+    }
+  }
+}
+
 test "a dummy that moves on a flat mattress is taken to be the heaviest" {
   var bench = started(70)
   bench.run(600)
