@@ -25,8 +25,9 @@
 - A group can carry its region's load at 0.4 mmHg for each kg. It's firm at 15 above that, and is
   filled to 6 more. One that's above its target isn't bled, and comes down at its next rest.
 - A region that hasn't been weighed is taken to carry the most that it can, so it's made very firm.
-- A region is weighed whenever one of its groups fills from flat, unless a leak visibly slows that.
-  When the dummy moves, the estimate follows the jump in pressure, or is lost if the region is soft.
+- A region is weighed whenever one of its groups fills from flat, by the first second alone if a
+  movement, a leak or a break spoils the timing. When the dummy moves, the estimate follows the jump
+  in pressure, or is lost if the region is soft. Each move may add some grams, until the next weighing.
 - A resting group is filled again as soon as a neighbor stops being firm. Till then, a new hole or a
   sudden heavy load can let the dummy sink.
 - A group's leak is measured in each second that its valve is closed, unless it's flat.

@@ -77,7 +77,8 @@ These hold for the simulation in src/bench.stet, after any series of actions and
   in which its neighbors are firm for their estimated loads and its partner isn't judged to leak too
   fast, and at no other time. A group that has never had a hole is never judged so. No action moves
   those five minutes.
-- The controller never takes a region's load to be more than 4 kg lighter than it is.
+- The controller never takes a region's load to be more than 4 kg lighter than it is. Whenever a flat
+  group starts to fill, its region's estimate becomes right to within 200 g.
 - CPR is always obeyed, and empties the mattress within 14 seconds, with or without power. Only RESET
   ends it, and only on a flat mattress.
 - In a power cut with no emergency, a group loses exactly what its holes let out, so one with no
@@ -109,7 +110,8 @@ These hold for the simulation in src/bench.stet, after any series of actions and
 - That the targets are right, and that the groups reach them in time to take their rests, so that a
   sleeper gets relief and doesn't sink.
 - Which leaks are too fast, and that a steady leak doesn't sink a region that has a sound group.
-- That the estimates and the times without relief aren't too high.
+- That the estimates don't drift far too high between fills, and that the times without relief aren't
+  too high.
 - The parsing, the replies and which word a refusal gets. Generated sessions compare the server's
   replies with those of a bench that's driven directly.
 - The real-time clock, and clients that act at once.

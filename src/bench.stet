@@ -7,6 +7,7 @@ import ./dummy { Degrees, Dummy, Kilograms }
 import ./hardware { Readings, Valves }
 import ./history { History, Second }
 import ./layout { Group, Load, Pressure, Region, Side, for_each_group }
+import ./leak_gauge
 import ./leak_test
 import ./mattress { Hole, Mattress, TooManyHoles }
 import ./pump
@@ -479,6 +480,10 @@ fn Bench.run_second(edit self) {
   after = read_sensors(@mattress, @dummy, @has_power)
   prove if valves.pumped is some(group) and before.pressure(group) == 0 {
     after.pressure(group) == 1000 + @dummy.load(group.region) / 200
+  }
+
+  prove every group: Group {
+    (old @mattress).is_punctured(group) or not leak_gauge.shows_leak(group, valves, before, after)
   }
 
   @controller.finish_second(valves, before, after)

@@ -169,6 +169,16 @@ pub fn Controller.finish_second(edit self, valves: Valves, before: Readings, aft
     @mode is not :testing(_) and @findings == old @findings
   }
 
+  claim every group: Group {
+    @leak_gauge.rate(group) == 0
+      or (old @leak_gauge).rate(group) > 0
+      or leak_gauge.shows_leak(group, valves, before, after)
+  }
+
+  claim if valves.pumped is some(group) and before.pressure(group) == 0 {
+    @scale.estimate(group.region) == scale.load_at_rate(group.region, after.pressure(group))
+  }
+
   // A second counts toward a rest only on an empty mattress, or beside a firm partner.
   claim every group: Group {
     @relief.rest_seconds(group) == 0

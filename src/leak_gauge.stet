@@ -17,10 +17,19 @@ pub fn LeakGauge.rate(self, group: Group) -> LeakRate { @rates[Int(group)] }
 
 // Takes note of a second that has passed with these valves.
 pub fn LeakGauge.observe(edit self, valves: Valves, before: Readings, after: Readings) {
+  // A leak is seen only in a group that lost pressure with its valve closed.
+  claim every group: Group {
+    @rate(group) == 0 or (old self).rate(group) > 0 or shows_leak(group, valves, before, after)
+  }
+
   @rates = for_each_group(group => {
     is_measurable = valves.is_closed(group) and before.pressure(group) > 0
     if is_measurable { rate_between(before, after, group) } else { @rate(group) }
   })
+}
+
+pub spec fn shows_leak(group: Group, valves: Valves, before: Readings, after: Readings) -> Bool {
+  valves.is_closed(group) and after.pressure(group) < before.pressure(group)
 }
 
 fn rate_between(before: Readings, after: Readings, group: Group) -> LeakRate {

@@ -68,13 +68,18 @@ fn rescaled(grams: Int, before: Pressure, after: Pressure) -> Int {
 
 // Takes note of a second in which `pumped` was filled.
 pub fn Scale.observe(edit self, pumped: Group?, before: Readings, after: Readings) {
+  claim if pumped is some(group) and before.pressure(group) == 0 {
+    @estimate(group.region) == load_at_rate(group.region, after.pressure(group))
+  }
+
   @fill = @fill_after_second(pumped, before, after)
   fill = @fill else return
   pressure = after.pressure(fill.group)
-  if pressure < mark { return }
+  is_done = pressure >= mark
 
-  @loads[Int(fill.group.region)] = load_from(fill, pressure)
-  @fill = none
+  // The first second gives an estimate too, since a movement or a leak may spoil the rest.
+  if fill.seconds == 1 or is_done { @loads[Int(fill.group.region)] = load_from(fill, pressure) }
+  if is_done { @fill = none }
 }
 
 // Returns none unless the group has been filled from flat, steadily and without a break.
@@ -99,7 +104,11 @@ fn load_from(fill: Fill, pressure: Pressure) -> Load {
   // The estimate is never much less than the one that the first second alone would give.
   claim result == fill.group.region.heaviest or result + 200_000 >= fill.first_rise * 198
 
-  rate = pressure.ceil_div(fill.seconds)
+  load_at_rate(fill.group.region, pressure.ceil_div(fill.seconds))
+}
+
+// The load under which a second of pumping raises the pressure by `rate`.
+pub fn load_at_rate(region: Region, rate: Pressure) -> Load {
   grams = (rate - pump_rate) * (doubling_load / pump_rate)
-  grams.clamp(0, fill.group.region.heaviest)  // A small leak under no load comes out below 0.
+  grams.clamp(0, region.heaviest)  // A small leak under no load comes out below 0.
 }

@@ -21,16 +21,19 @@ fn estimate_from(pressures: [Pressure]) -> Load? {
 expect estimate_from(List.filled_by(11, second => second * 1000)) == 0
 expect estimate_from(List.filled_by(9, second => second * 1250)) == 50_000
 
-test "a fill that stops short, starts above flat or slows down gives no estimate" {
-  expect estimate_from([0, 1500, 3000, 4500]) is none
+test "a fill that starts above flat gives no estimate" {
   expect estimate_from([1500, 3000, 4500, 6000, 7500, 9000, 10_500]) is none
-  expect estimate_from([0, 1500, 2950, 4350, 5700, 7000, 8250, 9450, 10_600]) is none
 }
 
-test "a fill that the pump leaves gives no estimate" {
+test "a fill that stops short or slows down is judged by its first second" {
+  expect estimate_from([0, 1500, 3000, 4500]) == 100_000
+  expect estimate_from([0, 1500, 2950, 4350, 5700, 7000, 8250, 9450, 10_600]) == 100_000
+}
+
+test "a fill that the pump leaves isn't timed any further" {
   var scale = Scale.new()
   scale.watch([0, 1500, 3000])
   scale.observe(each(none, Group.seat_b), readings_at(3000), readings_at(3000))
-  scale.watch([3000, 4500, 6000, 7500, 9000, 10_500])
-  expect scale.estimate(:seat) is none
+  scale.watch([3000, 4600, 6200, 7800, 9400, 11_000])
+  expect scale.estimate(:seat) == 100_000
 }
