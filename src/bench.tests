@@ -89,7 +89,34 @@ test "a restless sleeper doesn't come to seem heavier" {
 
 type SecondsBetweenMoves = Int where 1 <= it <= 15
 
-// A move may add some grams, and a cycle has up to 600 moves.
+// Moves the backrest to and fro for two hours, and checks the estimates after every pause.
+fn Bench.check_estimates_while_restless(
+  edit self,
+  other_angle: Degrees,
+  pause: SecondsBetweenMoves,
+) {
+  angle = @dummy.backrest
+  var soft_at = [0; region_count]
+  for move in 0..7200 / pause {
+    for region in Region.all {
+      is_soft = Side.all.all(side => @pressure(region.group(side)) < 10 * mmhg)
+      if is_soft { soft_at[Int(region)] = @seconds }
+    }
+
+    @act(:backrest(if move % 2 == 0 { other_angle } else { angle }))
+    @run(pause)
+    for region in Region.all {
+      if @controller.scale.estimate(region) is some(estimate) {
+        // A move may add a dozen grams, and a cycle has up to 600 moves.
+        expect estimate - @dummy.load(region) <= 8000
+      } else {
+        // A move on a soft region loses its estimate, until a fill in the next cycle.
+        expect @seconds - soft_at[Int(region)] <= 900
+      }
+    }
+  }
+}
+
 test "however the dummy moves and a group leaks, no estimate drifts over 8 kg too high" (
   dummy: Dummy,
   other_angle: Degrees,
@@ -98,14 +125,13 @@ test "however the dummy moves and a group leaks, no estimate drifts over 8 kg to
 ) {
   var bench = started(dummy.weight, dummy.backrest)
   if puncture is some((group, hole)) { bench.act(:puncture(group, hole)) }
-  for move in 0..7200 / pause {
-    bench.act(:backrest(if move % 2 == 0 { other_angle } else { dummy.backrest }))
-    bench.run(pause)
-    if bench.seconds < 1200 { continue }
-    for region in Region.all {
-      expect bench.controller.scale.assumed_load(region) - bench.dummy.load(region) <= 8000
-    }
-  }
+  bench.check_estimates_while_restless(other_angle, pause)
+}
+
+test "a region that a leak leaves soft is soon weighed again, however often it's moved" {
+  var bench = started(0, 1)
+  bench.act(:puncture(:back_b, 110))
+  bench.check_estimates_while_restless(0, 1)
 }
 
 test "a dummy that moves on a flat mattress is taken to be the heaviest" {
