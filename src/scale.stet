@@ -50,8 +50,10 @@ pub spec fn has_followed(estimate: Int, new_estimate: Int, before: Int, after: I
 
 fn Scale.estimate_after_movement(self, region: Region, before: Readings, after: Readings) -> Load? {
   load = try @estimate(region)
+
+  // Rounding matters least in the firmer group.
   a = region.group(:a)
-  group = if before.pressure(a) >= mark { a } else { a.partner() }
+  group = if before.pressure(a) >= before.pressure(a.partner()) { a } else { a.partner() }
   if before.pressure(group) < mark { return none }
 
   grams = rescaled(load + doubling_load, before.pressure(group), after.pressure(group))
