@@ -367,6 +367,18 @@ test "a leak that's too fast costs only its own region's relief, and only until 
   expect bench.longest_unrelieved() < 600
 }
 
+test "nursing pressure comes down afterwards, beside any leak that the pump can keep firm" {
+  var bench = started(each(1, 70, 250))
+  bench.act(:puncture(each(Group.all), each(1, 20, 60, 100, 150)))
+  bench.run(600)
+  bench.act(:press(:nurse))
+  bench.run(1200 + 900)
+  for group in Group.all {
+    target = bench.controller.target(group.region) else panic("a started mattress has targets")
+    expect bench.pressure(group) <= target + 3 * mmhg
+  }
+}
+
 // Sizes from a pinhole to a gash, since drawn numbers would seldom fall in the middle.
 const hole_sizes: [Hole] = [1, 5, 10, 15, 20, 30, 40, 60, 80, 100, 150, 200, 300, 400, 1000]
 
