@@ -74,9 +74,9 @@ These hold for the simulation in src/bench.stet, after any series of actions and
   with each of its neighbors able to carry its own region's real load, and those neighbors aren't
   let down with it.
 - While the mattress alternates and has power, a group is vented in each second of its five minutes
-  in which its neighbors are firm for their estimated loads and its partner isn't judged to leak too
-  fast, and at no other time. A group that has never had a hole is never judged so. No action moves
-  those five minutes.
+  in which its neighbors are firm for their estimated loads, and at no other time. No action moves
+  those five minutes. If its partner is judged to leak too fast, it's vented only while it's over
+  3 mmHg above its target. A group that has never had a hole is never judged so.
 - The controller never takes a region's load to be more than 4 kg lighter than it is. Whenever a flat
   group starts to fill, its region's estimate becomes right to within 200 g.
 - CPR is always obeyed, and empties the mattress within 14 seconds, with or without power. Only RESET

@@ -1,6 +1,6 @@
 // The workshop's bench: a mattress, its controller and a dummy, which move on a second at a time.
 
-part proofs/leak_verdicts
+part proofs/leak_verdicts, proofs/relief_counts
 
 import ./controller { Command, Controller, Mode, Refusal }
 import ./dummy { Degrees, Dummy, Kilograms }
@@ -11,6 +11,7 @@ import ./leak_gauge
 import ./leak_test
 import ./mattress { Hole, Mattress, TooManyHoles }
 import ./pump
+import ./relief { Relief }
 import ./scale
 
 pub type Bench {
@@ -44,8 +45,7 @@ pub type Bench {
   }
   // That's because each group's own counts err on the safe side.
   claim every group: Group {
-    @controller.relief.group_seconds(group) >= @seconds - @history.of(group).relieved_at
-      and @controller.relief.rest_seconds(group) <= @seconds - @history.of(group).rest_began
+    errs_on_safe_side(@controller.relief, @history, @seconds, group)
   }
   // A group that needs air never waits more than 160 seconds for it.
   claim every group: Group { @seconds - @history.of(group).wait_began <= 160 }
@@ -283,7 +283,7 @@ pub fn Bench.valves(self) -> Valves {
     }
   }
 
-  // A group is vented just when its rest is due, its neighbors are firm and its partner will last.
+  // A group is vented just when its rest is due, its neighbors are firm and no leak forbids it.
   claim every group: Group { result.is_venting(group) == @should_rest(group) }
 
   // In a power cut the pump stops. A vented group is never pumped.
@@ -308,13 +308,16 @@ spec fn Bench.needs_air(self, group: Group) -> Bool {
 }
 
 spec fn Bench.should_rest(self, group: Group) -> Bool {
-  @is_due_to_rest(group) and @has_firm_neighbors(group) and @has_lasting_partner(group)
+  @is_due_to_rest(group) and @has_firm_neighbors(group) and not @is_backing_up_leak(group)
 }
 
-spec fn Bench.has_lasting_partner(self, group: Group) -> Bool {
+// Its partner leaks too fast, and the group is no more than 3 mmHg above its own target.
+spec fn Bench.is_backing_up_leak(self, group: Group) -> Bool {
+  opaque
   load = @controller.scale.assumed_load(group.region)
-  @controller.leak_gauge.rate(group.partner()) == 0
-    or @controller.leak_gauge.can_wait_for_pump(group.partner(), load)
+  @controller.leak_gauge.rate(group.partner()) > 0
+    and not @controller.leak_gauge.can_wait_for_pump(group.partner(), load)
+    and @pressure(group) <= 24_000 + load * 2 / 5
 }
 
 // The `a` groups rest in the first five minutes of every ten, and the `b` groups in the second.
@@ -507,6 +510,12 @@ fn Bench.run_second(edit self) {
     before: old @mattress,
     after: @mattress,
     needed_air,
+  }
+
+  prove every group: Group {
+    errs_on_safe_side(@controller.relief, @history.after(second), @seconds, group)
+  } by {
+    counts_stay_safe((old @controller).relief, @controller.relief, @history, second, group)
   }
 
   prove every group: Group {

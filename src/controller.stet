@@ -132,7 +132,17 @@ fn Controller.may_rest(self, group: Group, readings: Readings) -> Bool {
   @mode is :alternating
     and group.side == @resting_side()
     and Group.all.all(other => not group.is_next_to(other) or @is_firm(other, readings))
-    and @leak_gauge.can_wait_for_pump(group.partner(), @scale.assumed_load(group.region))
+    and (@can_partner_last(group) or @has_air_to_spare(group, readings))
+}
+
+fn Controller.can_partner_last(self, group: Group) -> Bool {
+  @leak_gauge.can_wait_for_pump(group.partner(), @scale.assumed_load(group.region))
+}
+
+// A group that's too firm, as after nursing mode, can lose some air and still carry the load
+// itself.
+fn Controller.has_air_to_spare(self, group: Group, readings: Readings) -> Bool {
+  readings.pressure(group) > pressures.too_firm(@scale.assumed_load(group.region))
 }
 
 fn Controller.resting_side(self) -> Side {

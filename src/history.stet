@@ -61,7 +61,7 @@ spec fn GroupHistory.after(self, second: Second, group: Group) -> GroupHistory {
   }
 }
 
-spec fn Second.is_weight_off(self, group: Group) -> Bool {
+pub spec fn Second.is_weight_off(self, group: Group) -> Bool {
   load = @dummy.load(group.region)
   is_soft = @after.pressure(group, load) <= 5000
   can_partner_carry = @after.pressure(group.partner(), load) >= mattress.carrying_pressure(load)

@@ -14,5 +14,8 @@ pub fn target(load: Load) -> Pressure { firm(load) + 6 * mmhg }
 // How far below its target a group may fall before it asks for the pump.
 pub const top_up_margin = 3 * mmhg
 
+// A second of pumping never takes a group this far past its target.
+pub fn too_firm(load: Load) -> Pressure { target(load) + 3 * mmhg }
+
 // In nursing mode every group is this firm, so that the sleeper can be turned or moved.
 pub const nursing = 95 * mmhg
