@@ -11,6 +11,14 @@
   turns of the pump, and `unrelieved` shows it. That takes a hole of about 55 under a 70 kg dummy's
   seat, 125 under its head, or 15 under the heaviest seat. With only one leak the wait is shorter, so
   a hole of twice that size, or more under the head, could still allow a rest without sinking.
+- **Should nursing pressure be bled off even beside a group that isn't firm?** Here it isn't, since
+  the spec lets a group deflate only beside firm neighbors. So a gash's neighbors stay at 95 mmHg after
+  nursing mode has timed out, until it's patched. They could instead come down as far as their targets.
+- **Should a region that has sunk get the pump out of turn?** Here it waits for its turns. Changing a
+  40 kg dummy to 250 kg with the backrest up can leave the seat on the frame for 90 seconds.
+- **Should CPR get past its own connection's troubles?** Here it's read in order, so it waits behind
+  an earlier `WAIT`, and is lost if a blank or unknown line has closed the connection. A full server
+  refuses a new client that brings it. The server could read ahead, and evict an idle client.
 
 ## Rules that must always hold
 1. A group is never let down under the sleeper unless its neighbors are firm enough to carry them.
@@ -28,8 +36,8 @@
 - A region is weighed whenever one of its groups fills from flat, by the first second alone if a
   movement, a leak or a break spoils the timing. When the dummy moves, the estimate follows the jump
   in pressure, or is lost if the region is soft. Each move may add some grams, until the next weighing.
-- A resting group is filled again as soon as a neighbor stops being firm. Till then, a new hole or a
-  sudden heavy load can let the dummy sink.
+- A resting group asks for the pump as soon as a neighbor stops being firm. Until it's filled, a new
+  hole or a sudden heavy load can let the dummy sink.
 - A group's leak is measured in each second that its valve is closed, unless it's flat.
 - A group that can't be kept firm stops its neighbors from resting, which shows in `unrelieved`.
 - Relief is a full minute at 5 mmHg or less beside a firm partner, or a minute with no dummy. A flat

@@ -62,9 +62,10 @@ In an emergency, `START`, `NURSE` and `TEST` get `ERR emergency`. Otherwise, in 
 | `LEAKS` | Whether the latest test found each group `sound` or `leaking`, with its pressure before and after. Or `ERR still_testing`, or `ERR no_result`. |
 | `DUMMY` | What the controller can't see: each region's real load, how its groups share it, and whether it has sunk to the bed frame. |
 
-A bad argument gets `ERR usage …`. The server closes the connection after `ERR unknown_command`,
-`ERR too_long` (over 256 bytes), `ERR full` (too many clients) or a minute's silence. Every client
-shares the one mattress. There's no sign-in, and nothing is saved, so a restart gives a new, flat one.
+A bad argument gets `ERR usage …`. The server closes the connection after `ERR unknown_command` (a
+blank line is one), `ERR too_long` (over 256 bytes), `ERR full` (too many clients) or a minute's
+silence. Every client shares the one mattress. There's no sign-in, and nothing is saved, so a restart
+gives a new, flat one.
 
 ## What's proved
 These hold for the simulation in src/bench.stet, after any series of actions and waits:
@@ -103,6 +104,8 @@ These hold for the simulation in src/bench.stet, after any series of actions and
 - A group that's patched during a test, before the isolation, may get either verdict.
 - The neighbor rule is about the second in which air is let out. A new hole, a heavier dummy or a
   leak in a power cut can still sink a region whose other group is already down.
+- Nursing mode's time limit is about the mode. The extra air leaves at each group's next rest, which
+  a power cut or a badly leaking neighbor puts off for as long as it lasts.
 - The program's own code is proved not to panic, except if a count of seconds overflows after two
   billion years. That alone is checked at run time.
 
@@ -114,4 +117,4 @@ These hold for the simulation in src/bench.stet, after any series of actions and
   too high.
 - The parsing, the replies and which word a refusal gets. Generated sessions compare the server's
   replies with those of a bench that's driven directly.
-- The real-time clock, and clients that act at once.
+- The real-time clock, clients that act at once, and that CPR gets through a busy server promptly.
