@@ -145,6 +145,65 @@ test "nursing mode times out, even if it's asked for again" with scenarios {
   })
 }
 
+// The lines of GROUPS for the two groups that lie next to seat_a.
+fn seat_a_neighbors() -> List<Text> {
+  send("a", "GROUPS").lines().filter_map(line => {
+    if line.starts_with("back_b ") or line.starts_with("seat_b ") { copy line } else { none }
+  })
+}
+
+test "nursing pressure comes down beside a gash, which is no relief" with scenarios {
+  with_server(() => {
+    _ = send("a", "WEIGHT 70\nSTART\nWAIT 1200\nPUNCTURE seat_a 1000\nNURSE\nWAIT 1500")
+    expect seat_a_neighbors()
+      == ["back_b pressure=95.1 valve=venting", "seat_b pressure=95.2 valve=venting"]
+
+    for seconds in [60, 28_440] {
+      _ = send("a", "WAIT {seconds}")
+      expect seat_a_neighbors()
+        == ["back_b pressure=32.6 valve=closed", "seat_b pressure=35.7 valve=closed"]
+    }
+
+    expect send("a", "REGIONS").contains("back estimate=23.8 target=30.5 unrelieved=29876\n")
+    expect send("a", "REGIONS").contains("seat estimate=29.4 target=32.8 unrelieved=29998\n")
+    expect send("a", "DUMMY").count("bottomed_out=no") == 4
+  })
+}
+
+test "a power cut holds nursing pressure beside a gash, until the power is back" with scenarios {
+  with_server(() => {
+    _ = send("a", "WEIGHT 70\nSTART\nWAIT 1200\nPUNCTURE seat_a 1000\nNURSE\nWAIT 1199")
+    _ = send("a", "POWER off\nWAIT 3601")
+    expect seat_a_neighbors()
+      == ["back_b pressure=95.1 valve=closed", "seat_b pressure=95.2 valve=closed"]
+
+    _ = send("a", "POWER on\nWAIT 600")
+    expect seat_a_neighbors()
+      == ["back_b pressure=32.6 valve=closed", "seat_b pressure=35.7 valve=closed"]
+  })
+}
+
+test "the heaviest dummy doesn't sink as nursing pressure comes down beside a gash" with scenarios {
+  with_server(() => {
+    _ = send("a", "WEIGHT 250\nBACKREST 70\nSTART\nWAIT 1200\nNURSE\nWAIT 1100")
+    _ = send("a", "PUNCTURE seat_a 1000")
+    for _ in 0..700 {
+      expect send("a", "WAIT 1\nDUMMY").count("bottomed_out=no") == 4
+    }
+
+    expect seat_a_neighbors()
+      == ["back_b pressure=39.3 valve=closed", "seat_b pressure=84.3 valve=closed"]
+  })
+}
+
+test "a leak test's extra air goes too, beside a gash" with scenarios {
+  with_server(() => {
+    _ = send("a", "TEST\nWAIT 1200\nPUNCTURE seat_a 1000\nWEIGHT 70\nSTART\nWAIT 1200")
+    expect seat_a_neighbors()
+      == ["back_b pressure=32.8 valve=closed", "seat_b pressure=33.6 valve=closed"]
+  })
+}
+
 test "of clients that ask for nursing mode at once, only one starts it" with scenarios {
   with_server(() => {
     replies = simulate(only: [], () => tasks.map_index(3, i => send("client-{i}", "NURSE")))
