@@ -1,6 +1,6 @@
 // The workshop's bench: a mattress, its controller and a dummy, which move on a second at a time.
 
-part proofs/leak_verdicts, proofs/relief_counts
+part proofs/leak_verdicts, proofs/relief_counts, proofs/spare_air
 
 import ./controller { Command, Controller, Mode, Refusal }
 import ./dummy { Degrees, Dummy, Kilograms }
@@ -52,6 +52,13 @@ pub type Bench {
   // That's because its turn comes nearer with every second that it waits.
   claim every group: Group {
     @seconds - @history.of(group).wait_began + @controller.pump.longest_wait(group) <= 160
+  }
+  // While the mattress alternates and has power, no group stays over 3 mmHg above its target for
+  // ten minutes, wherever the air came from and whatever leaks.
+  claim every group: Group { @seconds - @history.of(group).excess_began < 600 }
+  // That's because it gains no air meanwhile, and sheds some in each second of its five minutes.
+  claim every group: Group {
+    sheds_in_time(group, @mattress.air_in(group), @history.of(group).excess_began, @seconds)
   }
   // A group that has never had a hole is never taken to leak, so it can't cost its partner a rest.
   claim every group: Group {
@@ -307,6 +314,14 @@ spec fn Bench.needs_air(self, group: Group) -> Bool {
   @pressure(group) < target - 3000 and @has_power and not @should_rest(group)
 }
 
+// The mattress alternates and has power, and the group is over 3 mmHg above its target.
+spec fn Bench.has_spare_air(self, group: Group) -> Bool {
+  opaque
+  @controller.mode is :alternating
+    and @has_power
+    and @pressure(group) > 24_000 + @controller.scale.assumed_load(group.region) * 2 / 5
+}
+
 spec fn Bench.should_rest(self, group: Group) -> Bool {
   @is_due_to_rest(group) and @has_firm_neighbors(group) and not @is_backing_up_leak(group)
 }
@@ -476,7 +491,12 @@ fn Bench.run_second(edit self) {
     test_stays_on_course(self, group)
   }
 
+  prove every group: Group { @will_shed_in_time(group) } by {
+    shedding_stays_on_course(self, group)
+  }
+
   spec needed_air = for_each_group(group => @needs_air(group))
+  spec had_spare_air = for_each_group(group => @has_spare_air(group))
   before = @readings()
   valves = @valves()
   @mattress.run_second(valves, @dummy)
@@ -490,6 +510,16 @@ fn Bench.run_second(edit self) {
   }
 
   @controller.finish_second(valves, before, after)
+
+  // This ties the leak test's lemma to the state that the second really left.
+  prove every group: Group {
+    if @controller.mode is :testing(stage)
+        and not @history.of(group).had_hole_in_test
+        and not (old @mattress).is_punctured(group) {
+      stage.is_keeping_up(group, @mattress.air_in(group), @controller.pump.lag(group))
+    }
+  }
+
   prove every region: Region {
     is_close(@controller.scale.assumed_load(region), @dummy.load(region))
   }
@@ -510,6 +540,7 @@ fn Bench.run_second(edit self) {
     before: old @mattress,
     after: @mattress,
     needed_air,
+    had_spare_air,
   }
 
   prove every group: Group {

@@ -1,5 +1,5 @@
 // These tests run the controller against the simulated mattress.
-import ./layout { mmhg, region_count }
+import ./layout { group_count, mmhg, region_count }
 
 fn started(weight: Kilograms, backrest: Degrees = 0) -> Bench {
   var bench = Bench.new()
@@ -381,6 +381,39 @@ test "nursing pressure comes down afterwards, beside any leak that the pump can 
 
 // Sizes from a pinhole to a gash, since drawn numbers would seldom fall in the middle.
 const hole_sizes: [Hole] = [1, 5, 10, 15, 20, 30, 40, 60, 80, 100, 150, 200, 300, 400, 1000]
+
+// Which of `hole_sizes` a group has, if any.
+type HoleChoice = Int where 0 <= it < 15
+
+test "whatever leaks, nursing pressure is gone within ten minutes, and never too much of it" (
+  dummy: Dummy,
+  holes: [HoleChoice?; group_count],
+  nurse_at: u8,
+) {
+  var bench = started(dummy.weight, dummy.backrest)
+  bench.run(3 * Int(nurse_at))
+  bench.act(:press(:nurse))
+  bench.run(1199)
+  for group in Group.all {
+    if holes[Int(group)] is some(choice) { bench.act(:puncture(group, hole_sizes[choice])) }
+  }
+
+  bench.run(1)
+  var too_firm = Group.all.filter(group => bench.is_too_firm(group))
+  for _ in 0..600 {
+    shedding = too_firm.filter(group => bench.valves().is_venting(group))
+    bench.run(1)
+    expect shedding.all(group => bench.can_carry(group))
+    too_firm.retain(group => bench.is_too_firm(group))
+  }
+
+  expect too_firm == []
+}
+
+fn Bench.is_too_firm(self, group: Group) -> Bool {
+  target = @controller.target(group.region) else panic("a started mattress has targets")
+  @pressure(group) > target + 3 * mmhg
+}
 
 // A sound group could carry the load by itself, so only the controller's choices can sink it.
 test "whatever else leaks, a region that has a sound group never bottoms out" (

@@ -14,6 +14,7 @@ pub data GroupHistory {
   rest_began: Int = -60,           // when the weight was last on the group
   relieved_at: Int = 0,            // when the weight had last been off it for a full minute
   wait_began: Int = 0,             // when the group last got air from the pump, or needed none
+  excess_began: Int = 0,           // when it last had no spare air, or couldn't be asked to shed it
   ever_had_hole: Bool = false,     // It had a hole in some second since the mattress was new.
   had_hole_in_test: Bool = false,  // It had a hole in some second of the latest leak test.
   had_hole_in_hold: Bool = false,  // It had a hole in some second of that test's isolation.
@@ -39,6 +40,7 @@ pub data Second {
   before: Mattress,
   after: Mattress,
   needed_air: [Bool; group_count],
+  had_spare_air: [Bool; group_count],
 }
 
 pub spec fn History.after(self, second: Second) -> History {
@@ -55,6 +57,7 @@ spec fn GroupHistory.after(self, second: Second, group: Group) -> GroupHistory {
     rest_began: if is_resting { @rest_began } else { now },
     relieved_at: if is_resting and now - @rest_began >= 60 { now } else { @relieved_at },
     wait_began: if second.was_kept_waiting(group) { @wait_began } else { now },
+    excess_began: if second.had_spare_air[Int(group)] { @excess_began } else { now },
     ever_had_hole: @ever_had_hole or has_hole,
     had_hole_in_test: @had_hole_in_test or (second.mode is :testing(_) and has_hole),
     had_hole_in_hold: @had_hole_in_hold or (second.mode is :testing(:holding(_, _)) and has_hole),
