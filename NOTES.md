@@ -11,9 +11,6 @@
   turns of the pump, and `unrelieved` shows it. That takes a hole of about 55 under a 70 kg dummy's
   seat, 125 under its head, or 15 under the heaviest seat. With only one leak the wait is shorter, so
   a hole of twice that size, or more under the head, could still allow a rest without sinking.
-- **Should nursing pressure be bled off even beside a group that isn't firm?** Here it isn't, since
-  the spec lets a group deflate only beside firm neighbors. So a gash's neighbors stay at 95 mmHg after
-  nursing mode has timed out, until it's patched. They could instead come down as far as their targets.
 - **Should a region that has sunk get the pump out of turn?** Here it waits for its turns. Changing a
   40 kg dummy to 250 kg with the backrest up can leave the seat on the frame for 90 seconds.
 - **Should CPR get past its own connection's troubles?** Here it's read in order, so it waits behind
@@ -21,17 +18,23 @@
   refuses a new client that brings it. The server could read ahead, and evict an idle client.
 
 ## Rules that must always hold
-1. A group is never let down under the sleeper unless its neighbors are firm enough to carry them.
+1. Outside an emergency, air is let out of a group only if its neighbors can carry their real loads,
+   or it can still carry its region's real load by itself afterwards.
 2. An emergency deflation always works, and no command stops it before the mattress is flat.
 3. A power cut lets no air out, unless there's an emergency deflation.
 4. Nursing mode always times out, and asking for it again doesn't put that off.
 5. One leaking group never keeps the pump from the others.
 6. A region is never reported as relieved when it wasn't.
 7. The leak test names the groups that leak and no others, and never runs under a sleeper.
+8. Within ten minutes of alternating with power, every group has come down from nursing pressure to no
+   more than 3 mmHg above its target, whatever leaks.
 
 ## Other rules
 - A group can carry its region's load at 0.4 mmHg for each kg. It's firm at 15 above that, and is
-  filled to 6 more. One that's above its target isn't bled, and comes down at its next rest.
+  filled to 6 more.
+- While the mattress alternates and has power, a group that's over 3 mmHg above its target sheds air
+  in its own five minutes, whatever state its neighbors are in and wherever the air came from. That
+  isn't relief. It goes lower only if it may rest.
 - A region that hasn't been weighed is taken to carry the most that it can, so it's made very firm.
 - A region is weighed whenever one of its groups fills from flat, by the first second alone if a
   movement, a leak or a break spoils the timing. When the dummy moves, the estimate follows the jump

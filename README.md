@@ -72,12 +72,15 @@ These hold for the simulation in src/bench.stet, after any series of actions and
 - An action is refused just when the tables above say, and then changes nothing. Only the workshop's
   commands change the dummy, the power or the holes.
 - Outside an emergency, a group loses more air than its holes let out only in a second that begins
-  with each of its neighbors able to carry its own region's real load, and those neighbors aren't
-  let down with it.
+  with each of its neighbors able to carry its own region's real load. The one exception is a group
+  that's over 3 mmHg above its target, and that can still carry its region's real load by itself
+  when the second ends. Either way, its neighbors aren't let down with it.
 - While the mattress alternates and has power, a group is vented in each second of its five minutes
-  in which its neighbors are firm for their estimated loads, and at no other time. No action moves
-  those five minutes. If its partner is judged to leak too fast, it's vented only while it's over
-  3 mmHg above its target. A group that has never had a hole is never judged so.
+  in which it's over 3 mmHg above its target, or in which its neighbors are firm for their estimated
+  loads and its partner isn't judged to leak too fast. It's vented at no other time, and no action
+  moves those five minutes. A group that has never had a hole is never judged to leak.
+- In ten unbroken minutes of alternating with power, every group comes down to no more than 3 mmHg
+  above its target, whatever leaks and wherever its extra air came from.
 - The controller never takes a region's load to be more than 4 kg lighter than it is. Whenever a flat
   group starts to fill, its region's estimate becomes right to within 200 g.
 - CPR is always obeyed, and empties the mattress within 14 seconds, with or without power. Only RESET
@@ -104,8 +107,9 @@ These hold for the simulation in src/bench.stet, after any series of actions and
 - A group that's patched during a test, before the isolation, may get either verdict.
 - The neighbor rule is about the second in which air is let out. A new hole, a heavier dummy or a
   leak in a power cut can still sink a region whose other group is already down.
-- Nursing mode's time limit is about the mode. The extra air leaves at each group's next rest, which
-  a power cut or a badly leaking neighbor puts off for as long as it lasts.
+- Extra air is measured against the target of the moment, which is high for a region that hasn't been
+  weighed. If a target falls, the group comes down again in its own five minutes. A power cut or an
+  idle mattress holds the extra air for as long as it lasts.
 - The program's own code is proved not to panic, except if a count of seconds overflows after two
   billion years. That alone is checked at run time.
 

@@ -283,15 +283,17 @@ fn read_sensors(cells: Mattress, dummy: Dummy, has_power: Bool) -> Readings {
 
 // How the valves are set for the next second.
 pub fn Bench.valves(self) -> Valves {
-  // Whatever the controller believes, a vented group's neighbors can carry the real dummy.
+  // Whatever the controller believes, a vented group's neighbors can carry the real dummy, unless
+  // it's only shedding spare air.
   claim every group: Group, neighbor: Group {
     if result.is_venting(group) and group.is_next_to(neighbor) {
-      @can_carry(neighbor) and not result.is_venting(neighbor)
+      (@can_carry(neighbor) or @has_spare_air(group)) and not result.is_venting(neighbor)
     }
   }
 
-  // A group is vented just when its rest is due, its neighbors are firm and no leak forbids it.
-  claim every group: Group { result.is_venting(group) == @should_rest(group) }
+  // A group is vented just in its own five minutes, while it has spare air, or else its neighbors
+  // are firm and no leak forbids it.
+  claim every group: Group { result.is_venting(group) == @should_vent(group) }
 
   // In a power cut the pump stops. A vented group is never pumped.
   claim if result.pumped is some(group) { @has_power and not result.is_venting(group) }
@@ -311,7 +313,7 @@ pub fn Bench.valves(self) -> Valves {
 // The group is over 3 mmHg below its target, and there's no reason not to fill it.
 spec fn Bench.needs_air(self, group: Group) -> Bool {
   target = @controller.target(group.region) else return false
-  @pressure(group) < target - 3000 and @has_power and not @should_rest(group)
+  @pressure(group) < target - 3000 and @has_power and not @should_vent(group)
 }
 
 // The mattress alternates and has power, and the group is over 3 mmHg above its target.
@@ -322,17 +324,17 @@ spec fn Bench.has_spare_air(self, group: Group) -> Bool {
     and @pressure(group) > 24_000 + @controller.scale.assumed_load(group.region) * 2 / 5
 }
 
-spec fn Bench.should_rest(self, group: Group) -> Bool {
-  @is_due_to_rest(group) and @has_firm_neighbors(group) and not @is_backing_up_leak(group)
+spec fn Bench.should_vent(self, group: Group) -> Bool {
+  @is_due_to_rest(group)
+    and (@has_spare_air(group) or (@has_firm_neighbors(group) and not @is_backing_up_leak(group)))
 }
 
-// Its partner leaks too fast, and the group is no more than 3 mmHg above its own target.
+// Its partner leaks too fast to be left with the load.
 spec fn Bench.is_backing_up_leak(self, group: Group) -> Bool {
   opaque
   load = @controller.scale.assumed_load(group.region)
   @controller.leak_gauge.rate(group.partner()) > 0
     and not @controller.leak_gauge.can_wait_for_pump(group.partner(), load)
-    and @pressure(group) <= 24_000 + load * 2 / 5
 }
 
 // The `a` groups rest in the first five minutes of every ten, and the `b` groups in the second.
@@ -464,10 +466,11 @@ fn Bench.run_second(edit self) {
   }
 
   // Outside an emergency, a group loses more than its holes let out only if its neighbors can carry
-  // the load, and they aren't let down with it.
+  // the load, or it had spare air and can still carry its own. They aren't let down with it.
   claim every group: Group, neighbor: Group {
     if @was_let_down(old self, group) and group.is_next_to(neighbor) {
-      (old self).can_carry(neighbor) and not @was_let_down(old self, neighbor)
+      ((old self).can_carry(neighbor) or ((old self).has_spare_air(group) and @can_carry(group)))
+        and not @was_let_down(old self, neighbor)
     }
   }
 
@@ -494,6 +497,8 @@ fn Bench.run_second(edit self) {
   prove every group: Group { @will_shed_in_time(group) } by {
     shedding_stays_on_course(self, group)
   }
+
+  prove every group: Group { @will_keep_enough(group) } by { shedding_leaves_enough(self, group) }
 
   spec needed_air = for_each_group(group => @needs_air(group))
   spec had_spare_air = for_each_group(group => @has_spare_air(group))

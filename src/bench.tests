@@ -367,9 +367,9 @@ test "a leak that's too fast costs only its own region's relief, and only until 
   expect bench.longest_unrelieved() < 600
 }
 
-test "nursing pressure comes down afterwards, beside any leak that the pump can keep firm" {
+test "nursing pressure comes down afterwards, beside a leak of any size" {
   var bench = started(each(1, 70, 250))
-  bench.act(:puncture(each(Group.all), each(1, 20, 60, 100, 150)))
+  bench.act(:puncture(each(Group.all), each(1, 20, 60, 100, 150, 400, 1000)))
   bench.run(600)
   bench.act(:press(:nurse))
   bench.run(1200 + 900)

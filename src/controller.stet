@@ -94,10 +94,12 @@ pub fn Controller.notice_power_cut(edit self) {
 
 // How the valves are set for the next second.
 pub fn Controller.valves(self, readings: Readings) -> Valves {
-  // A group is vented only while each of its neighbors is firm, and isn't being vented itself.
+  // A group is vented only while it has air to spare or each of its neighbors is firm, and never
+  // along with a neighbor.
   claim every group: Group, neighbor: Group {
     if result.is_venting(group) and group.is_next_to(neighbor) {
-      readings.pressure(neighbor) >= pressures.firm(@scale.assumed_load(neighbor.region))
+      (readings.pressure(group) > pressures.too_firm(@scale.assumed_load(group.region))
+          or readings.pressure(neighbor) >= pressures.firm(@scale.assumed_load(neighbor.region)))
         and not result.is_venting(neighbor)
     }
   }
@@ -111,7 +113,7 @@ pub fn Controller.valves(self, readings: Readings) -> Valves {
   if @mode is :emergency { return Valves { is_dumping: true } }
   if not readings.has_power { return Valves {} }
 
-  vents = for_each_group(group => @may_rest(group, readings))
+  vents = for_each_group(group => @may_vent(group, readings))
   demands =
     for_each_group(group => if vents[Int(group)] { :full } else { @demand(group, readings) })
   prove every group: Group {
@@ -127,12 +129,16 @@ spec fn Controller.is_low(self, group: Group, readings: Readings) -> Bool {
   @target(group.region) is some(target) and readings.pressure(group) < target - 3000
 }
 
-// This is asked every second, so a resting group is filled again as soon as a neighbor goes soft.
-fn Controller.may_rest(self, group: Group, readings: Readings) -> Bool {
+fn Controller.may_vent(self, group: Group, readings: Readings) -> Bool {
   @mode is :alternating
     and group.side == @resting_side()
-    and Group.all.all(other => not group.is_next_to(other) or @is_firm(other, readings))
-    and (@can_partner_last(group) or @has_air_to_spare(group, readings))
+    and (@has_air_to_spare(group, readings) or @may_give_up_load(group, readings))
+}
+
+// This is asked every second, so a resting group is filled again as soon as a neighbor goes soft.
+fn Controller.may_give_up_load(self, group: Group, readings: Readings) -> Bool {
+  Group.all.all(other => not group.is_next_to(other) or @is_firm(other, readings))
+    and @can_partner_last(group)
 }
 
 fn Controller.can_partner_last(self, group: Group) -> Bool {
@@ -140,7 +146,7 @@ fn Controller.can_partner_last(self, group: Group) -> Bool {
 }
 
 // A group that's too firm, as after nursing mode, can lose some air and still carry the load
-// itself.
+// itself, so it needs nothing of its neighbors.
 fn Controller.has_air_to_spare(self, group: Group, readings: Readings) -> Bool {
   readings.pressure(group) > pressures.too_firm(@scale.assumed_load(group.region))
 }

@@ -80,6 +80,9 @@ fn Mattress.air_after_second(self, group: Group, valves: Valves, load: Load) -> 
     result <= max(left - 100, 0)
   }
 
+  // An open valve lets out only a little in one second.
+  claim if not valves.is_dumping { result >= left - left / 12 - 100 }
+
   is_filling = valves.pumped == group and @pressure(group, load) < stall_pressure
   air = @air_in(group) - (@air_in(group) * @leaks[Int(group)]).ceil_div(10_000)
   if valves.is_dumping { return max(air - dump_rate, 0) }

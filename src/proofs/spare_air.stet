@@ -36,3 +36,26 @@ proof fn shedding_stays_on_course(bench: Bench, group: Group) {
     prove if bench.is_due_to_rest(group) { air <= before - 1000 }
   }
 }
+
+spec fn Bench.will_keep_enough(self, group: Group) -> Bool {
+  load = @dummy.load(group.region)
+  not @has_spare_air(group)
+    or @next_mattress().pressure(group, load) >= mattress.carrying_pressure(load)
+}
+
+// A gash and an open valve together let out less than a fifth of the air in a second.
+proof fn shedding_leaves_enough(bench: Bench, group: Group) {
+  claim bench.will_keep_enough(group)
+
+  spec load = bench.dummy.load(group.region)
+  spec before = bench.mattress.air_in(group)
+  spec air = bench.next_mattress().air_in(group)
+  if bench.has_spare_air(group) {
+    prove bench.pressure(group) > 22_000 + load * 2 / 5
+    prove before > 12_000
+    prove bench.air_left_by_holes(group) * 10 >= before * 9 - 10
+    prove air * 5 >= before * 4
+    prove air * load * 5 >= before * load * 4
+    prove bench.next_mattress().pressure(group, load) * 5 >= bench.pressure(group) * 4 - 5
+  }
+}
