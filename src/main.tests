@@ -327,6 +327,15 @@ test "a bad argument keeps the connection, and an unknown command closes it" wit
   })
 }
 
+test "CPR is obeyed after blank and mistyped lines" with scenarios {
+  with_server(() => {
+    _ = send("a", "WEIGHT 70\nSTART\nWAIT 1200")
+    expect send("a", "\n  \nCRP\nCPR") == "{"ERR unknown_command\n".repeat(3)}OK"
+    expect send("a", "WAIT 14\nSTATUS") == "OK\nOK time=1214 power=on mode=emergency"
+    expect send("a", "GROUPS").count("pressure=0.0") == 8
+  })
+}
+
 test "a shutdown doesn't wait for an idle client" with scenarios {
   with_server(() => {
     expect send("a", "WEIGHT 70") == "OK"
