@@ -336,6 +336,56 @@ test "CPR is obeyed after blank and mistyped lines" with scenarios {
   })
 }
 
+type Noise = List<u8> where it.size <= 200
+
+// A line that the server can't carry out.
+type Slip =
+  | blank(spaces: u8)
+  | swapped_letters(Action)
+  | missing_letter(Action)
+  | missing_argument
+  | noise(Noise)
+
+fn Slip.line(self) -> List<u8> {
+  match self {
+    :blank(spaces) => " ".repeat(spaces).into_bytes()
+    :swapped_letters(action) => {
+      var line = line_for(action).into_bytes()
+      line.swap(1, 2)
+      line
+    }
+    :missing_letter(action) => copy line_for(action).bytes[1..]
+    :missing_argument => copy "WEIGHT".bytes
+    // The ends keep it from being a command or a web request by chance.
+    :noise(bytes) => concat(["?", bytes.filter(byte => byte != '\n'), " ?"])
+  }
+}
+
+fn Slip.reply(self) -> Str {
+  if self is :missing_argument { "ERR usage WEIGHT 0..250" } else { "ERR unknown_command" }
+}
+
+test "no run of slips changes anything, or keeps a later CPR from being obeyed" (
+  slips: List<Slip>,
+  has_crlf: Bool,
+  is_one_write: Bool,
+) with scenarios {
+  with_server(() => {
+    _ = send("workshop", "WEIGHT 70\nSTART\nWAIT 700")
+    reports = Report.all.map(kind => kind.name).join("\n")
+    before = send("workshop", reports)
+
+    ending = if has_crlf { "\r\n" } else { "\n" }
+    lines =
+      slips.map(slip => concat([slip.line(), ending])) + [concat([reports, ending, "CPR", ending])]
+    writes = if is_one_write { [lines.join("")] } else { lines }
+    replies = writes.map(bytes => write_bytes("nurse", bytes, 1s).bytes().utf8_lossy()).join("")
+
+    expect replies == "{slips.map(slip => "{slip.reply()}\n").join("")}{before}\nOK\n"
+    expect send("nurse", "STATUS") == "OK time=700 power=on mode=emergency"
+  })
+}
+
 test "a shutdown doesn't wait for an idle client" with scenarios {
   with_server(() => {
     expect send("a", "WEIGHT 70") == "OK"
