@@ -14,8 +14,8 @@
 - **Should a region that has sunk get the pump out of turn?** Here it waits for its turns. Changing a
   40 kg dummy to 250 kg with the backrest up can leave the seat on the frame for 90 seconds.
 - **Should CPR get past its own connection's troubles?** Here it's read in order, so it waits behind
-  an earlier `WAIT`, and is lost if a blank or unknown line has closed the connection. A full server
-  refuses a new client that brings it. The server could read ahead, and evict an idle client.
+  an earlier `WAIT`. A full server refuses a new client that brings it. The server could read ahead,
+  and evict an idle client.
 
 ## Rules that must always hold
 1. Outside an emergency, air is let out of a group only if its neighbors can carry their real loads,
@@ -28,6 +28,7 @@
 7. The leak test names the groups that leak and no others, and never runs under a sleeper.
 8. Within ten minutes of alternating with power, every group has come down from nursing pressure to no
    more than 3 mmHg above its target, whatever leaks.
+9. No blank line or mistyped command keeps a later CPR from being obeyed.
 
 ## Other rules
 - A group can carry its region's load at 0.4 mmHg for each kg. It's firm at 15 above that, and is
@@ -54,3 +55,5 @@
   the mattress alternates, and after a power cut it's idle.
 - An idle mattress holds its air and doesn't start by itself, even with a dummy on it.
 - Other clients' commands take effect partway through a WAIT, and WAITs that overlap add up.
+- HTTP's own PATCH, as in `PATCH /path HTTP/1.1`, is a web request too, and not a bad argument.
+- A connection that opens as a browser's TLS or STUN handshake does is closed with no reply.

@@ -62,10 +62,14 @@ In an emergency, `START`, `NURSE` and `TEST` get `ERR emergency`. Otherwise, in 
 | `LEAKS` | Whether the latest test found each group `sound` or `leaking`, with its pressure before and after. Or `ERR still_testing`, or `ERR no_result`. |
 | `DUMMY` | What the controller can't see: each region's real load, how its groups share it, and whether it has sunk to the bed frame. |
 
-A bad argument gets `ERR usage …`. The server closes the connection after `ERR unknown_command` (a
-blank line is one), `ERR too_long` (over 256 bytes), `ERR full` (too many clients) or a minute's
-silence. Every client shares the one mattress. There's no sign-in, and nothing is saved, so a restart
-gives a new, flat one.
+A bad argument gets `ERR usage …`, and a blank line or an unknown command gets `ERR unknown_command`.
+They change nothing, and the connection stays open. But an unknown command whose last word begins with
+`HTTP/` is taken for a stray web request, so its reply closes the connection, and nothing after it is
+carried out. The server also closes a connection after `ERR too_long` (over 256 bytes), `ERR full`
+(too many clients) or a minute's silence.
+
+Every client shares the one mattress. There's no sign-in, and nothing is saved, so a restart gives a
+new, flat one.
 
 ## What's proved
 These hold for the simulation in src/bench.stet, after any series of actions and waits:
@@ -121,4 +125,5 @@ These hold for the simulation in src/bench.stet, after any series of actions and
   too high.
 - The parsing, the replies and which word a refusal gets. Generated sessions compare the server's
   replies with those of a bench that's driven directly.
+- That blank and mistyped lines don't lose a later CPR, and that a web request can't work the mattress.
 - The real-time clock, clients that act at once, and that CPR gets through a busy server promptly.

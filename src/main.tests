@@ -315,15 +315,52 @@ test "at a higher speed, a second is a minute, and a shutdown stops the clock" w
   })
 }
 
-test "a bad argument keeps the connection, and an unknown command closes it" with scenarios {
+test "a bad argument or command keeps the connection, and a long line closes it" with scenarios {
   with_server(() => {
     expect send("a", "WEIGHT 251\nWEIGHT 1") == "ERR usage WEIGHT 0..250\nOK"
 
     reply = write_bytes("a", "JUMP\nWEIGHT 1\n", 1s)
+    expect reply.bytes() == "ERR unknown_command\nOK\n"
+    expect not reply.is_closed()
+
+    long = write_bytes("b", "WEIGHT {"0".repeat(300)}\n", 1s)
+    expect long.bytes() == "ERR too_long\n"
+    expect long.is_closed()
+  })
+}
+
+test "a minute's silence closes the connection, with or without a line before it" with scenarios {
+  with_server(() => {
+    _ = write_bytes("a", each("", "\n", "STATUS\n"), 1s)
+    expect not write_bytes("a", "", 55s).is_closed()
+    expect write_bytes("a", "", 10s).is_closed()
+  })
+}
+
+test "a web request closes the connection, and nothing after it is carried out" with scenarios {
+  with_server(() => {
+    if each(false, true) { expect send("a", "CRP") == "ERR unknown_command" }
+
+    first_line = each("POST / HTTP/1.1", "post / http/1.1", "PATCH /bed HTTP/1.1")
+    lines = [first_line, "Content-Length: 6", "", "START", ""]
+    reply = write_bytes("a", lines.join(each("\n", "\r\n")), 1s)
     expect reply.bytes() == "ERR unknown_command\n"
     expect reply.is_closed()
+    expect send("b", "STATUS") == "OK time=0 power=on mode=idle"
+  })
+}
 
-    expect send("b", "WEIGHT {"0".repeat(300)}") == "ERR too_long"
+test "a browser's TLS or STUN handshake can't work the mattress" with scenarios {
+  with_server(() => {
+    // Some of their lengths look like line ends.
+    opening: List<u8> = each(
+      [0x16, 3, 1, 0x0A, 0x0A, 1, 0, 0x0A, 6, 3, 3],
+      [0, 3, 0x0A, 8, 0x21, 0x12, 0xA4, 0x42],
+      [0, 0x1C, 0, 1, 0, 8, 0x21, 0x12, 0xA4, 0x42],
+    )
+    reply = write_bytes("a", concat([opening, "\nSTART\n"]), 1s)
+    expect reply.bytes().is_empty() and reply.is_closed()
+    expect send("b", "STATUS") == "OK time=0 power=on mode=idle"
   })
 }
 
@@ -388,6 +425,7 @@ test "no run of slips changes anything, or keeps a later CPR from being obeyed" 
 
 test "a shutdown doesn't wait for an idle client" with scenarios {
   with_server(() => {
+    _ = write_bytes("silent", "", 1s)
     expect send("a", "WEIGHT 70") == "OK"
     since = checkpoint()
     send_sigterm()

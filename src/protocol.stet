@@ -12,7 +12,8 @@ pub type WaitSeconds = Int where 0 <= it <= 86_400
 
 pub type Request = act(Action) | show(Report) | wait(WaitSeconds)
 
-pub type BadLine = unknown_command | usage(Text)
+// A web request is an unknown command whose last word begins with HTTP/.
+pub type BadLine = unknown_command | web_request | usage(Text)
 
 pub fn parse(line: [u8]) -> Request fails BadLine {
   text = line.utf8_lossy().lower_ascii()
@@ -37,9 +38,27 @@ pub fn parse(line: [u8]) -> Request fails BadLine {
     "backrest" => :act(:backrest(parse_angle(arguments) else fail BadLine.usage("BACKREST 0..70")))
     "power" => :act(:power(parse_switch(arguments) else fail BadLine.usage("POWER on|off")))
     "puncture" => :act(parse_puncture(arguments) else fail BadLine.usage("PUNCTURE group 1..1000"))
+    // HTTP has a PATCH too, which names a path and not a group.
+    "patch" if arguments is [path, _] and path.has('/') and ends_as_http(words) => {
+      fail BadLine.web_request
+    }
     "patch" => :act(parse_patch(arguments) else fail BadLine.usage("PATCH group"))
+    _ if ends_as_http(words) => fail BadLine.web_request
     else => fail BadLine.unknown_command
   }
+}
+
+fn ends_as_http(words: [Str]) -> Bool { words.last() is some(word) and word.starts_with("http/") }
+
+// Every STUN message has this at byte 4, or at byte 6 if its length is sent first.
+const stun_cookie = 0x2112_A442
+
+// Whether a connection's first bytes are a TLS ClientHello or a STUN message. A web page can have
+// a browser send either one, with lines of the page's choosing inside.
+pub fn is_browser_handshake(opening: [u8]) -> Bool {
+  opening is [0x16, 3, _, _, _, 1, ..]
+    or opening.be32(4) == stun_cookie
+    or opening.be32(6) == stun_cookie
 }
 
 fn without_arguments(arguments: [Str], take request: Request) -> Request fails BadLine {

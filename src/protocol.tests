@@ -18,6 +18,14 @@ expect parse(each("PUNCTURE seat 5", "PUNCTURE seat_a 0")) fails :usage("PUNCTUR
 expect parse("DUMMY 70") fails :usage("no arguments")
 expect parse("") fails :unknown_command
 
+// Only an unknown command's last word makes it a web request.
+expect parse(each("GET / HTTP/1.1", "get /a b Http/2 ", "HTTP/")) fails :web_request
+expect parse(each("GET /", "GET / HTTP", "GET / xHTTP/1", "HTTP/1.1 200")) fails :unknown_command
+expect parse("CPR / HTTP/1.1") == :act(:press(:cpr))
+expect parse("START / HTTP/1.1") fails :usage("no arguments")
+expect parse(each("PATCH / HTTP/1.1", "PATCH http://bed/a HTTP/1.1")) fails :web_request
+expect parse(each("PATCH seat_a HTTP/1.1", "PATCH seat/a", "PATCH / a")) fails :usage("PATCH group")
+
 test "no line causes a panic" (line: List<u8>) {
   _ = parse(line) catch _ { return }
 }

@@ -15,6 +15,7 @@ const max_line_size = 256
 pub const options: listener.Options = listener.Options {
   shutdown_timeout: 4s,
   queues_new_callers: false,  // A new client may be bringing CPR, so it can't wait for a lull.
+  http: true,  // The listener would hang up on a web request with no reply, so we turn it away.
   limits: tasks.Limits { cpu: :per_slice(10s), memory: 1 << 20 },
 }
 
@@ -22,12 +23,17 @@ pub fn handle_connection(edit connection: listener.Connection) {
   // A new bench would forget an emergency, and the time without relief.
   claim never uses Bench.new
 
+  connection.mark_idle()
+  _ = connection.peek(1)
+  if protocol.is_browser_handshake(connection.buffered()) { return }
+
   loop {
     connection.mark_idle()  // A shutdown doesn't wait for a connection that is between requests.
     request = protocol.parse(connection.read_line(max_line_size)) catch protocol.BadLine(bad) {
       match bad {
-        // This closes the connection, since the client may be speaking some other protocol.
-        :unknown_command => return connection.send("ERR unknown_command\n")
+        // This closes the connection, so that the request's body can't work the mattress.
+        :web_request => return connection.send("ERR unknown_command\n")
+        :unknown_command => connection.send("ERR unknown_command\n")
         :usage(usage) => connection.send("ERR usage {usage}\n")
       }
 
