@@ -10,6 +10,7 @@ fn main() {
   port = settings.port("PORT") else panic("PORT isn't set")
   with_server(port, () => check_longest_waits(port))
   with_server(port, () => check_cpr_in_a_crowd(port))
+  with_server(port, () => check_cpr_after_stray_lines(port))
 }
 
 fn with_server<E>(port: net.Port, run_check: fn() fails E) {
@@ -62,6 +63,24 @@ fn check_cpr_in_a_crowd(port: net.Port) {
     ask(net.connect("127.0.0.1", port), "CPR", "OK")
     if Clock.monotonic() - asked_at > 2s { panic("a new client's CPR was held up") }
   }
+}
+
+// A million stray lines don't wear out the connection. Their replies are read a batch at a time.
+fn check_cpr_after_stray_lines(port: net.Port) {
+  nurse = net.connect("127.0.0.1", port)
+  expected = "ERR unknown_command\n".repeat(10_000)
+  for _ in 0..100 {
+    nurse.add("\nCRP\n".repeat(5000).bytes)
+    var replies = List<u8>()
+    while replies.size < expected.size {
+      replies.extend(nurse.next() else panic("the server hung up"))
+    }
+
+    if replies != expected.bytes { panic("a stray line got the wrong reply") }
+  }
+
+  ask(nurse, "CPR", "OK")
+  ask(nurse, "STATUS", "OK time=0 power=on mode=emergency")
 }
 
 fn ask(client: net.Conn, request: Str, expected: Str) {
