@@ -1,21 +1,7 @@
 # Notes
 
 ## Open questions
-- **Which wins when an emergency deflation and a power cut meet?** The spec says that the first
-  overrides every command, and that the second holds the air. Here the emergency wins, whichever
-  came first, because chest compressions need a hard surface. Its valve is taken to be mechanical.
-- **May nursing mode be asked for again as soon as it has ended?** Here it may. Asking while it's
-  on doesn't extend it.
-- **Beside a fast leak, is it worse to sink or to go without relief?** Here sinking is worse. A group
-  isn't let down if its partner leaks too fast to carry the load through the other groups' seven
-  turns of the pump, and `unrelieved` shows it. That takes a hole of about 55 under a 70 kg dummy's
-  seat, 125 under its head, or 15 under the heaviest seat. With only one leak the wait is shorter, so
-  a hole of twice that size, or more under the head, could still allow a rest without sinking.
-- **Should a region that has sunk get the pump out of turn?** Here it waits for its turns. Changing a
-  40 kg dummy to 250 kg with the backrest up can leave the seat on the frame for 90 seconds.
-- **Should CPR get past its own connection's troubles?** Here it's read in order, so it waits behind
-  an earlier `WAIT`. A full server refuses a new client that brings it. The server could read ahead,
-  and evict an idle client.
+None.
 
 ## Rules that must always hold
 1. Outside an emergency, air is let out of a group only if its neighbors can carry their real loads,
@@ -43,9 +29,17 @@
 - A resting group asks for the pump as soon as a neighbor stops being firm. Until it's filled, a new
   hole or a sudden heavy load can let the dummy sink.
 - A group's leak is measured in each second that its valve is closed, unless it's flat.
+- Beside a fast leak, sinking is worse than going without relief. A group doesn't rest if its partner
+  leaks too fast to carry the load through the other groups' seven turns of the pump. That takes a
+  hole of about 55 under a 70 kg dummy's seat, 125 under its head, or 15 under the heaviest seat.
+- A region that has sunk waits for its turn at the pump. Changing a 40 kg dummy to 250 kg with the
+  backrest up can leave the seat on the frame for 90 seconds.
 - A group that can't be kept firm stops its neighbors from resting, which shows in `unrelieved`.
 - Relief is a full minute at 5 mmHg or less beside a firm partner, or a minute with no dummy. A flat
   mattress is no relief. A region's time is the longer of its two groups' times.
+- CPR wins over a power cut, whichever came first, because chest compressions need a hard surface.
+  Its valve is taken to be mechanical.
+- NURSE may be asked for again as soon as nursing mode has ended.
 - In a power cut the controller's clock and sensors run on, so nursing mode still times out. The
   cells stay as firm as they were until the power is back.
 - The workshop's commands and the reports work in an emergency and in a power cut.
@@ -55,5 +49,9 @@
   the mattress alternates, and after a power cut it's idle.
 - An idle mattress holds its air and doesn't start by itself, even with a dummy on it.
 - Other clients' commands take effect partway through a WAIT, and WAITs that overlap add up.
+- A connection's lines are carried out in order, so CPR waits behind its own connection's WAIT. Their
+  replies go in order too, so a client that sends thousands of lines before CPR has to read them.
+- A full server refuses any new client, even one that brings CPR. But a connection that hasn't yet
+  sent a whole line may lose its place to the new one.
 - HTTP's own PATCH, as in `PATCH /path HTTP/1.1`, is a web request too, and not a bad argument.
 - A connection that opens as a browser's TLS or STUN handshake does is closed with no reply.

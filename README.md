@@ -107,7 +107,8 @@ These hold for the simulation in src/bench.stet, after any series of actions and
 - They're about the simulated air and the simulated clock, and end at the bench. Reading a line and
   writing a reply are only tested, though the compiler checks that neither a connection nor the clock
   can make a new bench. So CPR is proved only once it reaches the bench: it waits behind an earlier
-  `WAIT` on its own connection, and a client that gets `ERR full` can't send it.
+  `WAIT` on its own connection, or behind thousands of replies that its client doesn't read, and a
+  client that gets `ERR full` can't send it.
 - A group that's patched during a test, before the isolation, may get either verdict.
 - The neighbor rule is about the second in which air is let out. A new hole, a heavier dummy or a
   leak in a power cut can still sink a region whose other group is already down.
