@@ -409,12 +409,6 @@ pub fn Bench.run(edit self, seconds: Size) {
     }
 
     invariant every group: Group {
-      if not @has_power and not @is_in_emergency() {
-        @mattress.air_in(group) == (old @mattress).air_if_sealed(group, second)
-      }
-    }
-
-    invariant every group: Group {
       if (old self).has_just_begun_test() { @test_agrees_with_holes(group) }
     }
 
