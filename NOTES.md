@@ -15,6 +15,9 @@ None.
 8. Within ten minutes of alternating with power, every group has come down from nursing pressure to no
    more than 3 mmHg above its target, whatever leaks.
 9. No blank line or mistyped command keeps a later CPR from being obeyed.
+10. Whenever a region is really on the bed frame, its `sunk` alarm is sounding or silenced.
+11. No alarm leaves the list until it has ended and is then acknowledged, whatever else is done.
+12. An alarm whose cause holds is silent only within 600 seconds of an ACK that found it sounding.
 
 ## Other rules
 - A group can carry its region's load at 0.4 mmHg for each kg. It's firm at 15 above that, and is
@@ -49,8 +52,16 @@ None.
   the mattress alternates, and after a power cut it's idle.
 - An idle mattress holds its air and doesn't start by itself, even with a dummy on it.
 - Other clients' commands take effect partway through a WAIT, and WAITs that overlap add up.
-- A connection's lines are carried out in order, so CPR waits behind its own connection's WAIT. Their
-  replies go in order too, so a client that sends thousands of lines before CPR has to read them.
+- A `sunk` alarm adds its 4 kg to an unknown load too, so an unweighed seat has to carry 164 kg.
+- A `leak` alarm changes only when the leak is measured. So a group that's flat, or whose valve is
+  open, raises none for a new hole, and keeps the one that it has after a patch.
+- Any alarm that sounds during a WATCH stops it, even if another client's command or WAIT raised it,
+  and it has ended or been acknowledged by the time that the WATCH replies.
+- An alarm stops only the WATCH. The clock and other clients' WAITs go on, so the mattress stays just
+  as it was only at speed 0, and while other clients leave it alone.
+- A connection's lines are carried out in order, so CPR waits behind its own connection's WAIT or
+  WATCH. Their replies go in order too, so a client that sends thousands of lines before CPR has to
+  read them.
 - A full server refuses any new client, even one that brings CPR. But a connection that hasn't yet
   sent a whole line may lose its place to the new one.
 - HTTP's own PATCH, as in `PATCH /path HTTP/1.1`, is a web request too, and not a bad argument.
