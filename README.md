@@ -61,6 +61,7 @@ In an emergency, `START`, `NURSE` and `TEST` get `ERR emergency`. Otherwise, in 
 | `GROUPS` | Each group's pressure, and whether its valve is `closed`, `filling`, `venting` or `dumping`. |
 | `LEAKS` | Whether the latest test found each group `sound` or `leaking`, with its pressure before and after. Or `ERR still_testing`, or `ERR no_result`. |
 | `DUMMY` | What the controller can't see: each region's real load, how its groups share it, and whether it has sunk to the bed frame. |
+| `ALARMS` | The alarms that are listed. See below. |
 
 A bad argument gets `ERR usage …`, and a blank line or an unknown command gets `ERR unknown_command`.
 They change nothing, and the connection stays open. But an unknown command whose last word begins with
@@ -70,6 +71,27 @@ carried out. The server also closes a connection after `ERR too_long` (over 256 
 
 Every client shares the one mattress. There's no sign-in, and nothing is saved, so a restart gives a
 new, flat one.
+
+## Alarms
+The controller checks each cause by its own sensors, after every command and every simulated second,
+in every mode, with or without power. Alarms move no air and change no mode.
+
+| Name | Cause |
+|-|-|
+| `emergency` | The mode is emergency. |
+| `power` | The power is off. |
+| `idle` | A dummy is on an idle mattress. |
+| `sunk_head` to `sunk_legs` | There's a dummy, and neither of the region's groups could carry 4 kg more than its estimated load. An unknown load counts as the most that the region can have. |
+| `unrelieved_head` to `unrelieved_legs` | The region's time without relief is 2700 seconds or more. |
+| `leak_head_a` to `leak_legs_b` | The group lost pressure the last time that its leak was measured. |
+
+An alarm is listed from the moment its cause holds. When the cause stops it has ended, but stays
+listed. `ALARMS` gives them in the order above, each as `NAME since=T times=N` and then its state:
+- `state=sounding`
+- `state=ended ended_at=T`, with the time of its latest end
+
+`since` is when it was listed, by `STATUS`'s clock. If an ended alarm's cause comes back, `since` stays
+and `times` goes up by one.
 
 ## What's proved
 These hold for the simulation in src/bench.stet, after any series of actions and waits:

@@ -2,6 +2,7 @@
 
 part proofs/leak_verdicts, proofs/relief_counts, proofs/spare_air
 
+import ./alarms { Alarms }
 import ./controller { Command, Controller, Mode, Refusal }
 import ./dummy { Degrees, Dummy, Kilograms }
 import ./hardware { Readings, Valves }
@@ -18,6 +19,7 @@ pub type Bench {
   pub readonly dummy: Dummy = Dummy {},
   pub readonly mattress: Mattress = Mattress.new(),
   pub readonly controller: Controller = Controller.new(),
+  pub readonly alarms: Alarms = Alarms.new(),
   pub readonly has_power: Bool = true,
   pub readonly seconds: Size = 0,  // since the simulation began
   history: ProofOnly<History> = proof_only(History {}),
@@ -174,6 +176,9 @@ pub fn Bench.act(edit self, action: Action) fails Refusal | TooManyHoles {
       @history = proof_only(if command is :test { @history.with_new_test() } else { @history })
     }
   }
+
+  readings = read_sensors(@mattress, @dummy, @has_power)
+  @alarms.check(@seconds, cause => @controller.detects(cause, readings))
 }
 
 spec fn Bench.allows(self, action: Action) -> Bool {
@@ -532,6 +537,7 @@ fn Bench.run_second(edit self) {
   }
 
   @seconds += 1
+  @alarms.check(@seconds, cause => @controller.detects(cause, after))
   spec second = Second {
     ended_at: @seconds,
     mode: (old @controller).mode,

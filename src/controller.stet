@@ -1,6 +1,7 @@
 // The mattress's controller. Each second it sets the valves, going only by its sensors. A
 // battery runs its clock and sensors through a power cut, but not its pump or valves.
 
+import ./alarms { Cause }
 import ./hardware { Readings, Valves }
 import ./layout { Group, Pressure, Region, Side, for_each_group }
 import ./leak_gauge { LeakGauge }
@@ -18,6 +19,9 @@ pub type CycleSecond = Int where 0 <= it < cycle_seconds
 const nursing_seconds = 20 * 60
 
 pub type NursingSeconds = Int where 1 <= it <= nursing_seconds
+
+// A region that has gone this long without relief raises an alarm.
+const max_unrelieved_seconds = 45 * 60
 
 pub type Mode =
   | idle
@@ -171,6 +175,23 @@ pub fn Controller.target(self, region: Region) -> Pressure? {
 
 fn Controller.demand(self, group: Group, readings: Readings) -> Demand {
   pump.demand(readings.pressure(group), @target(group.region) else return :full)
+}
+
+// Whether an alarm's cause holds.
+pub fn Controller.detects(self, cause: Cause, readings: Readings) -> Bool {
+  match cause {
+    :emergency => @mode is :emergency
+    :power => not readings.has_power
+    :idle => readings.is_occupied and @mode is :idle
+    :sunk(region) => readings.is_occupied and @may_have_sunk(region, readings)
+    :unrelieved(region) => @relief.region_seconds(region) >= max_unrelieved_seconds
+    :leak(group) => @leak_gauge.rate(group) > 0
+  }
+}
+
+fn Controller.may_have_sunk(self, region: Region, readings: Readings) -> Bool {
+  needed = pressures.surely_carrying(@scale.assumed_load(region))
+  readings.pressure(region.group(:a)) < needed and readings.pressure(region.group(:b)) < needed
 }
 
 // Takes note of a second that has passed with these valves.

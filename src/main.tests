@@ -315,6 +315,56 @@ test "at a higher speed, a second is a minute, and a shutdown stops the clock" w
   })
 }
 
+// A 70 kg dummy on an alternating mattress, at 1200 seconds.
+fn settle() {
+  expect send("a", "START\nWAIT 600\nWEIGHT 70\nWAIT 600") == "OK\nOK\nOK\nOK"
+}
+
+test "with no alarms, the listing is one line" with scenarios {
+  with_server(() => {
+    settle()
+    expect write_bytes("a", "ALARMS\n", 1s).bytes() == "OK 0\n"
+  })
+}
+
+test "a dummy on a flat mattress raises alarms, which end as it fills" with scenarios {
+  with_server(() => {
+    _ = send("a", "WEIGHT 70\nSTART\nWAIT 600")
+    expect send("b", "ALARMS") == """
+      OK 5
+      idle since=0 times=1 state=ended ended_at=0
+      sunk_head since=0 times=1 state=ended ended_at=4
+      sunk_back since=0 times=1 state=ended ended_at=50
+      sunk_seat since=0 times=1 state=ended ended_at=92
+      sunk_legs since=0 times=1 state=ended ended_at=126
+      """
+  })
+}
+
+test "an idle mattress raises alarms only under a dummy" with scenarios {
+  with_server(() => {
+    expect send("a", "TEST\nWAIT 1200\nALARMS") == "OK\nOK\nOK 0"
+    _ = send("a", "WEIGHT 70\nWAIT 2700\nWEIGHT 0\nWAIT 60")
+    expect send("a", "ALARMS") == """
+      OK 5
+      idle since=1200 times=1 state=ended ended_at=3900
+      unrelieved_head since=3900 times=1 state=ended ended_at=3960
+      unrelieved_back since=3900 times=1 state=ended ended_at=3960
+      unrelieved_seat since=3900 times=1 state=ended ended_at=3960
+      unrelieved_legs since=3900 times=1 state=ended ended_at=3960
+      """
+  })
+}
+
+test "a cause that comes back is counted, even if no time has passed" with scenarios {
+  with_server(() => {
+    _ = send("a", "WAIT 5\nPOWER off\nPOWER off\nWAIT 5\nPOWER on\nPOWER off")
+    expect send("a", "ALARMS") == "OK 1\npower since=5 times=2 state=sounding"
+    _ = send("a", "WAIT 5\nPOWER on\nWAIT 5\nPOWER on")
+    expect send("a", "ALARMS") == "OK 1\npower since=5 times=2 state=ended ended_at=15"
+  })
+}
+
 test "a bad argument or command keeps the connection, and a long line closes it" with scenarios {
   with_server(() => {
     expect send("a", "WEIGHT 251\nWEIGHT 1") == "ERR usage WEIGHT 0..250\nOK"

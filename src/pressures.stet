@@ -5,6 +5,9 @@ import ./layout { Load, Pressure, mmhg }
 // The least pressure at which one group carries its whole region's load.
 pub fn carrying(load: Load) -> Pressure { load * 2 / 5 }
 
+// The same for 4 kg more, which is the most that an estimate can fall short by.
+pub fn surely_carrying(load: Load) -> Pressure { carrying(load) + carrying(4000) }
+
 // A firm group carries that load with 15 mmHg to spare.
 pub fn firm(load: Load) -> Pressure { carrying(load) + 15 * mmhg }
 

@@ -1,12 +1,13 @@
 // The replies to the commands that only look.
 
+import ./alarms { Alarm, Entry }
 import ./bench { Bench }
 import ./controller { Controller, Mode }
 import ./hardware { Valves }
 import ./layout { Group, Region }
 import ./leak_test { Finding }
 
-pub type Report = status | regions | groups | leaks | dummy
+pub type Report = status | regions | groups | leaks | dummy | alarms
 
 pub fn Report.reply(self, bench: Bench) -> Text {
   match self {
@@ -15,10 +16,13 @@ pub fn Report.reply(self, bench: Bench) -> Text {
     :groups => listing(Group.all.map(group => group_line(bench, group)))
     :leaks => leaks(bench.controller)
     :dummy => listing(Region.all.map(region => dummy_line(bench, region)))
+    :alarms => listing(Alarm.all.filter_map(alarm => alarm_line(bench, alarm)))
   }
 }
 
-fn listing(lines: [Text]) -> Text { "OK {lines.size}\n{lines.join("\n")}" }
+fn listing(lines: [Text]) -> Text {
+  if lines.is_empty() { "OK 0" } else { "OK {lines.size}\n{lines.join("\n")}" }
+}
 
 fn status(bench: Bench) -> Text {
   power = if bench.has_power { "on" } else { "off" }
@@ -71,6 +75,17 @@ fn dummy_line(bench: Bench, region: Region) -> Text {
   on_b = thousandths(bench.load_on(region.group(:b)))
   bottomed_out = if bench.is_bottomed_out(region) { "yes" } else { "no" }
   "{region.name} load={load} on_a={on_a} on_b={on_b} bottomed_out={bottomed_out}"
+}
+
+// Returns none if the alarm isn't listed.
+fn alarm_line(bench: Bench, alarm: Alarm) -> Text? {
+  entry = try bench.alarms.entry(alarm)
+  state = match entry.state() {
+    :sounding => "sounding"
+    :ended(at) => "ended ended_at={at}"
+  }
+
+  "{alarm.name} since={entry.since} times={entry.times} state={state}"
 }
 
 // Writes a load in kilograms or a pressure in mmHg, to one decimal place.

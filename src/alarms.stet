@@ -1,0 +1,72 @@
+// The list of alarms, which keeps a record of trouble after it has gone. The controller says which
+// causes hold. The times are by the bench's clock.
+
+import ./layout { Group, Region }
+
+pub type Cause = emergency | power | idle | sunk(Region) | unrelieved(Region) | leak(Group)
+
+// They're listed in this order.
+pub table Alarm   | cause: Cause {
+  emergency       | :emergency
+  power           | :power
+  idle            | :idle
+  sunk_head       | :sunk(:head)
+  sunk_back       | :sunk(:back)
+  sunk_seat       | :sunk(:seat)
+  sunk_legs       | :sunk(:legs)
+  unrelieved_head | :unrelieved(:head)
+  unrelieved_back | :unrelieved(:back)
+  unrelieved_seat | :unrelieved(:seat)
+  unrelieved_legs | :unrelieved(:legs)
+  leak_head_a     | :leak(:head_a)
+  leak_head_b     | :leak(:head_b)
+  leak_back_a     | :leak(:back_a)
+  leak_back_b     | :leak(:back_b)
+  leak_seat_a     | :leak(:seat_a)
+  leak_seat_b     | :leak(:seat_b)
+  leak_legs_a     | :leak(:legs_a)
+  leak_legs_b     | :leak(:legs_b)
+}
+
+pub const alarm_count = 19
+
+// What's kept of an alarm while it's listed.
+pub data Entry {
+  since: Size,
+  times: Size = 1,
+  ended_at: Size? = none,  // This is none while the cause holds.
+}
+
+pub type State = sounding | ended(at: Size)
+
+pub fn Entry.state(self) -> State {
+  if @ended_at is some(at) { :ended(at) } else { :sounding }
+}
+
+pub type Alarms { entries: [Entry?; alarm_count] = [none; alarm_count] }
+
+pub fn Alarms.new() -> Alarms { Alarms {} }
+
+// Returns none if the alarm isn't listed.
+pub fn Alarms.entry(self, alarm: Alarm) -> Entry? { @entries[Int(alarm)] }
+
+// Whether the alarm is listed and hasn't ended.
+pub fn Alarms.is_raised(self, alarm: Alarm) -> Bool {
+  @entries[Int(alarm)] is some(entry) and entry.ended_at is none
+}
+
+// Raises each alarm whose cause holds, and ends the others.
+pub fn Alarms.check(edit self, now: Size, holds: fn(Cause) -> Bool) {
+  for alarm in Alarm.all {
+    if holds(alarm.cause) != @is_raised(alarm) {
+      @entries[Int(alarm)] = after_change(@entry(alarm), now)
+    }
+  }
+}
+
+// The alarm's cause has just begun or stopped.
+fn after_change(listed: Entry?, now: Size) -> Entry {
+  entry = listed else return Entry { since: now }
+  if entry.ended_at is none { return Entry { ..entry, ended_at: now } }
+  Entry { ..entry, times: entry.times + 1, ended_at: none }
+}
