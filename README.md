@@ -88,10 +88,17 @@ in every mode, with or without power. Alarms move no air and change no mode.
 An alarm is listed from the moment its cause holds. When the cause stops it has ended, but stays
 listed. `ALARMS` gives them in the order above, each as `NAME since=T times=N` and then its state:
 - `state=sounding`
+- `state=silenced seconds_left=S`
 - `state=ended ended_at=T`, with the time of its latest end
 
 `since` is when it was listed, by `STATUS`'s clock. If an ended alarm's cause comes back, `since` stays
 and `times` goes up by one.
+
+`ACK name` acknowledges one alarm, or gets `ERR no_alarm` if it isn't listed. `ACK all` acknowledges
+each that's listed, and is never refused. Both work in an emergency and in a power cut.
+- A sounding alarm is silenced for 600 seconds, even if its cause stops and comes back meanwhile.
+- A silenced alarm is left as it is, and gains no time.
+- An ended alarm is taken off the list and forgotten, with any silence.
 
 ## What's proved
 These hold for the simulation in src/bench.stet, after any series of actions and waits:

@@ -30,18 +30,27 @@ pub table Alarm   | cause: Cause {
 
 pub const alarm_count = 19
 
+// How long an acknowledged alarm stays silent.
+const silence_seconds = 600
+
 // What's kept of an alarm while it's listed.
 pub data Entry {
   since: Size,
   times: Size = 1,
-  ended_at: Size? = none,  // This is none while the cause holds.
+  ended_at: Size? = none,     // This is none while the cause holds.
+  silenced_at: Size? = none,  // A silence runs on even if the cause stops and comes back.
 }
 
-pub type State = sounding | ended(at: Size)
+pub type State = sounding | silenced(seconds_left: Int) | ended(at: Size)
 
-pub fn Entry.state(self) -> State {
-  if @ended_at is some(at) { :ended(at) } else { :sounding }
+pub fn Entry.state(self, now: Size) -> State {
+  if @ended_at is some(at) { return :ended(at) }
+  began = @silenced_at else return :sounding
+  seconds_left = began + silence_seconds - now
+  if seconds_left > 0 { :silenced(seconds_left) } else { :sounding }
 }
+
+pub data NoAlarm {}
 
 pub type Alarms { entries: [Entry?; alarm_count] = [none; alarm_count] }
 
@@ -69,4 +78,24 @@ fn after_change(listed: Entry?, now: Size) -> Entry {
   entry = listed else return Entry { since: now }
   if entry.ended_at is none { return Entry { ..entry, ended_at: now } }
   Entry { ..entry, times: entry.times + 1, ended_at: none }
+}
+
+pub fn Alarms.acknowledge(edit self, alarm: Alarm, now: Size) fails NoAlarm {
+  entry = @entry(alarm) else fail NoAlarm {}
+  @entries[Int(alarm)] = entry.acknowledged(now)
+}
+
+pub fn Alarms.acknowledge_all(edit self, now: Size) {
+  for alarm in Alarm.all {
+    if @entry(alarm) is some(entry) { @entries[Int(alarm)] = entry.acknowledged(now) }
+  }
+}
+
+// Returns none if the alarm is forgotten.
+fn Entry.acknowledged(self, now: Size) -> Entry? {
+  match @state(now) {
+    :sounding => Entry { ..self, silenced_at: now }
+    :silenced(_) => self
+    :ended(_) => none
+  }
 }

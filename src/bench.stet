@@ -2,7 +2,7 @@
 
 part proofs/leak_verdicts, proofs/relief_counts, proofs/spare_air
 
-import ./alarms { Alarms }
+import ./alarms { Alarm, Alarms, NoAlarm }
 import ./controller { Command, Controller, Mode, Refusal }
 import ./dummy { Degrees, Dummy, Kilograms }
 import ./hardware { Readings, Valves }
@@ -106,10 +106,12 @@ pub type Action =
   | puncture(Group, Hole)
   | patch(Group)
   | press(Command)
+  | acknowledge(Alarm)
+  | acknowledge_all
 
 pub fn Bench.new() -> Bench { Bench {} }
 
-pub fn Bench.act(edit self, action: Action) fails Refusal | TooManyHoles {
+pub fn Bench.act(edit self, action: Action) fails Refusal | TooManyHoles | NoAlarm {
   // An action is refused only for the reasons in README.md, and then changes nothing.
   claim succeeds == (old self).allows(action)
   claim if fails { identical(self, old self) }
@@ -175,6 +177,8 @@ pub fn Bench.act(edit self, action: Action) fails Refusal | TooManyHoles {
       @controller.obey(command, @readings())
       @history = proof_only(if command is :test { @history.with_new_test() } else { @history })
     }
+    :acknowledge(alarm) => @alarms.acknowledge(alarm, @seconds)
+    :acknowledge_all => @alarms.acknowledge_all(@seconds)
   }
 
   readings = read_sensors(@mattress, @dummy, @has_power)
@@ -184,12 +188,13 @@ pub fn Bench.act(edit self, action: Action) fails Refusal | TooManyHoles {
 spec fn Bench.allows(self, action: Action) -> Bool {
   is_panel_live = @has_power and not @is_in_emergency()
   match action {
-    :weight(_) | :backrest(_) | :power(_) | :patch(_) | :press(:cpr) => true
+    :weight(_) | :backrest(_) | :power(_) | :patch(_) | :press(:cpr) | :acknowledge_all => true
     :puncture(group, hole) => @mattress.holes_in(group) + hole <= 1000
     :press(:start) => is_panel_live
     :press(:nurse) => is_panel_live and @controller.mode is not :nursing(_)
     :press(:test) => is_panel_live and @dummy.weight == 0 and not @is_testing()
     :press(:reset) => @has_power and @is_in_emergency() and @is_flat()
+    :acknowledge(alarm) => @alarms.entry(alarm) is not none
   }
 }
 

@@ -212,6 +212,7 @@ test "no action wipes the time without relief" {
     :puncture(:seat_a, 1),
     :patch(:seat_a),
     :backrest(30),
+    :acknowledge_all,
     :weight(0),
     :press(:test),
     :weight(70),

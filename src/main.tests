@@ -1,6 +1,7 @@
 // These tests run the real main on a simulated network and clock.
 import tasks
 import server/scenarios { checkpoint, send_sigterm, wait, write_bytes }
+import ./alarms
 import ./bench { Action }
 import ./controller
 import ./mattress
@@ -50,6 +51,8 @@ fn line_for(action: Action) -> Text {
     :puncture(group, hole) => "PUNCTURE {group.name} {hole}"
     :patch(group) => "PATCH {group.name}"
     :press(command) => command.name.upper_ascii()
+    :acknowledge(alarm) => "ACK {alarm.name}"
+    :acknowledge_all => "ACK all"
   }
 }
 
@@ -58,6 +61,7 @@ fn reply_to(edit model: Bench, action: Action) -> Text {
     return match e {
       controller.Refusal(refusal) => "ERR {refusal.name}"
       mattress.TooManyHoles(_) => "ERR too_many_holes"
+      alarms.NoAlarm(_) => "ERR no_alarm"
     }
   }
 
@@ -362,6 +366,52 @@ test "a cause that comes back is counted, even if no time has passed" with scena
     expect send("a", "ALARMS") == "OK 1\npower since=5 times=2 state=sounding"
     _ = send("a", "WAIT 5\nPOWER on\nWAIT 5\nPOWER on")
     expect send("a", "ALARMS") == "OK 1\npower since=5 times=2 state=ended ended_at=15"
+  })
+}
+
+test "a silence outlasts its cause, gains no time and covers no other alarm" with scenarios {
+  with_server(() => {
+    settle()
+    _ = send("a", "POWER off\nACK all\nWAIT 10\nPOWER on\nWAIT 10\nPOWER off\nCPR\nWAIT 14")
+    expect send("a", "ALARMS") == """
+      OK 6
+      emergency since=1220 times=1 state=sounding
+      power since=1200 times=2 state=silenced seconds_left=566
+      sunk_head since=1223 times=1 state=sounding
+      sunk_back since=1223 times=1 state=sounding
+      sunk_seat since=1223 times=1 state=sounding
+      sunk_legs since=1223 times=1 state=sounding
+      """
+
+    expect send("a", "ACK all") == "OK"
+    expect send("a", "ALARMS") == """
+      OK 6
+      emergency since=1220 times=1 state=silenced seconds_left=600
+      power since=1200 times=2 state=silenced seconds_left=566
+      sunk_head since=1223 times=1 state=silenced seconds_left=600
+      sunk_back since=1223 times=1 state=silenced seconds_left=600
+      sunk_seat since=1223 times=1 state=silenced seconds_left=600
+      sunk_legs since=1223 times=1 state=silenced seconds_left=600
+      """
+    expect send("a", "STATUS") == "OK time=1234 power=off mode=emergency"
+  })
+}
+
+test "an ended alarm is forgotten with its silence, once it's acknowledged" with scenarios {
+  with_server(() => {
+    _ = send("a", "POWER off\nACK power\nWAIT 10\nPOWER on")
+    expect send("a", "ALARMS") == "OK 1\npower since=0 times=1 state=ended ended_at=10"
+    expect send("a", each("ACK power", "ACK all")) == "OK"
+    expect send("a", "ALARMS\nACK power\nACK all") == "OK 0\nERR no_alarm\nOK"
+    expect send("a", "POWER off\nALARMS") == "OK\nOK 1\npower since=10 times=1 state=sounding"
+  })
+}
+
+test "of clients that acknowledge an ended alarm at once, only one finds it" with scenarios {
+  with_server(() => {
+    _ = send("a", "POWER off\nPOWER on")
+    replies = simulate(only: [], () => tasks.map_index(3, i => send("client-{i}", "ACK power")))
+    expect replies.sorted() == ["ERR no_alarm", "ERR no_alarm", "OK"]
   })
 }
 

@@ -1,5 +1,6 @@
 // Parses a line into a request. Capitals don't matter.
 
+import ./alarms { Alarm }
 import ./bench { Action }
 import ./controller { Command }
 import ./dummy { Degrees, Kilograms }
@@ -38,6 +39,7 @@ pub fn parse(line: [u8]) -> Request fails BadLine {
     "backrest" => :act(:backrest(parse_angle(arguments) else fail BadLine.usage("BACKREST 0..70")))
     "power" => :act(:power(parse_switch(arguments) else fail BadLine.usage("POWER on|off")))
     "puncture" => :act(parse_puncture(arguments) else fail BadLine.usage("PUNCTURE group 1..1000"))
+    "ack" => :act(parse_ack(arguments) else fail BadLine.usage("ACK alarm|all"))
     // HTTP has a PATCH too, which names a path and not a group.
     "patch" if arguments is [path, _] and path.has('/') and ends_as_http(words) => {
       fail BadLine.web_request
@@ -88,6 +90,11 @@ fn parse_puncture(arguments: [Str]) -> Action? {
 fn parse_patch(arguments: [Str]) -> Action? {
   [group] = arguments else return none
   :patch(try Group.from_name(group))
+}
+
+fn parse_ack(arguments: [Str]) -> Action? {
+  [name] = arguments else return none
+  if name == "all" { :acknowledge_all } else { :acknowledge(try Alarm.from_name(name)) }
 }
 
 fn one_number(arguments: [Str]) -> Int? {

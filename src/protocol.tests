@@ -5,6 +5,8 @@ expect parse("WAIT 86400") == :wait(86_400)
 expect parse("cpr NOW!") == :act(:press(:cpr))
 expect parse("PUNCTURE seat_b 1000") == :act(:puncture(:seat_b, 1000))
 expect parse("Dummy") == :show(:dummy)
+expect parse("ACK Leak_Seat_A") == :act(:acknowledge(:leak_seat_a))
+expect parse("ack ALL") == :act(:acknowledge_all)
 
 test "a number that's missing or out of range gets the command's usage" {
   arguments = each("", "-1", "251", "7.5", "70 kg", "99999999999999999999")
@@ -15,6 +17,7 @@ expect parse("BACKREST 71") fails :usage("BACKREST 0..70")
 expect parse("WAIT 86401") fails :usage("WAIT 0..86400")
 expect parse("POWER") fails :usage("POWER on|off")
 expect parse(each("PUNCTURE seat 5", "PUNCTURE seat_a 0")) fails :usage("PUNCTURE group 1..1000")
+expect parse(each("ACK", "ACK sunk", "ACK all now", "ACK power idle")) fails :usage("ACK alarm|all")
 expect parse("DUMMY 70") fails :usage("no arguments")
 expect parse("") fails :unknown_command
 

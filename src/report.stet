@@ -1,6 +1,6 @@
 // The replies to the commands that only look.
 
-import ./alarms { Alarm, Entry }
+import ./alarms { Alarm }
 import ./bench { Bench }
 import ./controller { Controller, Mode }
 import ./hardware { Valves }
@@ -80,8 +80,9 @@ fn dummy_line(bench: Bench, region: Region) -> Text {
 // Returns none if the alarm isn't listed.
 fn alarm_line(bench: Bench, alarm: Alarm) -> Text? {
   entry = try bench.alarms.entry(alarm)
-  state = match entry.state() {
+  state = match entry.state(bench.seconds) {
     :sounding => "sounding"
+    :silenced(seconds_left) => "silenced seconds_left={seconds_left}"
     :ended(at) => "ended ended_at={at}"
   }
 

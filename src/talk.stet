@@ -4,6 +4,7 @@ import net
 import shared_state
 import tasks
 import server/listener
+import ./alarms
 import ./bench { Bench }
 import ./controller
 import ./mattress
@@ -53,6 +54,7 @@ fn carry_out(request: Request) -> Text {
         return match e {
           controller.Refusal(refusal) => "ERR {refusal.name}"
           mattress.TooManyHoles(_) => "ERR too_many_holes"
+          alarms.NoAlarm(_) => "ERR no_alarm"
         }
       }
 
