@@ -8,7 +8,7 @@ rests alternate cells in turn with one small pump, and tests itself for leaks.
     tmp/main --listen 127.0.0.1:9000 --speed 0
 
 `--speed` is how many simulated seconds pass in a real one, up to 3600. It's 1 by default, and at 0
-only `WAIT` moves time. Connect with any line-based client, and type the lines marked `>`:
+only `WAIT` and `WATCH` move time. Connect with any line-based client, and type the lines marked `>`:
 
     > WEIGHT 70
     OK
@@ -42,6 +42,7 @@ followed by n lines. Loads are in kg, pressures in mmHg and times in seconds.
 | `PATCH group` | Mends all of a group's holes. |
 | `POWER on`, `POWER off` | Restores or cuts the power. |
 | `WAIT 0..86400` | Skips ahead by that many seconds. |
+| `WATCH 0..86400` | The same, but stops as soon as any alarm is sounding. It replies `OK waited=N`, with the seconds that it passed. |
 
 | The controller's panel | | Refused with |
 |-|-|-|

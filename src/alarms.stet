@@ -64,6 +64,14 @@ pub fn Alarms.is_raised(self, alarm: Alarm) -> Bool {
   @entries[Int(alarm)] is some(entry) and entry.ended_at is none
 }
 
+pub fn Alarms.is_sounding(self, alarm: Alarm, now: Size) -> Bool {
+  @entries[Int(alarm)] is some(entry) and entry.state(now) is :sounding
+}
+
+pub fn Alarms.is_any_sounding(self, now: Size) -> Bool {
+  Alarm.all.any(alarm => @is_sounding(alarm, now))
+}
+
 // Raises each alarm whose cause holds, and ends the others.
 pub fn Alarms.check(edit self, now: Size, holds: fn(Cause) -> Bool) {
   for alarm in Alarm.all {

@@ -426,6 +426,16 @@ pub fn Bench.run(edit self, seconds: Size) {
   }
 }
 
+// Like `run`, but stops as soon as any alarm is sounding. Returns the seconds that passed.
+pub fn Bench.run_until_alarm(edit self, seconds: Size) -> Size {
+  for passed in 0..seconds {
+    if @alarms.is_any_sounding(@seconds) { return passed }
+    @run(1)
+  }
+
+  seconds
+}
+
 // Whether all that the latest test saw of the group fits the holes that it has now.
 spec fn Bench.test_agrees_with_holes(self, group: Group) -> Bool {
   seen = @history.of(group)

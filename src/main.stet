@@ -15,7 +15,7 @@ import ./workshop { Speed, Workshop }
 
 data Options is cli.Cli {
   listen: net.Address,  // where the workshop's software connects
-  speed: Speed = 1,  // simulated seconds for each real one, up to 3600; at 0, only WAIT moves time
+  speed: Speed = 1,     // simulated seconds for each real one, up to 3600; 0 stops the clock
 }
 
 // The exit code is 2 for a bad option, and 1 for any other failure.

@@ -415,6 +415,65 @@ test "of clients that acknowledge an ended alarm at once, only one finds it" wit
   })
 }
 
+test "a sound mattress gets through a day's watch with no alarm" with scenarios {
+  with_server(() => {
+    settle()
+    expect send("a", "BACKREST 70\nNURSE\nWATCH 86400") == "OK\nOK\nOK waited=86400"
+    expect send("a", "ALARMS\nACK all\nACK power\nACK sunk\nWATCH 86401") == """
+      OK 0
+      OK
+      ERR no_alarm
+      ERR usage ACK alarm|all
+      ERR usage WATCH 0..86400
+      """
+  })
+}
+
+test "a watch stops when a silence runs out" with scenarios {
+  with_server(() => {
+    settle()
+    _ = send("a", "POWER off\nWAIT 100\nACK power\nWAIT 200\nACK all")
+    expect send("a", "ALARMS") == "OK 1\npower since=1200 times=1 state=silenced seconds_left=400"
+    expect send("a", "WATCH 86400\nWATCH 86400") == "OK waited=400\nOK waited=0"
+
+    _ = send("a", "POWER on\nWAIT 50")
+    expect send("a", "ALARMS") == "OK 1\npower since=1200 times=1 state=ended ended_at=1900"
+    expect send("a", "WATCH 700\nWATCH 0") == "OK waited=700\nOK waited=0"
+    expect send("a", "ACK power\nALARMS") == "OK\nOK 0"
+  })
+}
+
+test "a hole stops a watch but not a wait, and its alarms outlast the patch" with scenarios {
+  with_server(() => {
+    settle()
+    expect send("a", "PUNCTURE seat_a 100\nWATCH 86400") == "OK\nOK waited=1"
+    _ = send("a", "WAIT 7200\nPATCH seat_a\nWAIT 1200")
+    expect send("a", "ALARMS") == """
+      OK 2
+      unrelieved_seat since=3904 times=1 state=ended ended_at=8863
+      leak_seat_a since=1201 times=1 state=ended ended_at=8402
+      """
+  })
+}
+
+test "a pinhole raises its alarm during a leak test, which goes on" with scenarios {
+  with_server(() => {
+    expect send("a", "PUNCTURE legs_b 1\nTEST\nWATCH 1200") == "OK\nOK\nOK waited=161"
+    expect send("a", "ALARMS") == "OK 1\nleak_legs_b since=161 times=1 state=sounding"
+    expect send("a", "WAIT 1200\nLEAKS").ends_with("legs_b leaking before=58.0 after=56.2")
+  })
+}
+
+test "nursing mode raises an alarm if it's asked for again and again" with scenarios {
+  with_server(() => {
+    settle()
+    _ = send("a", "NURSE\nWAIT 1200\nNURSE\nWAIT 1200\nNURSE")
+    expect send("a", "WATCH 1200") == "OK waited=4"
+    expect send("a", "ALARMS") == "OK 1\nunrelieved_legs since=3604 times=1 state=sounding"
+    expect send("a", "STATUS") == "OK time=3604 power=on mode=nursing seconds_left=1196"
+  })
+}
+
 test "a bad argument or command keeps the connection, and a long line closes it" with scenarios {
   with_server(() => {
     expect send("a", "WEIGHT 251\nWEIGHT 1") == "ERR usage WEIGHT 0..250\nOK"

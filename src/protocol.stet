@@ -8,10 +8,10 @@ import ./layout { Group }
 import ./mattress { Hole }
 import ./report { Report }
 
-// One WAIT covers at most a day.
+// One WAIT or WATCH covers at most a day.
 pub type WaitSeconds = Int where 0 <= it <= 86_400
 
-pub type Request = act(Action) | show(Report) | wait(WaitSeconds)
+pub type Request = act(Action) | show(Report) | wait(WaitSeconds) | watch(WaitSeconds)
 
 // A web request is an unknown command whose last word begins with HTTP/.
 pub type BadLine = unknown_command | web_request | usage(Text)
@@ -35,6 +35,7 @@ pub fn parse(line: [u8]) -> Request fails BadLine {
 
   match command {
     "wait" => :wait(parse_wait(arguments) else fail BadLine.usage("WAIT 0..86400"))
+    "watch" => :watch(parse_wait(arguments) else fail BadLine.usage("WATCH 0..86400"))
     "weight" => :act(:weight(parse_weight(arguments) else fail BadLine.usage("WEIGHT 0..250")))
     "backrest" => :act(:backrest(parse_angle(arguments) else fail BadLine.usage("BACKREST 0..70")))
     "power" => :act(:power(parse_switch(arguments) else fail BadLine.usage("POWER on|off")))

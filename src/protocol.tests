@@ -2,6 +2,7 @@ expect parse("WEIGHT 250") == :act(:weight(250))
 expect parse("  backrest\t70 ") == :act(:backrest(70))
 expect parse("START") == :act(:press(:start))
 expect parse("WAIT 86400") == :wait(86_400)
+expect parse("Watch 0") == :watch(0)
 expect parse("cpr NOW!") == :act(:press(:cpr))
 expect parse("PUNCTURE seat_b 1000") == :act(:puncture(:seat_b, 1000))
 expect parse("Dummy") == :show(:dummy)
@@ -15,6 +16,7 @@ test "a number that's missing or out of range gets the command's usage" {
 
 expect parse("BACKREST 71") fails :usage("BACKREST 0..70")
 expect parse("WAIT 86401") fails :usage("WAIT 0..86400")
+expect parse(each("WATCH", "WATCH -1", "WATCH 86401", "WATCH 1 2")) fails :usage("WATCH 0..86400")
 expect parse("POWER") fails :usage("POWER on|off")
 expect parse(each("PUNCTURE seat 5", "PUNCTURE seat_a 0")) fails :usage("PUNCTURE group 1..1000")
 expect parse(each("ACK", "ACK sunk", "ACK all now", "ACK power idle")) fails :usage("ACK alarm|all")

@@ -41,7 +41,8 @@ pub fn handle_connection(edit connection: listener.Connection) {
       continue
     }
 
-    if request is :wait(_) { connection.flush() }  // so that earlier replies don't wait with it
+    // Earlier replies shouldn't be held up while time passes.
+    if request is :wait(_) | :watch(_) { connection.flush() }
     connection.send("{carry_out(request)}\n")
   }
 }
@@ -63,6 +64,10 @@ fn carry_out(request: Request) -> Text {
     :wait(seconds) => {
       if not workshop.pass_time(seconds) { fail listener.EndReason.aborted }
       "OK"
+    }
+    :watch(seconds) => {
+      waited = workshop.watch(seconds) else fail listener.EndReason.aborted
+      "OK waited={waited}"
     }
   }
 }

@@ -16,13 +16,28 @@ const batch_seconds = 600
 pub fn pass_time(seconds: Size) -> Bool {
   for done in 0..seconds by batch_seconds {
     shared_state.change(Workshop, (bench, _) => bench.run(min(batch_seconds, seconds - done)))
-
-    // `yield_now` would give each of a crowd of waits a whole millisecond before CPR had its turn.
-    if tasks.sleep(0s) is not :woke { return false }
+    if not let_others_act() { return false }
   }
 
   true
 }
+
+// Passes time until an alarm sounds. Returns the seconds that it passed, or none if the task was
+// canceled partway.
+pub fn watch(seconds: Size) -> Size? {
+  for done in 0..seconds by batch_seconds {
+    batch = min(batch_seconds, seconds - done)
+    passed = shared_state.change(Workshop, (bench, _) => bench.run_until_alarm(batch))
+    if not let_others_act() { return none }
+    if passed < batch { return done + passed }
+  }
+
+  seconds
+}
+
+// Returns false if the task was canceled. `yield_now` would give each of a crowd of waits a whole
+// millisecond before CPR had its turn.
+fn let_others_act() -> Bool { tasks.sleep(0s) is :woke }
 
 // Each tick is due at a fixed time after the start, so a late one doesn't make the clock drift.
 pub fn run_clock(speed: Speed) {
