@@ -101,6 +101,9 @@ each that's listed, and is never refused. Both work in an emergency and in a pow
 - A silenced alarm is left as it is, and gains no time.
 - An ended alarm is taken off the list and forgotten, with any silence.
 
+`WAIT` never stops for an alarm. `WATCH` stops for any that sounds, whichever client raised it, and
+passes no time if one is sounding already.
+
 ## What's proved
 These hold for the simulation in src/bench.stet, after any series of actions and waits:
 - An action is refused just when the tables above say, and then changes nothing. Only the workshop's

@@ -52,7 +52,12 @@ pub fn Entry.state(self, now: Size) -> State {
 
 pub data NoAlarm {}
 
-pub type Alarms { entries: [Entry?; alarm_count] = [none; alarm_count] }
+pub type Alarms {
+  entries: [Entry?; alarm_count] = [none; alarm_count],
+  // How many checks have found an alarm sounding. This shows whether one sounded while nobody was
+  // looking, even if it's been forgotten since.
+  pub readonly soundings: Size = 0,
+}
 
 pub fn Alarms.new() -> Alarms { Alarms {} }
 
@@ -79,6 +84,8 @@ pub fn Alarms.check(edit self, now: Size, holds: fn(Cause) -> Bool) {
       @entries[Int(alarm)] = after_change(@entry(alarm), now)
     }
   }
+
+  if @is_any_sounding(now) { @soundings += 1 }
 }
 
 // The alarm's cause has just begun or stopped.

@@ -474,6 +474,16 @@ test "nursing mode raises an alarm if it's asked for again and again" with scena
   })
 }
 
+test "the watches of clients that act at once all stop at the first alarm" with scenarios {
+  with_server(() => {
+    _ = send("a", "WEIGHT 70\nNURSE\nWAIT 1200\nNURSE\nWAIT 600\nSTART\nNURSE\nACK all")
+    replies = simulate(only: [], () => tasks.map_index(3, i => send("client-{i}", "WATCH 86400")))
+    expect replies.sum(reply => reply.trim_prefix("OK waited=").to_int() else panic("{reply}"))
+      == 900
+    expect send("a", "STATUS").starts_with("OK time=2700 ")
+  })
+}
+
 test "a bad argument or command keeps the connection, and a long line closes it" with scenarios {
   with_server(() => {
     expect send("a", "WEIGHT 251\nWEIGHT 1") == "ERR usage WEIGHT 0..250\nOK"

@@ -25,9 +25,14 @@ pub fn pass_time(seconds: Size) -> Bool {
 // Passes time until an alarm sounds. Returns the seconds that it passed, or none if the task was
 // canceled partway.
 pub fn watch(seconds: Size) -> Size? {
+  soundings = shared_state.read(Workshop, bench => bench.alarms.soundings)
   for done in 0..seconds by batch_seconds {
     batch = min(batch_seconds, seconds - done)
-    passed = shared_state.change(Workshop, (bench, _) => bench.run_until_alarm(batch))
+    passed = shared_state.change(Workshop, (bench, _) => {
+      // Another client's alarm may have come and gone since the last batch.
+      if bench.alarms.soundings > soundings { 0 } else { bench.run_until_alarm(batch) }
+    })
+
     if not let_others_act() { return none }
     if passed < batch { return done + passed }
   }
