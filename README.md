@@ -106,7 +106,7 @@ passes no time if one is sounding already.
 
 ## What's proved
 These hold for the simulation in src/bench.stet, after any series of actions and waits:
-- An action is refused just when the tables above say, and then changes nothing. Only the workshop's
+- An action, which includes `ACK`, is refused just when this page says, and then changes nothing. Only the workshop's
   commands change the dummy, the power or the holes.
 - Outside an emergency, a group loses more air than its holes let out only in a second that begins
   with each of its neighbors able to carry its own region's real load. The one exception is a group
@@ -135,21 +135,30 @@ These hold for the simulation in src/bench.stet, after any series of actions and
   findings within 20 minutes.
 - A leak test blames every group that had a hole in any second of the isolation. It blames none
   that had no hole during the test, however badly the others leak.
+- Whenever a region is really on the bed frame, its `sunk` alarm is sounding or silenced.
+- After every action and every second, an alarm is sounding or silenced just if its cause holds, and
+  its `since`, `times` and `ended_at` are as described above.
+- No alarm leaves the list until it has ended and is then acknowledged.
+- An alarm whose cause holds is silent only within 600 seconds of an `ACK` that found it sounding.
+- An `ACK` does to its alarms what's described above. It moves no air, and changes no other alarm and
+  nothing in the controller.
+- Each batch of a `WATCH`, which is up to 600 seconds, ends early only if an alarm is sounding, and
+  never passes a second that begins with one sounding.
 
 ## Where the proofs stop
 - They're about the simulated air and the simulated clock, and end at the bench. Reading a line and
   writing a reply are only tested, though the compiler checks that neither a connection nor the clock
   can make a new bench. So CPR is proved only once it reaches the bench: it waits behind an earlier
-  `WAIT` on its own connection, or behind thousands of replies that its client doesn't read, and a
-  client that gets `ERR full` can't send it.
+  `WAIT` or `WATCH` on its own connection, or behind thousands of replies that its client doesn't
+  read, and a client that gets `ERR full` can't send it.
 - A group that's patched during a test, before the isolation, may get either verdict.
 - The neighbor rule is about the second in which air is let out. A new hole, a heavier dummy or a
   leak in a power cut can still sink a region whose other group is already down.
 - Extra air is measured against the target of the moment, which is high for a region that hasn't been
   weighed. If a target falls, the group comes down again in its own five minutes. A power cut or an
   idle mattress holds the extra air for as long as it lasts.
-- The program's own code is proved not to panic, except if a count of seconds overflows after two
-  billion years. That alone is checked at run time.
+- The program's own code is proved not to panic, except if a count overflows, which takes 2^56
+  seconds or commands. That alone is checked at run time.
 
 ## What's only tested
 - That the targets are right, and that the groups reach them in time to take their rests, so that a
@@ -157,6 +166,9 @@ These hold for the simulation in src/bench.stet, after any series of actions and
 - Which leaks are too fast, and that a steady leak doesn't sink a region that has a sound group.
 - That the estimates don't drift far too high between fills, and that the times without relief aren't
   too high.
+- That each alarm has the right name for its cause, that a `leak` alarm goes by the latest measurement,
+  and that a sound mattress raises none. Generated sessions compare `ALARMS` with a plain model.
+- That a `WATCH` adds up its batches, and stops for an alarm that sounded between two of them.
 - The parsing, the replies and which word a refusal gets. Generated sessions compare the server's
   replies with those of a bench that's driven directly.
 - That blank and mistyped lines don't lose a later CPR, and that a web request can't work the mattress.

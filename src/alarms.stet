@@ -74,11 +74,17 @@ pub fn Alarms.is_sounding(self, alarm: Alarm, now: Size) -> Bool {
 }
 
 pub fn Alarms.is_any_sounding(self, now: Size) -> Bool {
+  claim result == any alarm: Alarm { @state(alarm, now) is some(:sounding) }
+
   Alarm.all.any(alarm => @is_sounding(alarm, now))
 }
 
 // Raises each alarm whose cause holds, and ends the others.
 pub fn Alarms.check(edit self, now: Size, holds: fn(Cause) -> Bool) {
+  claim every alarm: Alarm { @is_raised(alarm) == holds(alarm.cause) }
+  claim every alarm: Alarm { @follows(old self, alarm, now) }
+  claim @soundings == old @soundings + (if @is_any_sounding(now) { 1 } else { 0 })
+
   for alarm in Alarm.all {
     if holds(alarm.cause) != @is_raised(alarm) {
       @entries[Int(alarm)] = after_change(@entry(alarm), now)
@@ -92,7 +98,8 @@ pub fn Alarms.check(edit self, now: Size, holds: fn(Cause) -> Bool) {
 fn after_change(listed: Entry?, now: Size) -> Entry {
   entry = listed else return Entry { since: now }
   if entry.ended_at is none { return Entry { ..entry, ended_at: now } }
-  Entry { ..entry, times: entry.times + 1, ended_at: none }
+  times = Size.of(entry.times + 1) else panic("an alarm has come back 2^56 times")
+  Entry { ..entry, times, ended_at: none }
 }
 
 pub fn Alarms.acknowledge(edit self, alarm: Alarm, now: Size) fails NoAlarm {
@@ -101,6 +108,8 @@ pub fn Alarms.acknowledge(edit self, alarm: Alarm, now: Size) fails NoAlarm {
 }
 
 pub fn Alarms.acknowledge_all(edit self, now: Size) {
+  claim every alarm: Alarm { @has_acknowledged(old self, alarm, now) }
+
   for alarm in Alarm.all {
     if @entry(alarm) is some(entry) { @entries[Int(alarm)] = entry.acknowledged(now) }
   }
@@ -113,4 +122,40 @@ fn Entry.acknowledged(self, now: Size) -> Entry? {
     :silenced(_) => self
     :ended(_) => none
   }
+}
+
+// Returns none if the alarm isn't listed.
+pub spec fn Alarms.state(self, alarm: Alarm, now: Size) -> State? { (try @entry(alarm)).state(now) }
+
+// Whether the alarm is as it should be after a check at this time, given how it was before.
+pub spec fn Alarms.follows(self, earlier: Alarms, alarm: Alarm, now: Size) -> Bool {
+  opaque
+  is_raised = @is_raised(alarm)
+  if is_raised == earlier.is_raised(alarm) { return @entry(alarm) == earlier.entry(alarm) }
+  entry = @entry(alarm) else return false
+  before = earlier.entry(alarm)
+    else return entry.since == now and entry.times == 1 and entry.silenced_at is none
+
+  entry.since == before.since
+    and entry.silenced_at == before.silenced_at
+    and entry.times == before.times + (if is_raised { 1 } else { 0 })
+    and (is_raised or entry.ended_at == now)
+}
+
+// Whether the alarm is as it should be after it's acknowledged at this time.
+pub spec fn Alarms.has_acknowledged(self, earlier: Alarms, alarm: Alarm, now: Size) -> Bool {
+  opaque
+  before = earlier.entry(alarm) else return @entry(alarm) is none
+  if before.ended_at is not none { return @entry(alarm) is none }
+  is_silent = before.silenced_at is some(at) and now < at + 600
+  @entry(alarm) == (if is_silent { before } else { Entry { ..before, silenced_at: now } })
+}
+
+// Whether the alarm is still listed if it was before, as the same alarm and with the same silence.
+pub spec fn Alarms.keeps(self, earlier: Alarms, alarm: Alarm) -> Bool {
+  before = earlier.entry(alarm) else return true
+  @entry(alarm) is some(entry)
+    and entry.since == before.since
+    and entry.times >= before.times
+    and entry.silenced_at == before.silenced_at
 }

@@ -1,8 +1,8 @@
 // The workshop's bench: a mattress, its controller and a dummy, which move on a second at a time.
 
-part proofs/leak_verdicts, proofs/relief_counts, proofs/spare_air
+part proofs/leak_verdicts, proofs/pump_turns, proofs/relief_counts, proofs/spare_air
 
-import ./alarms { Alarm, Alarms, NoAlarm }
+import ./alarms { Alarm, Alarms, Cause, NoAlarm }
 import ./controller { Command, Controller, Mode, Refusal }
 import ./dummy { Degrees, Dummy, Kilograms }
 import ./hardware { Readings, Valves }
@@ -97,6 +97,11 @@ pub type Bench {
       not @history.of(group).had_hole_in_test and not @history.of(group).had_hole_in_hold
     }
   }
+  // An alarm is sounding or silenced just while its cause holds.
+  claim every alarm: Alarm { @alarms.is_raised(alarm) == @has_cause(alarm.cause) }
+  // A silence runs from the latest ACK that found its alarm sounding. The rules that follow from
+  // these two are `sinking_raises_alarm` and `silence_is_brief`.
+  claim every alarm: Alarm { is_silence_accounted_for(@alarms, @history, @seconds, alarm) }
 
 // What the workshop does to the mattress.
 pub type Action =
@@ -108,6 +113,10 @@ pub type Action =
   | press(Command)
   | acknowledge(Alarm)
   | acknowledge_all
+
+spec fn Action.acknowledges(self, alarm: Alarm) -> Bool {
+  self is :acknowledge_all or self == :acknowledge(alarm)
+}
 
 pub fn Bench.new() -> Bench { Bench {} }
 
@@ -164,9 +173,30 @@ pub fn Bench.act(edit self, action: Action) fails Refusal | TooManyHoles | NoAla
   claim @seconds == old @seconds
   claim every group: Group { @mattress.air_in(group) == (old @mattress).air_in(group) }
 
+  // An alarm leaves the list only if it has ended and is then acknowledged.
+  claim every alarm: Alarm {
+    if (old @alarms).state(alarm, @seconds) is some(state) and @alarms.entry(alarm) is none {
+      state is :ended(_) and action.acknowledges(alarm)
+    }
+  }
+
+  // An ACK does to its alarms what README.md says. Any other alarm only follows its cause.
+  claim every alarm: Alarm {
+    if action.acknowledges(alarm) {
+      @alarms.has_acknowledged(old @alarms, alarm, @seconds)
+    } else {
+      @alarms.follows(old @alarms, alarm, @seconds)
+    }
+  }
+
+  // The controller knows nothing of an ACK.
+  claim if action is :acknowledge(_) | :acknowledge_all { identical(@controller, old @controller) }
+
   match action {
-    :weight(weight) => @move_dummy(Dummy { ..@dummy, weight })
-    :backrest(backrest) => @move_dummy(Dummy { ..@dummy, backrest })
+    :weight(weight) =>
+      move_dummy(edit @dummy, Dummy { ..@dummy, weight }, @mattress, @has_power, edit @controller)
+    :backrest(backrest) =>
+      move_dummy(edit @dummy, Dummy { ..@dummy, backrest }, @mattress, @has_power, edit @controller)
     :power(is_on) => {
       @has_power = is_on
       if not is_on { @controller.notice_power_cut() }
@@ -180,6 +210,12 @@ pub fn Bench.act(edit self, action: Action) fails Refusal | TooManyHoles | NoAla
     :acknowledge(alarm) => @alarms.acknowledge(alarm, @seconds)
     :acknowledge_all => @alarms.acknowledge_all(@seconds)
   }
+
+  @history = proof_only(
+    @history.with_silences(@seconds, alarm => {
+      action.acknowledges(alarm) and (old @alarms).is_sounding(alarm, @seconds)
+    })
+  )
 
   readings = read_sensors(@mattress, @dummy, @has_power)
   @alarms.check(@seconds, cause => @controller.detects(cause, readings))
@@ -214,29 +250,50 @@ spec fn Bench.is_flat(self) -> Bool {
   every group: Group { @mattress.air_in(group) == 0 }
 }
 
-fn Bench.move_dummy(edit self, dummy: Dummy) {
-  if dummy == @dummy { return }
-  before = @readings()
-  after = read_sensors(@mattress, dummy, @has_power)
-  spec earlier = @controller.scale
-  @controller.notice_movement(before, after)
+// This takes the parts, since the alarms are out of date until the action is over.
+fn move_dummy(
+  edit dummy: Dummy,
+  to: Dummy,
+  cells: Mattress,
+  has_power: Bool,
+  edit controls: Controller,
+) {
+  claim every region: Region {
+    if is_close((old controls).scale.assumed_load(region), (old dummy).load(region)) {
+      is_close(controls.scale.assumed_load(region), to.load(region))
+    }
+  }
+
+  claim dummy == to
+  claim if to == old dummy {
+    identical(controls, old controls)
+  } else {
+    controls.scale.fill is none
+  }
+
+  if to == dummy { return }
+  before = read_sensors(cells, dummy, has_power)
+  after = read_sensors(cells, to, has_power)
+  spec earlier = controls.scale
+  controls.notice_movement(before, after)
   prove every group: Group {
     was = earlier.assumed_load(group.region)
-    now = @controller.scale.assumed_load(group.region)
-    if scale.has_followed(was, now, before.pressure(group), after.pressure(group)) {
-      is_close(now, dummy.load(group.region))
+    now = controls.scale.assumed_load(group.region)
+    if is_close(was, dummy.load(group.region))
+        and scale.has_followed(was, now, before.pressure(group), after.pressure(group)) {
+      is_close(now, to.load(group.region))
     }
   } by {
     stays_close(
-      @mattress.air_in(group),
-      @dummy.load(group.region),
+      cells.air_in(group),
       dummy.load(group.region),
+      to.load(group.region),
       earlier.assumed_load(group.region),
-      @controller.scale.assumed_load(group.region),
+      controls.scale.assumed_load(group.region),
     )
   }
 
-  @dummy = dummy
+  dummy = to
 }
 
 // The estimate implies at least 98.9% of the filling rate that the load gives.
@@ -406,7 +463,11 @@ pub fn Bench.run(edit self, seconds: Size) {
     }
   }
 
+  // Time takes no alarm off the list, and neither starts a silence nor lengthens one.
+  claim every alarm: Alarm { @alarms.keeps(old @alarms, alarm) }
+
   for second in 0..seconds {
+    invariant every alarm: Alarm { @alarms.keeps(old @alarms, alarm) }
     invariant if @controller.mode is :nursing(left) { left <= 20 * 60 - second }
     invariant if (old @controller).mode is :testing(stage) {
       @ends_test_within(stage.longest_left() - second)
@@ -428,7 +489,20 @@ pub fn Bench.run(edit self, seconds: Size) {
 
 // Like `run`, but stops as soon as any alarm is sounding. Returns the seconds that passed.
 pub fn Bench.run_until_alarm(edit self, seconds: Size) -> Size {
+  claim result <= seconds and @seconds == old @seconds + result
+  claim result == seconds or @alarms.is_any_sounding(@seconds)
+  claim every alarm: Alarm { @alarms.keeps(old @alarms, alarm) }
+
+  // It never passes a second that begins with an alarm sounding.
+  claim Bench.run.calls.size == result
+  claim before Bench.run(bench, step) {
+    step == 1 and not bench.alarms.is_any_sounding(bench.seconds)
+  }
+
   for passed in 0..seconds {
+    invariant @seconds == old @seconds + passed
+    invariant every alarm: Alarm { @alarms.keeps(old @alarms, alarm) }
+
     if @alarms.is_any_sounding(@seconds) { return passed }
     @run(1)
   }
@@ -459,6 +533,8 @@ fn Bench.run_second(edit self) {
   claim if not (old self).is_testing() { @controller.findings == (old @controller).findings }
 
   claim every group: Group { @mattress.holes_in(group) == (old @mattress).holes_in(group) }
+
+  claim every alarm: Alarm { @alarms.follows(old @alarms, alarm, @seconds) }
 
   claim every group: Group {
     if (old self).test_agrees_with_holes(group) { @test_agrees_with_holes(group) }
@@ -513,6 +589,7 @@ fn Bench.run_second(edit self) {
   }
 
   prove every group: Group { @will_keep_enough(group) } by { shedding_leaves_enough(self, group) }
+  prove every group: Group { @will_near_its_turn(group) } by { turn_comes_nearer(self, group) }
 
   spec needed_air = for_each_group(group => @needs_air(group))
   spec had_spare_air = for_each_group(group => @has_spare_air(group))
@@ -539,6 +616,18 @@ fn Bench.run_second(edit self) {
     }
   }
 
+  // These three steps keep the search for the claims on the mode and on weighing short.
+  prove mode_follows((old @controller).mode, @controller.mode)
+  prove every group: Group {
+    if (old @mattress).air_in(group) == 0 and @mattress.air_in(group) > 0 {
+      valves.pumped == group and before.pressure(group) == 0
+    }
+  }
+
+  prove if @controller.scale.fill is some(fill) {
+    fill.first_rise >= 1000 + @dummy.load(fill.group.region) / 200
+  }
+
   prove every region: Region {
     is_close(@controller.scale.assumed_load(region), @dummy.load(region))
   }
@@ -552,7 +641,6 @@ fn Bench.run_second(edit self) {
   }
 
   @seconds += 1
-  @alarms.check(@seconds, cause => @controller.detects(cause, after))
   spec second = Second {
     ended_at: @seconds,
     mode: (old @controller).mode,
@@ -561,6 +649,10 @@ fn Bench.run_second(edit self) {
     after: @mattress,
     needed_air,
     had_spare_air,
+  }
+
+  prove every group: Group {
+    @controller.relief.rest_seconds(group) == 0 or second.is_weight_off(group)
   }
 
   prove every group: Group {
@@ -576,6 +668,7 @@ fn Bench.run_second(edit self) {
   }
 
   @history = proof_only(@history.after(second))
+  @alarms.check(@seconds, cause => @controller.detects(cause, after))
 }
 
 // How a second's passing changes the mode.
@@ -596,4 +689,56 @@ spec fn Bench.was_let_down(self, earlier: Bench, group: Group) -> Bool {
 
 spec fn Bench.air_left_by_holes(self, group: Group) -> Int {
   mattress.left_by_holes(@mattress.air_in(group), @mattress.holes_in(group))
+}
+
+// The figures here come from README.md, so that a slip in the controller's constants can't move
+// them.
+spec fn Bench.has_cause(self, cause: Cause) -> Bool {
+  opaque
+  match cause {
+    :emergency => @is_in_emergency()
+    :power => not @has_power
+    :idle => @dummy.weight > 0 and @controller.mode is :idle
+    :sunk(region) => {
+      needed = ((@controller.scale.estimate(region) else region.heaviest) + 4000) * 2 / 5
+      @dummy.weight > 0
+        and @pressure(region.group(:a)) < needed
+        and @pressure(region.group(:b)) < needed
+    }
+    :unrelieved(region) => @controller.relief.region_seconds(region) >= 2700
+    :leak(group) => @controller.leak_gauge.rate(group) > 0
+  }
+}
+
+// Whenever a region is really on the bed frame, its alarm is sounding or silenced.
+pub proof fn sinking_raises_alarm(bench: Bench, region: Region) {
+  require bench.is_bottomed_out(region)
+  claim bench.alarms.state(sunk_alarm(region), bench.seconds) is some(:sounding | :silenced(_))
+
+  prove sunk_alarm(region).cause == :sunk(region) by { cases region }
+  prove not bench.can_carry(region.group(:a)) and not bench.can_carry(region.group(:b))
+  prove bench.has_cause(:sunk(region))
+  prove bench.alarms.is_raised(sunk_alarm(region))
+}
+
+spec fn sunk_alarm(region: Region) -> Alarm {
+  match region {
+    :head => :sunk_head
+    :back => :sunk_back
+    :seat => :sunk_seat
+    :legs => :sunk_legs
+  }
+}
+
+// An alarm whose cause holds is silent only within 600 seconds of an ACK that found it sounding.
+pub proof fn silence_is_brief(bench: Bench, alarm: Alarm) {
+  require bench.has_cause(alarm.cause)
+  claim bench.alarms.state(alarm, bench.seconds) is some(:sounding)
+    or (bench.history.last_silenced(alarm) is some(at) and 0 <= bench.seconds - at < 600)
+}
+
+spec fn is_silence_accounted_for(list: Alarms, seen: History, now: Size, alarm: Alarm) -> Bool {
+  opaque
+  began = list.entry(alarm)?.silenced_at else return true
+  seen.last_silenced(alarm) == began and began <= now
 }

@@ -1,13 +1,19 @@
-// What really happened to each group, as someone who watched the bench would have noted it. The
-// bench's claims hold the controller to this account, which the controller can neither read nor
-// reset. Only proofs use it, so it takes no time or memory.
+// What really happened to each group and alarm, as someone who watched the bench would have noted
+// it. The bench's claims hold the controller to this account, which the controller can neither read
+// nor reset. Only proofs use it, so it takes no time or memory.
 
+import arrays
+import ./alarms { Alarm, alarm_count }
 import ./controller { Mode }
 import ./dummy { Dummy }
 import ./layout { Group, for_each_group, group_count }
 import ./mattress { Mattress }
 
-pub data History { groups: [GroupHistory; group_count] = [GroupHistory {}; group_count] }
+pub data History {
+  groups: [GroupHistory; group_count] = [GroupHistory {}; group_count],
+  // When an ACK last found each alarm sounding.
+  silenced_at: [Size?; alarm_count] = [none; alarm_count],
+}
 
 // The times are by the bench's clock. A new mattress has been empty for a minute.
 pub data GroupHistory {
@@ -24,12 +30,23 @@ pub spec fn History.of(self, group: Group) -> GroupHistory { @groups[Int(group)]
 
 pub spec fn History.with_new_test(self) -> History {
   History {
+    ..self,
     groups: for_each_group(group => GroupHistory {
       ..@of(group),
       had_hole_in_test: false,
       had_hole_in_hold: false,
     }),
   }
+}
+
+pub spec fn History.last_silenced(self, alarm: Alarm) -> Size? { @silenced_at[Int(alarm)] }
+
+pub spec fn History.with_silences(self, now: Size, is_silenced: fn(Alarm) -> Bool) -> History {
+  silenced_at = arrays.map(Alarm.all, alarm => {
+    if is_silenced(alarm) { some(now) } else { @last_silenced(alarm) }
+  })
+
+  History { ..self, silenced_at }
 }
 
 // What was seen in one second.
@@ -44,7 +61,7 @@ pub data Second {
 }
 
 pub spec fn History.after(self, second: Second) -> History {
-  History { groups: for_each_group(group => @of(group).after(second, group)) }
+  History { ..self, groups: for_each_group(group => @of(group).after(second, group)) }
 }
 
 // The figures here come from NOTES.md, so that a slip in the controller's constants can't move

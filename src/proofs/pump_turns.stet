@@ -1,0 +1,12 @@
+// Why a group that needs air, and doesn't get it, comes nearer to its turn at the pump.
+
+part of bench
+
+spec fn Bench.will_near_its_turn(self, group: Group) -> Bool {
+  next_pump = pump.after(@controller.pump, @valves().pumped)
+  not @needs_air(group)
+    or @next_mattress().air_in(group) > @air_left_by_holes(group)
+    or next_pump.longest_wait(group) < @controller.pump.longest_wait(group)
+}
+
+proof fn turn_comes_nearer(bench: Bench, group: Group) { claim bench.will_near_its_turn(group) }
