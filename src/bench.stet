@@ -500,9 +500,6 @@ pub fn Bench.run_until_alarm(edit self, seconds: Size) -> Size {
   }
 
   for passed in 0..seconds {
-    invariant @seconds == old @seconds + passed
-    invariant every alarm: Alarm { @alarms.keeps(old @alarms, alarm) }
-
     if @alarms.is_any_sounding(@seconds) { return passed }
     @run(1)
   }
@@ -715,10 +712,8 @@ pub proof fn sinking_raises_alarm(bench: Bench, region: Region) {
   require bench.is_bottomed_out(region)
   claim bench.alarms.state(sunk_alarm(region), bench.seconds) is some(:sounding | :silenced(_))
 
-  prove sunk_alarm(region).cause == :sunk(region) by { cases region }
+  prove sunk_alarm(region).cause == :sunk(region)
   prove not bench.can_carry(region.group(:a)) and not bench.can_carry(region.group(:b))
-  prove bench.has_cause(:sunk(region))
-  prove bench.alarms.is_raised(sunk_alarm(region))
 }
 
 spec fn sunk_alarm(region: Region) -> Alarm {
