@@ -11,6 +11,7 @@ fn main() {
   with_server(port, () => check_longest_waits(port))
   with_server(port, () => check_cpr_in_a_crowd(port))
   with_server(port, () => check_cpr_after_stray_lines(port))
+  with_server(port, () => check_longest_watches(port))
 }
 
 fn with_server<E>(port: net.Port, run_check: fn() fails E) {
@@ -83,15 +84,46 @@ fn check_cpr_after_stray_lines(port: net.Port) {
   ask(nurse, "STATUS", "OK time=0 power=on mode=emergency")
 }
 
+// CPR gets through a crowd of the longest watches, and none of them passes a second after it.
+fn check_longest_watches(port: net.Port) {
+  nurse = net.connect("127.0.0.1", port)
+  ask(nurse, "START", "OK")
+  ask(nurse, "WATCH 86400", "OK waited=86400")
+
+  var crowd = List<net.Conn>()
+  for _ in 0..400 { crowd.push(net.connect("127.0.0.1", port)) }
+  for client in crowd { client.add("WATCH 86400\n".bytes) }
+  _ = tasks.sleep(250ms)
+  asked_at = Clock.monotonic()
+  ask(nurse, "CPR", "OK")
+  if Clock.monotonic() - asked_at > 2s { panic("CPR was held up by the watches") }
+
+  var time = 86_400
+  for client in crowd {
+    reply = read_reply(client)
+    time += reply.strip_prefix("OK waited=")?.to_int() else panic("a watch replied {reply}")
+  }
+
+  ask(nurse, "STATUS", "OK time={time} power=on mode=emergency")
+  ask(nurse, "ALARMS", "OK 1\nemergency since={time} times=1 state=sounding")
+}
+
 fn ask(client: net.Conn, request: Str, expected: Str) {
   client.add("{request}\n".bytes)
   expect_reply(client, expected)
 }
 
-// Reads one line, so the client must have only one request waiting.
+// Reads as many lines as are expected, so the client must have only one request waiting.
 fn expect_reply(client: net.Conn, expected: Str) {
+  reply = read_reply(client, line_count: expected.lines().size)
+  if reply != expected { panic("expected {expected}, but got {reply}") }
+}
+
+fn read_reply(client: net.Conn, line_count: Size = 1) -> Text {
   var reply = List<u8>()
-  while not reply.ends_with("\n") { reply.extend(client.next() else panic("the server hung up")) }
-  line = reply.utf8_lossy()
-  if line.trim() != expected { panic("expected {expected}, but got {line}") }
+  while reply.count(byte => byte == '\n') < line_count {
+    reply.extend(client.next() else panic("the server hung up"))
+  }
+
+  reply.utf8_lossy().trim()
 }
