@@ -51,7 +51,7 @@ None.
 - A dummy, a power cut, START, NURSE or CPR abandons a leak test, and leaves no result. After a dummy
   the mattress alternates, and after a power cut it's idle.
 - An idle mattress holds its air and doesn't start by itself, even with a dummy on it.
-- Other clients' commands take effect partway through a WAIT, and WAITs that overlap add up.
+- Other clients' commands take effect partway through a WAIT or a WATCH, and those that overlap add up.
 - A `sunk` alarm adds its 4 kg to an unknown load too, so an unweighed seat has to carry 164 kg.
 - A `leak` alarm changes only when the leak is measured. So a group that's flat, or whose valve is
   open, raises none for a new hole, and keeps the one that it has after a patch.

@@ -7,7 +7,7 @@ import ./controller
 import ./mattress
 import ./report { Report }
 
-// Only WAIT moves the bench's time, so that each reply is exact.
+// Only WAIT and WATCH move the bench's time, so that each reply is exact.
 fn with_server(scenario: fn()) {
   scenarios.run(main, settings: ["--listen", "127.0.0.1:8090", "--speed", "0"], scenario)
 }
