@@ -2,7 +2,6 @@
 // it. The bench's claims hold the controller to this account, which the controller can neither read
 // nor reset. Only proofs use it, so it takes no time or memory.
 
-import arrays
 import ./alarms { Alarm, alarm_count }
 import ./controller { Mode }
 import ./dummy { Dummy }
@@ -42,9 +41,25 @@ pub spec fn History.with_new_test(self) -> History {
 pub spec fn History.last_silenced(self, alarm: Alarm) -> Size? { @silenced_at[Int(alarm)] }
 
 pub spec fn History.with_silences(self, now: Size, is_silenced: fn(Alarm) -> Bool) -> History {
-  silenced_at = arrays.map(Alarm.all, alarm => {
-    if is_silenced(alarm) { some(now) } else { @last_silenced(alarm) }
-  })
+  claim result.groups == @groups
+  claim every alarm: Alarm {
+    result.last_silenced(alarm)
+      == (if is_silenced(alarm) { some(now) } else { @last_silenced(alarm) })
+  }
+
+  var silenced_at = @silenced_at
+  for done, alarm in Alarm.all {
+    invariant every other: Alarm {
+      silenced_at[Int(other)]
+        == (if Int(other) < done and is_silenced(other) {
+          some(now)
+        } else {
+          @last_silenced(other)
+        })
+    }
+
+    if is_silenced(alarm) { silenced_at[Int(alarm)] = now }
+  }
 
   History { ..self, silenced_at }
 }
