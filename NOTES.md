@@ -1,7 +1,14 @@
 # Notes
 
 ## Open questions
-None.
+- **Should PACK be refused under a dummy?** Its ticket doesn't mention one, but letting every group
+  down would put a sleeper on the bed frame, against rule 1. So PACK gets `ERR occupied`, as TEST does,
+  even if the mattress is flat. Only CPR empties a mattress that someone is on.
+- **What should a dummy that's placed during packing do?** Rule 1 means that the venting has to stop.
+  Here the mattress then alternates, as it does after a leak test that a dummy ends, so the pump starts
+  again. It could go idle instead, but that would leave a sleeper on whatever air was left.
+- **Should packing go on after a power cut?** Rule 3 closes the valves. Here the mode stays `packing`,
+  and the venting goes on when the power is back. It could be abandoned instead, as a leak test is.
 
 ## Rules that must always hold
 1. Outside an emergency, air is let out of a group only if its neighbors can carry their real loads,
@@ -18,6 +25,8 @@ None.
 10. Whenever a region is really on the bed frame, its `sunk` alarm is sounding or silenced.
 11. No alarm leaves the list until it has ended and is then acknowledged, whatever else is done.
 12. An alarm whose cause holds is silent only within 600 seconds of an ACK that found it sounding.
+13. Unless it's interrupted, packing leaves the mattress flat and idle within 60 seconds.
+14. The pump never runs while the mattress is packing.
 
 ## Other rules
 - A group can carry its region's load at 0.4 mmHg for each kg. It's firm at 15 above that, and is
@@ -48,8 +57,12 @@ None.
 - The workshop's commands and the reports work in an emergency and in a power cut.
 - A group fails the leak test if it's under 50 mmHg when it's isolated, or then loses any air, even
   too little to show in `LEAKS`. So a hole that's patched during a test may still be reported.
-- A dummy, a power cut, START, NURSE or CPR abandons a leak test, and leaves no result. After a dummy
-  the mattress alternates, and after a power cut it's idle.
+- A dummy, a power cut, START, NURSE, PACK or CPR abandons a leak test, and leaves no result. After a
+  dummy the mattress alternates, and after a power cut it's idle.
+- Packing ends with the first second that leaves every group flat, even in a power cut. So a mattress
+  that's already flat takes one second. Flat is no air at all, which is less than `GROUPS` can show.
+- Packing has no alarm of its own, and its end doesn't stop a WATCH. It keeps the holes, the load
+  estimates and a finished test's findings.
 - An idle mattress holds its air and doesn't start by itself, even with a dummy on it.
 - Other clients' commands take effect partway through a WAIT or a WATCH, and those that overlap add up.
 - A `sunk` alarm adds its 4 kg to an unknown load too, so an unweighed seat has to carry 164 kg.
