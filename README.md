@@ -46,18 +46,23 @@ followed by n lines. Loads are in kg, pressures in mmHg and times in seconds.
 
 | The controller's panel | | Refused with |
 |-|-|-|
-| `START` | Alternates. It also ends nursing mode or a test. | |
+| `START` | Alternates. It also ends nursing mode, a test or packing. | |
 | `NURSE` | Fills every group to 95 mmHg. After 20 minutes, it alternates. | `already_nursing` |
 | `TEST` | Fills every group, isolates them for 5 minutes, and goes idle. It takes at most 20. | `occupied`, `already_testing` |
+| `PACK` | Stops the pump, vents every group until all are flat, and goes idle. It takes at most a minute. | `occupied`, `already_packing` |
 | `CPR` | Emergency deflation. | Never |
 | `RESET` | Ends an emergency, and alternates. | `no_emergency`, `still_deflating` |
 
-In an emergency, `START`, `NURSE` and `TEST` get `ERR emergency`. Otherwise, in a power cut, all but
-`CPR` get `ERR no_power`.
+In an emergency, `START`, `NURSE`, `TEST` and `PACK` get `ERR emergency`. Otherwise, in a power cut,
+all but `CPR` get `ERR no_power`.
+
+`PACK` takes over from any other mode, and abandons a test that's running. `START`, `NURSE`, `TEST` and
+`CPR` end the packing, with whatever air is left. So does a dummy, and the mattress then alternates. A
+power cut closes the valves, and packing goes on when the power is back.
 
 | Reports | |
 |-|-|
-| `STATUS` | The time, the power and the mode: `idle`, `alternating`, `nursing`, `testing` or `emergency`. |
+| `STATUS` | The time, the power and the mode: `idle`, `alternating`, `nursing`, `testing`, `packing` or `emergency`. |
 | `REGIONS` | Each region's estimated load (or `unknown`), target pressure (or `none`) and time without relief. |
 | `GROUPS` | Each group's pressure, and whether its valve is `closed`, `filling`, `venting` or `dumping`. |
 | `LEAKS` | Whether the latest test found each group `sound` or `leaking`, with its pressure before and after. Or `ERR still_testing`, or `ERR no_result`. |

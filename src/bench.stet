@@ -229,6 +229,7 @@ spec fn Bench.allows(self, action: Action) -> Bool {
     :press(:start) => is_panel_live
     :press(:nurse) => is_panel_live and @controller.mode is not :nursing(_)
     :press(:test) => is_panel_live and @dummy.weight == 0 and not @is_testing()
+    :press(:pack) => is_panel_live and @dummy.weight == 0 and not @is_packing()
     :press(:reset) => @has_power and @is_in_emergency() and @is_flat()
     :acknowledge(alarm) => @alarms.entry(alarm) is not none
   }
@@ -237,6 +238,8 @@ spec fn Bench.allows(self, action: Action) -> Bool {
 spec fn Bench.is_in_emergency(self) -> Bool { @controller.mode is :emergency }
 
 spec fn Bench.is_testing(self) -> Bool { @controller.mode is :testing(_) }
+
+spec fn Bench.is_packing(self) -> Bool { @controller.mode is :packing }
 
 spec fn Bench.has_just_begun_test(self) -> Bool {
   @controller.mode == :testing(leak_test.first_stage())
@@ -672,6 +675,7 @@ fn Bench.run_second(edit self) {
 spec fn mode_follows(before: Mode, after: Mode) -> Bool {
   match before {
     :idle | :alternating | :emergency => after == before
+    :packing => after is :packing | :idle
     :nursing(1) => after is :alternating
     :nursing(left) => after is :nursing(now_left) and now_left == left - 1
     :testing(stage) => {

@@ -3,7 +3,7 @@
 
 import ./alarms { Cause }
 import ./hardware { Readings, Valves }
-import ./layout { Group, Pressure, Region, Side, for_each_group }
+import ./layout { Group, Pressure, Region, Side, for_each_group, group_count }
 import ./leak_gauge { LeakGauge }
 import ./leak_test { Findings }
 import ./pressures
@@ -28,10 +28,11 @@ pub type Mode =
   | alternating
   | nursing(seconds_left: NursingSeconds)
   | testing(leak_test.Stage)
+  | packing
   | emergency
 
 // The buttons on the controller's panel.
-pub type Command = start | nurse | test | cpr | reset
+pub type Command = start | nurse | test | pack | cpr | reset
 
 // Why a command was refused, which leaves everything as it was.
 pub type Refusal =
@@ -39,6 +40,7 @@ pub type Refusal =
   | no_power
   | already_nursing
   | already_testing
+  | already_packing
   | occupied
   | no_emergency
   | still_deflating
@@ -65,6 +67,7 @@ pub fn Controller.obey(edit self, command: Command, readings: Readings) fails Re
     :start | :reset => :alternating
     :nurse => :nursing(nursing_seconds)
     :test => :testing(leak_test.first_stage())
+    :pack => :packing
     :cpr => :emergency
   }
 }
@@ -72,14 +75,15 @@ pub fn Controller.obey(edit self, command: Command, readings: Readings) fails Re
 fn Controller.refusal(self, command: Command, readings: Readings) -> Refusal? {
   match command {
     :cpr => none
-    :start | :nurse | :test if @mode is :emergency => :emergency
+    :start | :nurse | :test | :pack if @mode is :emergency => :emergency
     _ if not readings.has_power => :no_power
     :start => none
     :nurse => if @mode is :nursing(_) { :already_nursing } else { none }
-    :test if readings.is_occupied => :occupied
+    :test | :pack if readings.is_occupied => :occupied
     :test => if @mode is :testing(_) { :already_testing } else { none }
+    :pack => if @mode is :packing { :already_packing } else { none }
     :reset if @mode is not :emergency => :no_emergency
-    :reset => if readings.pressures.any(pressure => pressure > 0) { :still_deflating } else { none }
+    :reset => if readings.is_flat() { none } else { :still_deflating }
   }
 }
 
@@ -87,8 +91,8 @@ fn Controller.refusal(self, command: Command, readings: Readings) -> Refusal? {
 pub fn Controller.notice_movement(edit self, before: Readings, after: Readings) {
   @scale.follow_movement(before, after)
 
-  // A sleeper needs relief, and their weight would hide a leak.
-  if @mode is :testing(_) and after.is_occupied { @mode = :alternating }
+  // A sleeper needs relief. Their weight would hide a leak, and packing would sink them.
+  if @mode is :testing(_) | :packing and after.is_occupied { @mode = :alternating }
 }
 
 // Without the pump, a leak test would blame groups that had no chance to fill.
@@ -116,6 +120,7 @@ pub fn Controller.valves(self, readings: Readings) -> Valves {
 
   if @mode is :emergency { return Valves { is_dumping: true } }
   if not readings.has_power { return Valves {} }
+  if @mode is :packing { return Valves { vents: [true; group_count] } }
 
   vents = for_each_group(group => @may_vent(group, readings))
   demands =
@@ -166,7 +171,7 @@ fn Controller.is_firm(self, group: Group, readings: Readings) -> Bool {
 // What the region's groups are filled to, or none if they aren't being filled.
 pub fn Controller.target(self, region: Region) -> Pressure? {
   match @mode {
-    :idle | :testing(:holding(_, _)) | :emergency => none
+    :idle | :testing(:holding(_, _)) | :packing | :emergency => none
     :testing(:filling(_)) => leak_test.fill_pressure
     :alternating => pressures.target(@scale.assumed_load(region))
     :nursing(_) => pressures.nursing
@@ -241,6 +246,7 @@ fn Controller.advance_mode(edit self, readings: Readings) {
     :idle | :alternating | :emergency => {}
     :nursing(seconds_left) if seconds_left > 1 => @mode = :nursing(seconds_left - 1)
     :nursing(_) => @mode = :alternating
+    :packing => if readings.is_flat() { @mode = :idle }
     :testing(stage) => match stage.after_second(readings) {
       :running(next) => @mode = :testing(next)
       :finished(findings) => {

@@ -14,6 +14,8 @@ pub data Readings { pressures: [Pressure; group_count], is_occupied: Bool, has_p
 
 pub fn Readings.pressure(self, group: Group) -> Pressure { @pressures[Int(group)] }
 
+pub fn Readings.is_flat(self) -> Bool { @pressures.all(pressure => pressure == 0) }
+
 // How the controller sets the valves for one second. By default they're all closed.
 pub data Valves {
   pumped: Group? = none,  // There's one pump, and it fills one group at a time.

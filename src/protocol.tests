@@ -1,6 +1,7 @@
 expect parse("WEIGHT 250") == :act(:weight(250))
 expect parse("  backrest\t70 ") == :act(:backrest(70))
 expect parse("START") == :act(:press(:start))
+expect parse("Pack") == :act(:press(:pack))
 expect parse("WAIT 86400") == :wait(86_400)
 expect parse("Watch 0") == :watch(0)
 expect parse("cpr NOW!") == :act(:press(:cpr))
@@ -20,7 +21,7 @@ expect parse(each("WATCH", "WATCH -1", "WATCH 86401", "WATCH 1 2")) fails :usage
 expect parse("POWER") fails :usage("POWER on|off")
 expect parse(each("PUNCTURE seat 5", "PUNCTURE seat_a 0")) fails :usage("PUNCTURE group 1..1000")
 expect parse(each("ACK", "ACK sunk", "ACK all now", "ACK power idle")) fails :usage("ACK alarm|all")
-expect parse("DUMMY 70") fails :usage("no arguments")
+expect parse(each("DUMMY 70", "PACK all")) fails :usage("no arguments")
 expect parse("") fails :unknown_command
 
 // Only an unknown command's last word makes it a web request.

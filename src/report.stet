@@ -34,6 +34,7 @@ fn mode_words(mode: Mode) -> Text {
     :idle => "idle"
     :testing(:filling(_)) => "testing stage=filling"
     :testing(:holding(seconds_left, _)) => "testing stage=holding seconds_left={seconds_left}"
+    :packing => "packing"
     :emergency => "emergency"
     :alternating => "alternating"
     :nursing(seconds_left) => "nursing seconds_left={seconds_left}"
