@@ -174,6 +174,7 @@ test "both sides get their rests, however often the panel or the power is fiddle
     [:press(:nurse), :press(:start)],
     [:power(false), :power(true)],
     [:weight(0), :press(:test), :weight(70)],
+    [:weight(0), :press(:pack), :weight(70)],
   )
   seconds_between = each(1, 240)
   bench.run(1200)
@@ -215,6 +216,7 @@ test "no action wipes the time without relief" {
     :acknowledge_all,
     :weight(0),
     :press(:test),
+    :press(:pack),
     :weight(70),
   ] {
     bench.act(action)
@@ -317,6 +319,7 @@ test "seven gashes don't keep the pump from the eighth group, whatever is done m
     [:power(false), :power(true)],
     [:press(:start)],
     [:press(:nurse), :press(:start)],
+    [:weight(0), :press(:pack), :weight(70)],
     [:patch(:head_a), :puncture(:head_a, 1000)],
   )
   var bench = started(70)
@@ -464,9 +467,8 @@ test "the leak test finds exactly the punctured groups, for every set of them" {
   expect bench.find_leaks() == punctured
 }
 
-test "after any use, the leak test finds exactly the punctured groups" (
-  history: List<(Action, u8)>,
-) {
+// A mattress that has been through this, and is now empty, has power and is in no emergency.
+fn back_from_loan(history: [(Action, u8)]) -> Bench {
   var bench = started(70)
   for (action, seconds) in history {
     bench.act(action) catch _ {}  // A refused action is part of the history too.
@@ -479,6 +481,13 @@ test "after any use, the leak test finds exactly the punctured groups" (
     bench.act(:press(:reset))
   }
 
+  bench
+}
+
+test "after any use, the leak test finds exactly the punctured groups" (
+  history: List<(Action, u8)>,
+) {
+  var bench = back_from_loan(history)
   bench.act(:press(:start))
   expect bench.find_leaks() == Group.all.filter(group => bench.mattress.is_punctured(group))
 }
@@ -510,7 +519,87 @@ test "a leak test that's interrupted has no result, not even the one before" {
 
   bench.act(:press(:test))
   bench.run(100)
-  bench.act(each(Action.weight(1), :power(false), :press(:start), :press(:nurse), :press(:cpr)))
+  bench.act(
+    each(
+      Action.weight(1),
+      :power(false),
+      :press(:start),
+      :press(:nurse),
+      :press(:pack),
+      :press(:cpr),
+    )
+  )
   bench.run(1200)
   expect bench.controller.findings is none
+}
+
+// A plain model of one second of packing: the group's holes, and then a resting group's vent.
+fn air_after_packing(air: Int, holes: Int) -> Int {
+  left = air * (10_000 - holes) / 10_000
+  max(left - left / 12 - 100, 0)
+}
+
+test "after any use, packing agrees with a plain model, and changes nothing but the air" (
+  history: List<(Action, u8)>,
+  holes: [HoleChoice?; group_count],
+) {
+  var bench = back_from_loan(history)
+  if each(false, true) {
+    _ = bench.act(:press(:nurse)) catch :already_nursing {}
+  }
+
+  bench.run(each(0, 1100))
+  sizes = Group.all.map(group => holes[Int(group)].map(choice => Int(hole_sizes[choice])) else 0)
+  for at, group in Group.all {
+    bench.act(:patch(group))
+    if sizes[at] > 0 { bench.act(:puncture(group, sizes[at])) }
+  }
+
+  before = bench
+  if bench.controller.mode is not :packing { bench.act(:press(:pack)) }
+  var air: List<Int> = Group.all.map(group => Int(bench.mattress.air_in(group)))
+  loop {
+    expect bench.controller.mode is :packing and bench.seconds < before.seconds + 60
+    expect bench.valves() == Valves { pumped: none, vents: [true; group_count] }
+    bench.run(1)
+    for at, group in Group.all {
+      air[at] = air_after_packing(air[at], sizes[at])
+      expect bench.mattress.air_in(group) == air[at]
+    }
+
+    if air.all(left => left == 0) { break }
+  }
+
+  expect bench.controller.mode is :idle and bench.valves() == Valves {}
+  expect bench.controller.findings == before.controller.findings
+  for region in Region.all {
+    expect bench.controller.scale.estimate(region) == before.controller.scale.estimate(region)
+  }
+
+  for at, group in Group.all { expect bench.mattress.is_punctured(group) == (sizes[at] > 0) }
+}
+
+test "whenever a sleeper interrupts packing, no more regions sink, and the rest are lifted" {
+  var bench = Bench.new()
+  bench.act(:press(:nurse))
+  bench.run(1000)
+  bench.act(:press(:pack))
+  bench.run(each(0..=50))
+  bench.act(:weight(each(1, 70, 250)))
+  for _ in 0..600 {
+    before = bench
+    bench.run(1)
+    expect Region.all.all(
+      region => before.is_bottomed_out(region) or not bench.is_bottomed_out(region)
+    )
+  }
+
+  expect not Region.all.any(region => bench.is_bottomed_out(region))
+}
+
+test "a flat mattress finishes packing even in a power cut" {
+  var bench = Bench.new()
+  for action in [Action.press(:pack), :power(false)] { bench.act(action) }
+  bench.run(1)
+  expect bench.controller.mode is :idle
 }

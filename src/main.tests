@@ -610,6 +610,25 @@ test "a power cut holds the air, and packing goes on afterwards" with scenarios 
   })
 }
 
+test "of clients that ask for packing at once, only one starts it" with scenarios {
+  with_server(() => {
+    replies = simulate(only: [], () => tasks.map_index(3, i => send("client-{i}", "PACK")))
+    expect replies.sorted() == ["ERR already_packing", "ERR already_packing", "OK"]
+  })
+}
+
+test "a sleeper wins over PACK, whichever order clients that act at once are served in"
+    with scenarios {
+  with_server(() => {
+    _ = send("a", "START\nWAIT 600")
+    commands = ["PACK", "WEIGHT 70", "WAIT 1"]
+    replies = simulate(only: [], () => tasks.map_index(3, i => send("client-{i}", commands[i])))
+    expect replies[0] is "OK" | "ERR occupied"
+    expect send("a", "WAIT 60\nSTATUS") == "OK\nOK time=661 power=on mode=alternating"
+    expect send("a", "DUMMY").count("bottomed_out=no") == 4
+  })
+}
+
 test "a bad argument or command keeps the connection, and a long line closes it" with scenarios {
   with_server(() => {
     expect send("a", "WEIGHT 251\nWEIGHT 1") == "ERR usage WEIGHT 0..250\nOK"

@@ -12,6 +12,7 @@ fn main() {
   with_server(port, () => check_cpr_in_a_crowd(port))
   with_server(port, () => check_cpr_after_stray_lines(port))
   with_server(port, () => check_longest_watches(port))
+  with_server(port, () => check_packing_in_a_crowd(port))
 }
 
 fn with_server<E>(port: net.Port, run_check: fn() fails E) {
@@ -106,6 +107,22 @@ fn check_longest_watches(port: net.Port) {
 
   ask(nurse, "STATUS", "OK time={time} power=on mode=emergency")
   ask(nurse, "ALARMS", "OK 1\nemergency since={time} times=1 state=sounding")
+}
+
+// Nursing pressure is let out while a crowd runs the longest waits, and it stays flat.
+fn check_packing_in_a_crowd(port: net.Port) {
+  packer = net.connect("127.0.0.1", port)
+  for request in ["NURSE", "WAIT 1199", "PACK"] { ask(packer, request, "OK") }
+
+  var crowd = List<net.Conn>()
+  for _ in 0..100 { crowd.push(net.connect("127.0.0.1", port)) }
+  for client in crowd { client.add("WAIT 86400\n".bytes) }
+  for client in crowd { expect_reply(client, "OK") }
+
+  ask(packer, "STATUS", "OK time=8641199 power=on mode=idle")
+  packer.add("GROUPS\n".bytes)
+  groups = read_reply(packer, line_count: 9)
+  if groups.count("pressure=0.0 valve=closed") != 8 { panic("it isn't flat: {groups}") }
 }
 
 fn ask(client: net.Conn, request: Str, expected: Str) {
