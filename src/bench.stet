@@ -40,6 +40,8 @@ pub type Bench {
   claim @controller.cycle_second == @seconds % 600
   // A leak test runs only on an empty mattress that has power.
   claim if @controller.mode is :testing(_) { @dummy.weight == 0 and @has_power }
+  // Only an empty mattress is ever packing.
+  claim if @is_packing() { @dummy.weight == 0 }
   // A region's time without relief is never less than the time since either of its groups last had
   // the weight off it for a full minute.
   claim every group: Group {
@@ -138,13 +140,16 @@ pub fn Bench.act(edit self, action: Action) fails Refusal | TooManyHoles | NoAla
     }
   }
 
-  // Only a button changes the mode, except that a sleeper or a power cut abandons a leak test.
+  // Only a button changes the mode, except that a sleeper or a power cut abandons a leak test, and
+  // a sleeper ends packing.
   claim match action {
     :press(:start | :reset) if succeeds => @controller.mode is :alternating
     :press(:nurse) if succeeds => @is_nursing_for(20 * 60)
     :press(:test) if succeeds => @has_just_begun_test()
+    :press(:pack) if succeeds => @is_packing()
     :press(:cpr) => @is_in_emergency()
     :weight(weight) if weight > 0 and (old self).is_testing() => @controller.mode is :alternating
+    :weight(weight) if weight > 0 and (old self).is_packing() => @controller.mode is :alternating
     :power(false) if (old self).is_testing() => @controller.mode is :idle
     else => @controller.mode == (old @controller).mode
   }
@@ -354,15 +359,16 @@ fn read_sensors(cells: Mattress, dummy: Dummy, has_power: Bool) -> Readings {
 // How the valves are set for the next second.
 pub fn Bench.valves(self) -> Valves {
   // Whatever the controller believes, a vented group's neighbors can carry the real dummy, unless
-  // it's only shedding spare air.
+  // it's only shedding spare air. They're vented with it only in packing.
   claim every group: Group, neighbor: Group {
     if result.is_venting(group) and group.is_next_to(neighbor) {
-      (@can_carry(neighbor) or @has_spare_air(group)) and not result.is_venting(neighbor)
+      (@can_carry(neighbor) or @has_spare_air(group))
+        and (@is_packing() or not result.is_venting(neighbor))
     }
   }
 
   // A group is vented just in its own five minutes, while it has spare air, or else its neighbors
-  // are firm and no leak forbids it.
+  // are firm and no leak forbids it. But packing vents every group, while there's power.
   claim every group: Group { result.is_venting(group) == @should_vent(group) }
 
   // In a power cut the pump stops. A vented group is never pumped.
@@ -371,6 +377,9 @@ pub fn Bench.valves(self) -> Valves {
   claim every group: Group {
     if @needs_air(group) { @controller.pump.is_fair_to(group, result.pumped) }
   }
+
+  // The pump never runs while the mattress is packing.
+  claim if @is_packing() { result.pumped is none }
 
   // A leak test isolates every group.
   claim if @controller.mode is :testing(:holding(_, _)) { result.pumped is none }
@@ -395,6 +404,7 @@ spec fn Bench.has_spare_air(self, group: Group) -> Bool {
 }
 
 spec fn Bench.should_vent(self, group: Group) -> Bool {
+  if @is_packing() { return @has_power }
   @is_due_to_rest(group)
     and (@has_spare_air(group) or (@has_firm_neighbors(group) and not @is_backing_up_leak(group)))
 }
@@ -556,11 +566,12 @@ fn Bench.run_second(edit self) {
   }
 
   // Outside an emergency, a group loses more than its holes let out only if its neighbors can carry
-  // the load, or it had spare air and can still carry its own. They aren't let down with it.
+  // the load, or it had spare air and can still carry its own. They aren't let down with it, except
+  // in packing.
   claim every group: Group, neighbor: Group {
     if @was_let_down(old self, group) and group.is_next_to(neighbor) {
       ((old self).can_carry(neighbor) or ((old self).has_spare_air(group) and @can_carry(group)))
-        and not @was_let_down(old self, neighbor)
+        and ((old self).is_packing() or not @was_let_down(old self, neighbor))
     }
   }
 

@@ -102,10 +102,10 @@ pub fn Controller.notice_power_cut(edit self) {
 
 // How the valves are set for the next second.
 pub fn Controller.valves(self, readings: Readings) -> Valves {
-  // A group is vented only while it has air to spare or each of its neighbors is firm, and never
-  // along with a neighbor.
+  // Except in packing, a group is vented only while it has air to spare or each of its neighbors is
+  // firm, and never along with a neighbor.
   claim every group: Group, neighbor: Group {
-    if result.is_venting(group) and group.is_next_to(neighbor) {
+    if result.is_venting(group) and group.is_next_to(neighbor) and @mode is not :packing {
       (readings.pressure(group) > pressures.too_firm(@scale.assumed_load(group.region))
           or readings.pressure(neighbor) >= pressures.firm(@scale.assumed_load(neighbor.region)))
         and not result.is_venting(neighbor)
