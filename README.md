@@ -116,11 +116,11 @@ These hold for the simulation in src/bench.stet, after any series of actions and
 - Outside an emergency, a group loses more air than its holes let out only in a second that begins
   with each of its neighbors able to carry its own region's real load. The one exception is a group
   that's over 3 mmHg above its target, and that can still carry its region's real load by itself
-  when the second ends. Either way, its neighbors aren't let down with it.
+  when the second ends. Either way, its neighbors aren't let down with it, except in packing.
 - While the mattress alternates and has power, a group is vented in each second of its five minutes
   in which it's over 3 mmHg above its target, or in which its neighbors are firm for their estimated
-  loads and its partner isn't judged to leak too fast. It's vented at no other time, and no action
-  moves those five minutes. A group that has never had a hole is never judged to leak.
+  loads and its partner isn't judged to leak too fast. Packing aside, it's vented at no other time,
+  and no action moves those five minutes. A group that has never had a hole is never judged to leak.
 - In ten unbroken minutes of alternating with power, every group comes down to no more than 3 mmHg
   above its target, whatever leaks and wherever its extra air came from.
 - The controller never takes a region's load to be more than 4 kg lighter than it is. Whenever a flat
@@ -129,8 +129,8 @@ These hold for the simulation in src/bench.stet, after any series of actions and
   ends it, and only on a flat mattress.
 - In a power cut with no emergency, a group loses exactly what its holes let out, so one with no
   puncture keeps the air that it had.
-- Only NURSE starts nursing mode. Unless START or CPR ends it sooner, it gives way to alternation
-  after 20 minutes, and nothing done during it adds time.
+- Only NURSE starts nursing mode. Unless START, PACK or CPR ends it sooner, it gives way to
+  alternation after 20 minutes, and nothing done during it adds time.
 - A region's time without relief is never less than the time since either of its groups last had a
   full minute's rest. A group rests while the mattress is empty, or while it's at 5 mmHg or less and
   its partner can carry the real load.
@@ -140,6 +140,11 @@ These hold for the simulation in src/bench.stet, after any series of actions and
   findings within 20 minutes.
 - A leak test blames every group that had a hole in any second of the isolation. It blames none
   that had no hole during the test, however badly the others leak.
+- Only PACK starts packing, and only an empty mattress is ever packing. The pump never runs meanwhile,
+  and every group is vented while there's power.
+- Packing goes idle with the first second that leaves every group flat, and time alone never fills the
+  mattress again. Unless a button or a dummy ends it sooner, that takes at most 60 seconds with power,
+  however they're split up. It changes no hole, load estimate or finished test's findings.
 - Whenever a region is really on the bed frame, its `sunk` alarm is sounding or silenced.
 - After every action and every second, an alarm is sounding or silenced just if its cause holds, and
   its `since`, `times` and `ended_at` are as described above.
@@ -173,6 +178,7 @@ These hold for the simulation in src/bench.stet, after any series of actions and
   too high.
 - That each alarm has the right name for its cause, that a `leak` alarm goes by the latest measurement,
   and that a sound mattress raises none. Generated sessions compare `ALARMS` with a plain model.
+- The pressures on the way down in packing. Generated sessions compare them with a plain model.
 - That a `WATCH` adds up its batches, and stops for an alarm that sounded between two of them.
 - The parsing, the replies and which word a refusal gets. Generated sessions compare the server's
   replies with those of a bench that's driven directly.

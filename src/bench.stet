@@ -1,6 +1,11 @@
 // The workshop's bench: a mattress, its controller and a dummy, which move on a second at a time.
 
-part proofs/leak_verdicts, proofs/pump_turns, proofs/relief_counts, proofs/spare_air
+part proofs/leak_verdicts
+part proofs/packing
+part proofs/pump_turns
+part proofs/relief_counts
+part proofs/spare_air
+part proofs/weighing
 
 import ./alarms { Alarm, Alarms, Cause, NoAlarm }
 import ./controller { Command, Controller, Mode, Refusal }
@@ -42,6 +47,14 @@ pub type Bench {
   claim if @controller.mode is :testing(_) { @dummy.weight == 0 and @has_power }
   // Only an empty mattress is ever packing.
   claim if @is_packing() { @dummy.weight == 0 }
+  // Packing never outlasts 60 seconds with power, however those seconds are split up.
+  claim if @is_packing() { 0 <= @history.packing_seconds < 60 }
+  // That's because every group is vented in each of them.
+  claim every group: Group {
+    if @is_packing() {
+      @mattress.air_in(group) <= most_air_after(@history.packing_seconds)
+    }
+  }
   // A region's time without relief is never less than the time since either of its groups last had
   // the weight off it for a full minute.
   claim every group: Group {
@@ -157,6 +170,9 @@ pub fn Bench.act(edit self, action: Action) fails Refusal | TooManyHoles | NoAla
   // Findings stand until the next TEST.
   claim @controller.findings == (old @controller).findings or (action is :press(:test) and succeeds)
 
+  // PACK leaves the load estimates alone.
+  claim if action is :press(:pack) { identical(@controller.scale, (old @controller).scale) }
+
   // Nothing that's done in nursing mode puts off its end.
   claim if (old @controller).mode is :nursing(before) and @controller.mode is :nursing(after) {
     after == before
@@ -210,7 +226,7 @@ pub fn Bench.act(edit self, action: Action) fails Refusal | TooManyHoles | NoAla
     :patch(group) => @mattress.patch(group)
     :press(command) => {
       @controller.obey(command, @readings())
-      @history = proof_only(if command is :test { @history.with_new_test() } else { @history })
+      @history = proof_only(@history.after_press(command))
     }
     :acknowledge(alarm) => @alarms.acknowledge(alarm, @seconds)
     :acknowledge_all => @alarms.acknowledge_all(@seconds)
@@ -245,6 +261,8 @@ spec fn Bench.is_in_emergency(self) -> Bool { @controller.mode is :emergency }
 spec fn Bench.is_testing(self) -> Bool { @controller.mode is :testing(_) }
 
 spec fn Bench.is_packing(self) -> Bool { @controller.mode is :packing }
+
+spec fn Bench.is_packed(self) -> Bool { @controller.mode is :idle and @is_flat() }
 
 spec fn Bench.has_just_begun_test(self) -> Bool {
   @controller.mode == :testing(leak_test.first_stage())
@@ -451,6 +469,9 @@ pub fn Bench.run(edit self, seconds: Size) {
     }
   }
 
+  // Packing that's left alone with power leaves the mattress flat and idle within 60 seconds.
+  claim if (old self).is_packing() and @has_power and seconds >= 60 { @is_packed() }
+
   // Time neither starts nor ends an emergency, and 14 seconds of one empty the mattress.
   claim @is_in_emergency() == (old self).is_in_emergency()
   claim if @is_in_emergency() and seconds >= 14 { @is_flat() }
@@ -482,6 +503,10 @@ pub fn Bench.run(edit self, seconds: Size) {
   for second in 0..seconds {
     invariant every alarm: Alarm { @alarms.keeps(old @alarms, alarm) }
     invariant if @controller.mode is :nursing(left) { left <= 20 * 60 - second }
+    invariant if (old self).is_packing() and @has_power {
+      @is_packed() or (@is_packing() and @history.packing_seconds >= second)
+    }
+
     invariant if (old @controller).mode is :testing(stage) {
       @ends_test_within(stage.longest_left() - second)
     }
@@ -546,6 +571,20 @@ fn Bench.run_second(edit self) {
 
   claim every alarm: Alarm { @alarms.follows(old @alarms, alarm, @seconds) }
 
+  // Packing ends with the first second that leaves every group flat, and the mattress stays so.
+  claim if (old self).is_packing() { @is_packing() == not @is_flat() }
+  claim if (old self).is_packed() { @is_packed() }
+  claim if (old self).is_packing() and @has_power {
+    @history.packing_seconds == (old @history).packing_seconds + 1
+  }
+
+  // It leaves the load estimates alone.
+  claim every region: Region {
+    if (old self).is_packing() {
+      @controller.scale.estimate(region) == (old @controller).scale.estimate(region)
+    }
+  }
+
   claim every group: Group {
     if (old self).test_agrees_with_holes(group) { @test_agrees_with_holes(group) }
   }
@@ -600,7 +639,10 @@ fn Bench.run_second(edit self) {
   }
 
   prove every group: Group { @will_keep_enough(group) } by { shedding_leaves_enough(self, group) }
+  prove every group: Group { @will_pack_in_time(group) } by { packing_stays_on_course(self, group) }
   prove every group: Group { @will_near_its_turn(group) } by { turn_comes_nearer(self, group) }
+
+  prove every region: Region { @will_stay_close(region) } by { weighing_stays_close(self, region) }
 
   spec needed_air = for_each_group(group => @needs_air(group))
   spec had_spare_air = for_each_group(group => @has_spare_air(group))
@@ -639,6 +681,7 @@ fn Bench.run_second(edit self) {
     fill.first_rise >= 1000 + @dummy.load(fill.group.region) / 200
   }
 
+  prove @controller.scale == (old self).next_scale()
   prove every region: Region {
     is_close(@controller.scale.assumed_load(region), @dummy.load(region))
   }
@@ -655,6 +698,7 @@ fn Bench.run_second(edit self) {
   spec second = Second {
     ended_at: @seconds,
     mode: (old @controller).mode,
+    has_power: @has_power,
     dummy: @dummy,
     before: old @mattress,
     after: @mattress,

@@ -202,6 +202,11 @@ fn Controller.may_have_sunk(self, region: Region, readings: Readings) -> Bool {
 // Takes note of a second that has passed with these valves.
 pub fn Controller.finish_second(edit self, valves: Valves, before: Readings, after: Readings) {
   claim @pump == pump.after(old @pump, valves.pumped)
+  claim @scale == scale.after(old @scale, valves.pumped, before, after)
+  claim if old @mode is :packing {
+    @mode == (if after.is_flat() { :idle } else { :packing })
+  }
+
   claim if old @mode is :testing(stage) {
     match stage.after_second(after) {
       :running(next) => @mode == :testing(next) and @findings == old @findings

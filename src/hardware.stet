@@ -14,7 +14,11 @@ pub data Readings { pressures: [Pressure; group_count], is_occupied: Bool, has_p
 
 pub fn Readings.pressure(self, group: Group) -> Pressure { @pressures[Int(group)] }
 
-pub fn Readings.is_flat(self) -> Bool { @pressures.all(pressure => pressure == 0) }
+pub fn Readings.is_flat(self) -> Bool {
+  claim result == every group: Group { @pressure(group) == 0 }
+
+  Group.all.all(group => @pressure(group) == 0)
+}
 
 // How the controller sets the valves for one second. By default they're all closed.
 pub data Valves {

@@ -3,15 +3,17 @@
 // nor reset. Only proofs use it, so it takes no time or memory.
 
 import ./alarms { Alarm, alarm_count }
-import ./controller { Mode }
+import ./controller { Command, Mode }
 import ./dummy { Dummy }
 import ./layout { Group, for_each_group, group_count }
 import ./mattress { Mattress }
 
-pub data History {
+pub spec data History {
   groups: [GroupHistory; group_count] = [GroupHistory {}; group_count],
   // When an ACK last found each alarm sounding.
   silenced_at: [Size?; alarm_count] = [none; alarm_count],
+  // The seconds of packing with power, since a PACK was last obeyed.
+  packing_seconds: Int = 0,
 }
 
 // The times are by the bench's clock. A new mattress has been empty for a minute.
@@ -27,7 +29,15 @@ pub data GroupHistory {
 
 pub spec fn History.of(self, group: Group) -> GroupHistory { @groups[Int(group)] }
 
-pub spec fn History.with_new_test(self) -> History {
+pub spec fn History.after_press(self, command: Command) -> History {
+  match command {
+    :test => @with_new_test()
+    :pack => History { ..self, packing_seconds: 0 }
+    else => self
+  }
+}
+
+spec fn History.with_new_test(self) -> History {
   History {
     ..self,
     groups: for_each_group(group => GroupHistory {
@@ -41,7 +51,7 @@ pub spec fn History.with_new_test(self) -> History {
 pub spec fn History.last_silenced(self, alarm: Alarm) -> Size? { @silenced_at[Int(alarm)] }
 
 pub spec fn History.with_silences(self, now: Size, is_silenced: fn(Alarm) -> Bool) -> History {
-  claim result.groups == @groups
+  claim result.groups == @groups and result.packing_seconds == @packing_seconds
   claim every alarm: Alarm {
     result.last_silenced(alarm)
       == (if is_silenced(alarm) { some(now) } else { @last_silenced(alarm) })
@@ -68,6 +78,7 @@ pub spec fn History.with_silences(self, now: Size, is_silenced: fn(Alarm) -> Boo
 pub data Second {
   ended_at: Size,
   mode: Mode,
+  has_power: Bool,
   dummy: Dummy,
   before: Mattress,
   after: Mattress,
@@ -76,7 +87,12 @@ pub data Second {
 }
 
 pub spec fn History.after(self, second: Second) -> History {
-  History { ..self, groups: for_each_group(group => @of(group).after(second, group)) }
+  was_packing = second.mode is :packing and second.has_power
+  History {
+    ..self,
+    groups: for_each_group(group => @of(group).after(second, group)),
+    packing_seconds: @packing_seconds + (if was_packing { 1 } else { 0 }),
+  }
 }
 
 // The figures here come from NOTES.md, so that a slip in the controller's constants can't move

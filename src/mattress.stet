@@ -48,6 +48,9 @@ pub spec fn left_by_holes(air: Air, holes: Leak) -> Air {
   air * (10_000 - holes) / 10_000
 }
 
+// What's left of some air, once its group has been vented for a second.
+pub spec fn left_by_vent(air: Int) -> Int { max(air - air / 12 - 100, 0) }
+
 pub fn Mattress.puncture(edit self, group: Group, hole: Hole) fails TooManyHoles {
   @leaks[Int(group)] = Leak.of(@leaks[Int(group)] + hole) else fail TooManyHoles {}
 }
@@ -77,7 +80,7 @@ fn Mattress.air_after_second(self, group: Group, valves: Valves, load: Load) -> 
   } else if not valves.is_venting(group) {
     result == left + (if gets_air { 1000 } else { 0 })
   } else if not gets_air {
-    result <= max(left - 100, 0)
+    result <= max(left - 100, 0) and result == left_by_vent(left)
   }
 
   // An open valve lets out only a little in one second.

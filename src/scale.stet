@@ -84,6 +84,12 @@ pub fn Scale.observe(edit self, pumped: Group?, before: Readings, after: Reading
   if is_done { @fill = none }
 }
 
+pub spec fn after(scale: Scale, pumped: Group?, start: Readings, end: Readings) -> Scale {
+  var next = scale
+  next.observe(pumped, start, end)
+  next
+}
+
 // Returns none unless the group has been filled from flat, steadily and without a break.
 fn Scale.fill_after_second(self, pumped: Group?, before: Readings, after: Readings) -> Fill? {
   group = try pumped
