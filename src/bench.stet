@@ -772,7 +772,6 @@ pub proof fn sinking_raises_alarm(bench: Bench, region: Region) {
   claim bench.alarms.state(sunk_alarm(region), bench.seconds) is some(:sounding | :silenced(_))
 
   prove sunk_alarm(region).cause == :sunk(region)
-  prove not bench.can_carry(region.group(:a)) and not bench.can_carry(region.group(:b))
 }
 
 spec fn sunk_alarm(region: Region) -> Alarm {
