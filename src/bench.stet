@@ -290,6 +290,7 @@ fn move_dummy(
     }
   }
 
+  claim if controls.mode is :packing and to != old dummy { to.weight == 0 }
   claim dummy == to
   claim if to == old dummy {
     identical(controls, old controls)
