@@ -56,9 +56,9 @@ followed by n lines. Loads are in kg, pressures in mmHg and times in seconds.
 In an emergency, `START`, `NURSE`, `TEST` and `PACK` get `ERR emergency`. Otherwise, in a power cut,
 all but `CPR` get `ERR no_power`.
 
-`PACK` takes over from any other mode, and abandons a test that's running. `START`, `NURSE`, `TEST` and
-`CPR` end the packing, with whatever air is left. So does a dummy, and the mattress then alternates. A
-power cut closes the valves, and packing goes on when the power is back.
+`PACK` takes over from idle, alternation, nursing mode or a test, which it abandons. `START`, `NURSE`,
+`TEST` and `CPR` end the packing, with whatever air is left. So does a dummy, and the mattress then
+alternates. A power cut closes the valves, and packing goes on when the power is back.
 
 | Reports | |
 |-|-|
