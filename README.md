@@ -110,63 +110,76 @@ each that's listed, and is never refused. Both work in an emergency and in a pow
 passes no time if one is sounding already.
 
 ## What's proved
-These hold for the simulation in src/bench.stet, after any series of actions and waits:
-- An action, which includes `ACK`, is refused just when this page says, and then changes nothing. Only the workshop's
-  commands change the dummy, the power or the holes.
-- Outside an emergency, a group loses more air than its holes let out only in a second that begins
-  with each of its neighbors able to carry its own region's real load. The one exception is a group
-  that's over 3 mmHg above its target, and that can still carry its region's real load by itself
-  when the second ends. Either way, its neighbors aren't let down with it, except in packing.
-- While the mattress alternates and has power, a group is vented in each second of its five minutes
-  in which it's over 3 mmHg above its target, or in which its neighbors are firm for their estimated
-  loads and its partner isn't judged to leak too fast. Packing aside, it's vented at no other time,
-  and no action moves those five minutes. A group that has never had a hole is never judged to leak.
-- In ten unbroken minutes of alternating with power, every group comes down to no more than 3 mmHg
-  above its target, whatever leaks and wherever its extra air came from.
-- The controller never takes a region's load to be more than 4 kg lighter than it is. Whenever a flat
-  group starts to fill, its region's estimate becomes right to within 200 g.
+These hold for the simulation in src/bench.stet, after any series of commands and waits.
+
+Commands:
+- A well-formed command is refused just when this page says, and then changes nothing. Only the
+  workshop's commands change the dummy, the power or the holes.
 - CPR is always obeyed, and empties the mattress within 14 seconds, with or without power. Only RESET
   ends it, and only on a flat mattress.
+- Only NURSE starts nursing mode. Unless START, TEST, PACK or CPR ends it sooner, it gives way to
+  alternation after 20 minutes, and nothing done during it adds time.
 - In a power cut with no emergency, a group loses exactly what its holes let out, so one with no
   puncture keeps the air that it had.
-- Only NURSE starts nursing mode. Unless START, PACK or CPR ends it sooner, it gives way to
-  alternation after 20 minutes, and nothing done during it adds time.
+
+Letting air out and in. A group has *spare air* when it's over 3 mmHg above its target:
+- Outside an emergency, air is let out of a group only while each of its neighbors can carry its own
+  region's real load. The one exception is spare air, and then the group can still carry its region's
+  real load by itself. Two neighbors are never vented together, except in packing.
+- While the mattress alternates and has power, a group is vented throughout its own five minutes, as
+  long as it has spare air or may rest. It may rest if its neighbors are firm for their estimated
+  loads, and its partner (the region's other group) isn't judged to leak too fast. Packing aside, it's
+  vented at no other time, and no command moves those five minutes.
+- A group that has never had a hole is never judged to leak.
+- No group keeps spare air through ten unbroken minutes of alternating with power, whatever leaks.
+- While there's power, a group that's over 3 mmHg below its target, and isn't being vented, gets some
+  air within 160 seconds, whatever the other groups need. Filling it may take several turns.
+
+Loads and relief:
+- The controller never takes a region's load to be more than 4 kg lighter than it is.
+- In the second when a flat group starts to fill, its region's estimate is right to within 200 g. The
+  rest of the fill may revise it, and a leak can then make it a few kg too light.
 - A region's time without relief is never less than the time since either of its groups last had a
   full minute's rest. A group rests while the mattress is empty, or while it's at 5 mmHg or less and
   its partner can carry the real load.
-- While there's power, a group that's over 3 mmHg below its target, and isn't being vented, never
-  waits more than 160 seconds for air, whatever the other groups need.
+
+The leak test and packing:
 - A leak test runs only on an empty mattress that has power. Unless it's abandoned, it has its
   findings within 20 minutes.
 - A leak test blames every group that had a hole in any second of the isolation. It blames none
   that had no hole during the test, however badly the others leak.
 - Only PACK starts packing, and only an empty mattress is ever packing. The pump never runs meanwhile,
   and every group is vented while there's power.
-- Packing goes idle with the first second that leaves every group flat, and time alone never fills the
-  mattress again. Unless a button or a dummy ends it sooner, that takes at most 60 seconds with power,
-  however they're split up. It changes no hole, load estimate or finished test's findings.
+- Unless a panel command or a dummy ends it sooner, packing takes at most 60 seconds, not counting
+  power cuts. The mattress goes idle as soon as a second leaves every group flat, and time alone never
+  fills it again. Packing changes no hole, load estimate or finished test's findings.
+
+Alarms:
 - Whenever a region is really on the bed frame, its `sunk` alarm is sounding or silenced.
-- After every action and every second, an alarm is sounding or silenced just if its cause holds, and
+- After every command and every second, an alarm is sounding or silenced just if its cause holds, and
   its `since`, `times` and `ended_at` are as described above.
 - No alarm leaves the list until it has ended and is then acknowledged.
 - An alarm whose cause holds is silent only within 600 seconds of an `ACK` that found it sounding.
 - An `ACK` does to its alarms what's described above. It moves no air, and changes no other alarm and
   nothing in the controller.
-- Each batch of a `WATCH`, which is up to 600 seconds, ends early only if an alarm is sounding, and
-  never passes a second that begins with one sounding.
+- A `WATCH` passes time in batches of up to 600 seconds. Once a batch is under way, it stops as soon as
+  an alarm is sounding, and for nothing else. What happens between batches is only tested.
 
 ## Where the proofs stop
-- They're about the simulated air and the simulated clock, and end at the bench. Reading a line and
-  writing a reply are only tested, though the compiler checks that neither a connection nor the clock
-  can make a new bench. So CPR is proved only once it reaches the bench: it waits behind an earlier
-  `WAIT` or `WATCH` on its own connection, or behind thousands of replies that its client doesn't
-  read, and a client that gets `ERR full` can't send it.
+- They're about the simulated air and the simulated clock. Reading a line and writing a reply are only
+  tested, though the compiler checks that neither a connection nor the clock can swap in a new mattress.
+- So CPR is proved only once its line has been read. It waits behind an earlier `WAIT` or `WATCH` on
+  its own connection, or behind thousands of replies that its client doesn't read. It can be lost if
+  the client hangs up without reading its replies, and a client that gets `ERR full` can't send it.
 - A group that's patched during a test, before the isolation, may get either verdict.
-- The neighbor rule is about the second in which air is let out. A new hole, a heavier dummy or a
-  leak in a power cut can still sink a region whose other group is already down.
-- Extra air is measured against the target of the moment, which is high for a region that hasn't been
-  weighed. If a target falls, the group comes down again in its own five minutes. A power cut or an
-  idle mattress holds the extra air for as long as it lasts.
+- The rule about neighbors covers only the second in which air is let out. A new hole, a heavier dummy
+  or a leak in a power cut can still sink a region whose other group is already down.
+- Spare air is measured against the target of the moment. If a target falls, the group comes down
+  again in its own five minutes. A power cut or an idle mattress holds the air for as long as it lasts.
+- Nothing proves that a region ever gets weighed. Until it is, its target is high (85 mmHg for the
+  seat), and leaks can keep it so, with no relief, until they're patched. See REVIEWS.md.
+- Nothing proves that a hole raises a `leak` alarm. A leak is measured only while its group has air and
+  its valve is closed, and even a gash can go unmeasured for a day. `TEST` is the proved way to find one.
 - The program's own code is proved not to panic, except if a count overflows, which takes 2^56
   seconds or commands. That alone is checked at run time.
 
