@@ -1,4 +1,5 @@
 // These tests run the real main on a simulated network and clock.
+import net
 import tasks
 import server/scenarios { checkpoint, send_sigterm, wait, write_bytes }
 import ./alarms
@@ -738,6 +739,30 @@ test "no run of slips changes anything, or keeps a later CPR from being obeyed" 
 
     expect replies == "{slips.map(slip => "{slip.reply()}\n").join("")}{before}\nOK\n"
     expect send("nurse", "STATUS") == "OK time=700 power=on mode=emergency"
+  })
+}
+
+// Sends the bytes and hangs up at once, without reading. The server then has a second.
+fn send_and_hang_up(bytes: [u8]) {
+  script = net.connect("127.0.0.1", 8090)
+  script.add(bytes)
+  Net.close(script)
+  wait(1s)
+}
+
+test "CPR is obeyed behind two waits, though its client has hung up" with scenarios {
+  with_server(() => {
+    send_and_hang_up("WEIGHT 70\nSTART\nWAIT 600\nBACKREST 30\nWAIT 600\nCPR\n")
+    expect send("b", "STATUS") == "OK time=1200 power=on mode=emergency"
+  })
+}
+
+test "of the lines that a hang-up leaves unfinished, only CPR is obeyed" with scenarios {
+  with_server(() => {
+    (unfinished, mode) = each(("CPR", "emergency"), ("WEIGHT 7", "alternating"))
+    send_and_hang_up("START\n{unfinished}")
+    expect send("b", "STATUS") == "OK time=0 power=on mode={mode}"
+    expect send("b", "DUMMY").count(" load=0.0 ") == 4
   })
 }
 
