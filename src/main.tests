@@ -766,6 +766,50 @@ test "of the lines that a hang-up leaves unfinished, only CPR is obeyed" with sc
   })
 }
 
+// How a client's input ends, after its whole lines.
+type Ending = nothing | unfinished(Action) | web_request_then_cpr | long_line_then_cpr
+
+fn Ending.text(self) -> Text {
+  match self {
+    :nothing => ""
+    :unfinished(action) => line_for(action)
+    :web_request_then_cpr => "POST / HTTP/1.1\nCPR\nCPR"
+    :long_line_then_cpr => "CPR{" ".repeat(254)}\nCPR\nCPR"
+  }
+}
+
+test "a client that hangs up leaves the bench as one that stayed for its replies would" (
+  session: Session,
+  ending: Ending,
+  has_crlf: Bool,
+) with scenarios {
+  // The longest filler is more than the server reads at once.
+  filler = each("", "STATUS\n\nCRP\n", "GROUPS{" ".repeat(250)}\n".repeat(17))
+  with_server(() => {
+    var model = Bench.new(), input = ""
+    for (action, seconds) in session {
+      input.add("{line_for(action)}\nWAIT {seconds}\n{filler}")
+      _ = reply_to(edit model, action)
+      model.run(seconds)
+    }
+
+    input.add(ending.text())
+    if ending is :unfinished(:press(:cpr)) { model.act(:press(:cpr)) }
+    send_and_hang_up(if has_crlf { input.replace("\n", "\r\n") } else { input })
+    for kind in Report.all { expect send("b", kind.name) == kind.reply(model) }
+  })
+}
+
+test "CPR is obeyed once the server gives up on a client that reads no replies" with scenarios {
+  with_server(() => {
+    script = net.connect("127.0.0.1", 8090)
+    script.add("{"GROUPS\nWAIT 1\n".repeat(1000)}CPR{each("\n", "")}".bytes)
+    wait(65s)
+    expect send("b", "STATUS") == "OK time=1000 power=on mode=emergency"
+    Net.close(script)
+  })
+}
+
 test "a shutdown doesn't wait for an idle client" with scenarios {
   with_server(() => {
     _ = write_bytes("silent", "", 1s)

@@ -13,6 +13,7 @@ fn main() {
   with_server(port, () => check_cpr_after_stray_lines(port))
   with_server(port, () => check_longest_watches(port))
   with_server(port, () => check_packing_in_a_crowd(port))
+  with_server(port, () => check_hanging_up(port))
 }
 
 fn with_server<E>(port: net.Port, run_check: fn() fails E) {
@@ -123,6 +124,40 @@ fn check_packing_in_a_crowd(port: net.Port) {
   packer.add("GROUPS\n".bytes)
   groups = read_reply(packer, line_count: 9)
   if groups.count("pressure=0.0 valve=closed") != 8 { panic("it isn't flat: {groups}") }
+}
+
+// Clients leave by a close or a reset, with up to 42 KB of lines that the server has yet to read.
+fn check_hanging_up(port: net.Port) {
+  nurse = net.connect("127.0.0.1", port)
+  var time = 0
+  for waits in [0, 2, 6000] {
+    for is_reset in [false, true] {
+      for ending in ["\n", ""] {
+        script = net.connect("127.0.0.1", port)
+        script.add("{"WAIT 1\n".repeat(waits)}CPR{ending}".bytes)
+        if is_reset { net.reset(script) } else { Net.close(script) }
+        time += waits
+        await_status(nurse, "OK time={time} power=on mode=emergency")
+        ask(nurse, "RESET", "OK")
+        ask(nurse, "PACK", "OK")  // This keeps it flat for the next RESET.
+      }
+    }
+  }
+
+  // A client that has only finished sending still gets its replies.
+  nurse.add("CPR".bytes)
+  Net.shutdown(nurse)
+  expect_reply(nurse, "OK")
+}
+
+fn await_status(client: net.Conn, expected: Str) {
+  for _ in 0..1000 {
+    client.add("STATUS\n".bytes)
+    if read_reply(client) == expected { return }
+    _ = tasks.sleep(10ms)
+  }
+
+  ask(client, "STATUS", expected)
 }
 
 fn ask(client: net.Conn, request: Str, expected: Str) {
