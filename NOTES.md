@@ -27,6 +27,7 @@
 12. An alarm whose cause holds is silent only within 600 seconds of an ACK that found it sounding.
 13. Unless it's interrupted, packing leaves the mattress flat and idle within 60 seconds.
 14. The pump never runs while the mattress is packing.
+15. A CPR that reaches the server isn't lost because its sender then hung up.
 
 ## Other rules
 - A group can carry its region's load at 0.4 mmHg for each kg. It's firm at 15 above that, and is
@@ -74,7 +75,8 @@
   as it was only at speed 0, and while other clients leave it alone.
 - A connection's lines are carried out in order, so CPR waits behind its own connection's WAIT or
   WATCH. Their replies go in order too, so a client that sends thousands of lines before CPR has to
-  read them.
+  read them, or its CPR waits until it hangs up or is cut off.
+- A line that's too long, or a web request, drops all that follows it, even after a hang-up.
 - A full server refuses any new client, even one that brings CPR. But a connection that hasn't yet
   sent a whole line may lose its place to the new one.
 - HTTP's own PATCH, as in `PATCH /path HTTP/1.1`, is a web request too, and not a bad argument.

@@ -75,6 +75,14 @@ They change nothing, and the connection stays open. But an unknown command whose
 carried out. The server also closes a connection after `ERR too_long` (over 256 bytes), `ERR full`
 (too many clients) or a minute's silence.
 
+A client may hang up without reading its replies. Every whole line that reached the server is still
+carried out, in order, and so is a last CPR that has no newline. Any other unfinished line is dropped.
+The same goes for a client that's cut off for leaving its replies unread for a minute.
+
+The network sets a limit on that. A reply to a closed socket resets the connection, and whatever hadn't
+yet arrived is lost. On Linux about 120 KB can wait for the server. Some systems also throw away what
+had arrived but wasn't yet read, which may be all but the first 4 KB. To be sure of a CPR, read its `OK`.
+
 Every client shares the one mattress. There's no sign-in, and nothing is saved, so a restart gives a
 new, flat one.
 
@@ -169,8 +177,8 @@ Alarms:
 - They're about the simulated air and the simulated clock. Reading a line and writing a reply are only
   tested, though the compiler checks that neither a connection nor the clock can swap in a new mattress.
 - So CPR is proved only once its line has been read. It waits behind an earlier `WAIT` or `WATCH` on
-  its own connection, or behind thousands of replies that its client doesn't read. It can be lost if
-  the client hangs up without reading its replies, and a client that gets `ERR full` can't send it.
+  its own connection, or behind thousands of replies that its client doesn't read. A client that gets
+  `ERR full` can't send it.
 - A group that's patched during a test, before the isolation, may get either verdict.
 - The rule about neighbors covers only the second in which air is let out. A new hole, a heavier dummy
   or a leak in a power cut can still sink a region whose other group is already down.
@@ -196,4 +204,5 @@ Alarms:
 - The parsing, the replies and which word a refusal gets. Generated sessions compare the server's
   replies with those of a bench that's driven directly.
 - That blank and mistyped lines don't lose a later CPR, and that a web request can't work the mattress.
+- That hanging up loses no line. Generated sessions are sent and dropped, and a script tries real sockets.
 - The real-time clock, clients that act at once, and that CPR gets through a busy server promptly.

@@ -743,10 +743,10 @@ test "no run of slips changes anything, or keeps a later CPR from being obeyed" 
 }
 
 // Sends the bytes and hangs up at once, without reading. The server then has a second.
-fn send_and_hang_up(bytes: [u8]) {
+fn send_and_hang_up(bytes: [u8], is_half_close: Bool = false) {
   script = net.connect("127.0.0.1", 8090)
   script.add(bytes)
-  Net.close(script)
+  if is_half_close { Net.shutdown(script) } else { Net.close(script) }
   wait(1s)
 }
 
@@ -783,8 +783,10 @@ test "a client that hangs up leaves the bench as one that stayed for its replies
   ending: Ending,
   has_crlf: Bool,
 ) with scenarios {
-  // The longest filler is more than the server reads at once.
+  // The longest filler is more than the server reads at once. The simulated network throws the rest
+  // away after a full close, as Linux doesn't, so test/run.stet tries that.
   filler = each("", "STATUS\n\nCRP\n", "GROUPS{" ".repeat(250)}\n".repeat(17))
+  is_half_close = filler.size > 4096 or each(false, true)
   with_server(() => {
     var model = Bench.new(), input = ""
     for (action, seconds) in session {
@@ -795,7 +797,7 @@ test "a client that hangs up leaves the bench as one that stayed for its replies
 
     input.add(ending.text())
     if ending is :unfinished(:press(:cpr)) { model.act(:press(:cpr)) }
-    send_and_hang_up(if has_crlf { input.replace("\n", "\r\n") } else { input })
+    send_and_hang_up(if has_crlf { input.replace("\n", "\r\n") } else { input }, is_half_close)
     for kind in Report.all { expect send("b", kind.name) == kind.reply(model) }
   })
 }

@@ -51,6 +51,11 @@ pub fn parse(line: [u8]) -> Request fails BadLine {
   }
 }
 
+pub fn is_cpr(line: [u8]) -> Bool {
+  request = parse(line) catch _ { return false }
+  request is :act(:press(:cpr))
+}
+
 fn ends_as_http(words: [Str]) -> Bool { words.last() is some(word) and word.starts_with("http/") }
 
 // Every STUN message has this at byte 4, or at byte 6 if its length is sent first.

@@ -29,22 +29,65 @@ pub fn handle_connection(edit connection: listener.Connection) {
   if protocol.is_browser_handshake(connection.buffered()) { return }
 
   loop {
-    connection.mark_idle()  // A shutdown doesn't wait for a connection that is between requests.
-    request = protocol.parse(connection.read_line(max_line_size)) catch protocol.BadLine(bad) {
-      match bad {
-        // This closes the connection, so that the request's body can't work the mattress.
-        :web_request => return connection.send("ERR unknown_command\n")
-        :unknown_command => connection.send("ERR unknown_command\n")
-        :usage(usage) => connection.send("ERR usage {usage}\n")
-      }
-
-      continue
+    line = connection.read_line(max_line_size) catch reason {
+      answer_the_rest(edit connection)
+      fail reason
     }
 
-    // Earlier replies shouldn't be held up while time passes.
-    if request is :wait(_) | :watch(_) { connection.flush() }
-    connection.send("{carry_out(request)}\n")
+    if not answer(edit connection, line) { return }
   }
+}
+
+// Once a connection has ended, `read_line` gives no more, but lines may still be waiting in its
+// buffer and in the system's.
+fn answer_the_rest(edit connection: listener.Connection) {
+  var input = copy connection.buffered()
+  connection.skip(input.size)
+  loop {
+    if input.find_last('\n') is some(end) {
+      for line in input[..end].split('\n') {
+        if is_too_long(line) or not tasks.yield_now() { return }
+        if not answer(edit connection, line) { return }
+      }
+
+      input.remove_range(0, end + 1)
+    }
+
+    if is_too_long(input) { return }
+    :ok(count) = Net.read_some(connection.socket, edit input, 4096) else break
+    if count == 0 { break }
+  }
+
+  // Any other unfinished line might have been cut short, as WEIGHT 7 is from WEIGHT 70.
+  if protocol.is_cpr(input) { _ = answer(edit connection, input) }
+}
+
+fn is_too_long(line: [u8]) -> Bool { (line.strip_suffix("\r") else line).size > max_line_size }
+
+// Returns false after a web request, whose body mustn't work the mattress.
+fn answer(edit connection: listener.Connection, line: [u8]) -> Bool {
+  request = protocol.parse(line) catch protocol.BadLine(bad) {
+    match bad {
+      :web_request | :unknown_command => reply(edit connection, "ERR unknown_command")
+      :usage(usage) => reply(edit connection, "ERR usage {usage}")
+    }
+
+    return bad is not :web_request
+  }
+
+  // Earlier replies shouldn't be held up while time passes.
+  if request is :wait(_) | :watch(_) {
+    connection.flush() catch _ {}
+  }
+
+  reply(edit connection, carry_out(request))
+  true
+}
+
+// A reply that can't be delivered stops nothing, since a later line may be CPR.
+fn reply(edit connection: listener.Connection, text: Str) {
+  connection.send("{text}\n") catch _ {}
+  connection.mark_idle()  // A shutdown doesn't wait for a connection that is between requests.
 }
 
 fn carry_out(request: Request) -> Text {
