@@ -652,6 +652,14 @@ test "a minute's silence closes the connection, with or without a line before it
   })
 }
 
+test "CPR is obeyed after 70 seconds of silence" with scenarios {
+  with_server(() => {
+    expect send("a", "WEIGHT 70\nSTART") == "OK\nOK"
+    wait(70s)
+    expect send("a", "CPR\nSTATUS") == "OK\nOK time=0 power=on mode=emergency"
+  })
+}
+
 test "a web request closes the connection, and nothing after it is carried out" with scenarios {
   with_server(() => {
     if each(false, true) { expect send("a", "CRP") == "ERR unknown_command" }
