@@ -644,11 +644,14 @@ test "a bad argument or command keeps the connection, and a long line closes it"
   })
 }
 
-test "a minute's silence closes the connection, with or without a line before it" with scenarios {
+test "no silence closes a connection, before its first line, after one or partway through one"
+    with scenarios {
   with_server(() => {
-    _ = write_bytes("a", each("", "\n", "STATUS\n"), 1s)
-    expect not write_bytes("a", "", 55s).is_closed()
-    expect write_bytes("a", "", 10s).is_closed()
+    (before, after) = each(("", "CPR"), ("\n", "CPR"), ("STATUS\n", "CPR"), ("CP", "R"))
+    _ = write_bytes("a", before, 1s)
+    wait(each(61s, 30m, 48h))
+    expect send("a", after) == "OK"
+    expect send("b", "STATUS") == "OK time=0 power=on mode=emergency"
   })
 }
 

@@ -14,11 +14,23 @@ fn main() {
   with_server(port, () => check_longest_watches(port))
   with_server(port, () => check_packing_in_a_crowd(port))
   with_server(port, () => check_hanging_up(port))
+  if Process.system() is not :windows {
+    with_server(port, max_files: 128, () => check_cpr_among_silent_clients(port))
+  }
 }
 
-fn with_server<E>(port: net.Port, run_check: fn() fails E) {
+fn with_server<E>(port: net.Port, max_files: Size? = none, run_check: fn() fails E) {
   program = Env.get("PROGRAM") else panic("PROGRAM isn't set")
-  command = exec.any_program(program, ["--listen", "127.0.0.1:{port}", "--speed", "0"])
+  flags: List<Text> = ["--listen", "127.0.0.1:{port}", "--speed", "0"]
+  command = if max_files is some(limit) {
+    exec.any_program(
+      "sh",
+      ["-c", "ulimit -n {limit} && exec \"$@\"", "sh", copy Str(program)] + flags,
+    )
+  } else {
+    exec.any_program(program, flags)
+  }
+
   :started(server) = exec.start(command, exec.Start { output: :pipe, error: :inherit })
     else panic("the server didn't start")
   if Exec.stream(server, :output)?.next() is none { panic("the server didn't start") }
@@ -148,6 +160,27 @@ fn check_hanging_up(port: net.Port) {
   nurse.add("CPR".bytes)
   Net.shutdown(nurse)
   expect_reply(nurse, "OK")
+}
+
+// Clients that have gone silent can't keep a new one's CPR out of a full server.
+fn check_cpr_among_silent_clients(port: net.Port) {
+  var crowd = List<net.Conn>()
+  loop {
+    client = net.connect("127.0.0.1", port)
+    client.add("START\n".bytes)
+    if read_reply(client) == "ERR full" { break }
+    crowd.push(client)
+  }
+
+  _ = tasks.sleep(6s)
+  nurse = net.connect("127.0.0.1", port)
+  ask(nurse, "CPR", "OK")
+
+  // Just one has lost its place, and it's told so.
+  for client in crowd { client.add("STATUS\n".bytes) }
+  replies = crowd.map(client => read_reply(client))
+  served = replies.count(reply => reply == "OK time=0 power=on mode=emergency")
+  if served != crowd.size - 1 or not replies.has("ERR full") { panic("they got {replies}") }
 }
 
 fn await_status(client: net.Conn, expected: Str) {
