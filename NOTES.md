@@ -27,7 +27,7 @@
 12. An alarm whose cause holds is silent only within 600 seconds of an ACK that found it sounding.
 13. Unless it's interrupted, packing leaves the mattress flat and idle within 60 seconds.
 14. The pump never runs while the mattress is packing.
-15. A CPR that reaches the server isn't lost because its sender then hung up.
+15. A CPR that reaches the server isn't lost because its sender had been silent, or then hung up.
 
 ## Other rules
 - A group can carry its region's load at 0.4 mmHg for each kg. It's firm at 15 above that, and is
@@ -77,7 +77,7 @@
   WATCH. Their replies go in order too, so a client that sends thousands of lines before CPR has to
   read them, or its CPR waits until it hangs up or is cut off.
 - A line that's too long, or a web request, drops all that follows it, even after a hang-up.
-- A full server refuses any new client, even one that brings CPR. But a connection that hasn't yet
-  sent a whole line may lose its place to the new one.
+- A full server with no silent client refuses a new one, even if it brings CPR. In a flood, a
+  connection that hasn't yet sent a whole line may lose its place in under five seconds.
 - HTTP's own PATCH, as in `PATCH /path HTTP/1.1`, is a web request too, and not a bad argument.
 - A connection that opens as a browser's TLS or STUN handshake does is closed with no reply.

@@ -72,8 +72,9 @@ alternates. A power cut closes the valves, and packing goes on when the power is
 A bad argument gets `ERR usage …`, and a blank line or an unknown command gets `ERR unknown_command`.
 They change nothing, and the connection stays open. But an unknown command whose last word begins with
 `HTTP/` is taken for a stray web request, so its reply closes the connection, and nothing after it is
-carried out. The server also closes a connection after `ERR too_long` (over 256 bytes), `ERR full`
-(too many clients) or a minute's silence.
+carried out. The server also closes a connection after `ERR too_long` (over 256 bytes) or `ERR full`
+(too many clients). Silence alone never closes one. But a full server makes room for a new client by
+closing one that has been silent for five seconds or more, which is sent `ERR full` unasked.
 
 A client may hang up without reading its replies. Every whole line that reached the server is still
 carried out, in order, and so is a last CPR that has no newline. Any other unfinished line is dropped.
@@ -205,4 +206,5 @@ Alarms:
   replies with those of a bench that's driven directly.
 - That blank and mistyped lines don't lose a later CPR, and that a web request can't work the mattress.
 - That hanging up loses no line. Generated sessions are sent and dropped, and a script tries real sockets.
+- That silence closes no connection, and that silent clients don't keep a new one out of a full server.
 - The real-time clock, clients that act at once, and that CPR gets through a busy server promptly.

@@ -15,6 +15,8 @@ const max_line_size = 256
 
 pub const options: listener.Options = listener.Options {
   shutdown_timeout: 4s,
+  idle_timeout: forever,  // A client may wait any time before it sends CPR.
+  evict_when_full: :any_idle,  // Otherwise silent clients could keep a new one out for good.
   queues_new_callers: false,  // A new client may be bringing CPR, so it can't wait for a lull.
   http: true,  // The listener would hang up on a web request with no reply, so we turn it away.
   limits: tasks.Limits { cpu: :per_slice(10s), memory: 1 << 20 },
@@ -118,8 +120,9 @@ fn carry_out(request: Request) -> Text {
 // The listener calls this whenever a connection ends, unless handle_connection returned normally.
 pub fn send_goodbye(socket: net.Conn, reason: listener.EndReason) {
   match reason {
-    :full => _ = Net.write(socket, "ERR full\n")
+    // A connection ends as idle only when its place has gone to a new client.
+    :full | :idle => _ = Net.write(socket, "ERR full\n")
     :too_long => _ = Net.write(socket, "ERR too_long\n")
-    :draining | :idle | :stopped(_) | :closed | :aborted => {}
+    :draining | :stopped(_) | :closed | :aborted => {}
   }
 }
