@@ -128,6 +128,53 @@ test "raising the backrest firms up the seat and softens the back" with scenario
   })
 }
 
+// A figure from one line of a report, such as the seat's `estimate` in REGIONS.
+fn figure(report: Str, name: Str, field: Str) -> F64? {
+  listing = send("a", report)
+  line = try listing.lines().first_where(line => line.starts_with("{name} "))
+  word = try line.words().first_where(word => word.starts_with("{field}="))
+  word.trim_prefix("{field}=").to_float()
+}
+
+fn is_seat_weighed_at(kilograms: F64) -> Bool {
+  figure("REGIONS", "seat", "estimate") is some(estimate) and (estimate - kilograms).abs() <= 4
+}
+
+fn has_had_relief(region: Str) -> Bool {
+  figure("REGIONS", region, "unrelieved") is some(seconds) and seconds < 1200
+}
+
+test "a seat that two holes had left soft is weighed, and rests" with scenarios {
+  with_server(() => {
+    _ = send("a", "PUNCTURE seat_a 20\nPUNCTURE seat_b 20\nTEST\nWAIT 1800")
+    _ = send("a", "WEIGHT 70\nSTART\nWAIT 600")
+    expect is_seat_weighed_at(29.4)
+
+    _ = send("a", "WAIT 85800")
+    expect is_seat_weighed_at(29.4) and has_had_relief("seat")
+    expect not send("a", "ALARMS").contains("unrelieved")
+  })
+}
+
+test "a seat that was moved late in a power cut is weighed, and rests" with scenarios {
+  with_server(() => {
+    _ = send("a", "WEIGHT 70\nSTART\nWAIT 1200\nPUNCTURE seat_a 20\nPUNCTURE seat_b 20")
+    _ = send("a", "NURSE\nWAIT 600\nPOWER off\nWAIT 1500\nBACKREST 10\nPOWER on\nWAIT 86400")
+    expect is_seat_weighed_at(31.5) and has_had_relief("seat")
+  })
+}
+
+test "a half-packed seat between two gashes is weighed, though it can't rest" with scenarios {
+  with_server(() => {
+    _ = send("a", "PUNCTURE back_b 1000\nPUNCTURE legs_a 1000\nTEST\nWAIT 1200")
+    _ = send("a", "PACK\nWAIT 20\nWEIGHT 70\nWAIT 86400")
+    expect is_seat_weighed_at(29.4) and not has_had_relief("seat")
+    for group in ["seat_a", "seat_b"] {
+      expect figure("GROUPS", group, "pressure") is some(pressure) and pressure < 38
+    }
+  })
+}
+
 test "each region's time without relief is reported" with scenarios {
   with_server(() => {
     _ = send("a", "WAIT 100\nWEIGHT 70\nWAIT 45")
