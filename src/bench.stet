@@ -41,6 +41,9 @@ pub type Bench {
   claim if @controller.scale.fill is some(fill) {
     fill.first_rise >= 1000 + @dummy.load(fill.group.region) / 200
   }
+  // While the mattress alternates and has power, no region goes over 160 seconds without being
+  // weighed, whatever leaks and however the dummy moves.
+  claim every group: Group { @seconds - @history.of(group).unweighed_began <= 160 }
   // The cycle keeps to the bench's clock, so no action can restart it or hold it up.
   claim @controller.cycle_second == @seconds % 600
   // A leak test runs only on an empty mattress that has power.
@@ -705,6 +708,7 @@ fn Bench.run_second(edit self) {
     after: @mattress,
     needed_air,
     had_spare_air,
+    is_weighed: for_each_group(group => @controller.scale.estimate(group.region) is not none),
   }
 
   prove every group: Group {

@@ -419,6 +419,73 @@ fn Bench.is_too_firm(self, group: Group) -> Bool {
   @pressure(group) > target + 3 * mmhg
 }
 
+// A firm mattress that has then been packing for this long. It's flat after 51 seconds.
+fn partly_packed(seconds: Size) -> Bench {
+  var bench = Bench.new()
+  bench.act(:press(:nurse))
+  bench.run(1000)
+  bench.act(:press(:pack))
+  bench.run(seconds)
+  bench
+}
+
+fn Bench.estimate_error(self, region: Region) -> Int {
+  estimate = @controller.scale.estimate(region) else panic("the {region.name} wasn't weighed")
+  estimate - @dummy.load(region)
+}
+
+type PackingSeconds = Int where 20 <= it <= 51
+
+test "whatever leaks, and however soft it was when the dummy moved, each region is weighed" (
+  first: Kilograms,
+  second: Dummy,
+  holes: [HoleChoice?; group_count],
+  packing_seconds: PackingSeconds,
+  cut_seconds: u8,
+) {
+  var bench = partly_packed(packing_seconds)
+  bench.act(:press(:start))
+  bench.act(:power(false))
+  bench.act(:weight(first))
+  for group in Group.all {
+    if holes[Int(group)] is some(choice) { bench.act(:puncture(group, hole_sizes[choice])) }
+  }
+
+  bench.run(cut_seconds)
+  for action in [Action.weight(second.weight), :backrest(second.backrest), :power(true)] {
+    bench.act(action)
+  }
+
+  bench.run(600)
+  for region in Region.all { expect bench.estimate_error(region).abs() <= 5000 }
+}
+
+test "a restless sleeper on a soft seat that can never rest is weighed to within 4 kg" {
+  var bench = partly_packed(each(20..=51))
+  bench.act(:weight(each(1, 70, 250)))
+  for action in [Action.power(false), :puncture(:back_b, 1000), :puncture(:legs_a, 1000)] {
+    bench.act(action)
+  }
+
+  for second in 0..300 {
+    bench.act(:backrest(second * 37 % 71))
+    bench.run(1)
+  }
+
+  bench.act(:power(true))
+  bench.run(600)
+  expect bench.estimate_error(:seat).abs() <= 4000
+}
+
+test "however soft two holes have left the seat, it rests unless they're too fast" {
+  var bench = partly_packed(each(20..=51))
+  hole: Hole = each(1, 20, 45)
+  for side in Side.all { bench.act(:puncture(Region.seat.group(side), hole)) }
+  bench.act(:weight(70))
+  bench.run(1800)
+  expect bench.longest_unrelieved() < 600
+}
+
 // A sound group could carry the load by itself, so only the controller's choices can sink it.
 test "whatever else leaks, a region that has a sound group never bottoms out" (
   dummy: Dummy,
@@ -580,11 +647,7 @@ test "after any use, packing agrees with a plain model, and changes nothing but 
 }
 
 test "whenever a sleeper interrupts packing, no more regions sink, and the rest are lifted" {
-  var bench = Bench.new()
-  bench.act(:press(:nurse))
-  bench.run(1000)
-  bench.act(:press(:pack))
-  bench.run(each(0..=50))
+  var bench = partly_packed(each(0..=50))
   bench.act(:weight(each(1, 70, 250)))
   for _ in 0..600 {
     before = bench

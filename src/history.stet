@@ -22,6 +22,7 @@ pub data GroupHistory {
   relieved_at: Int = 0,            // when the weight had last been off it for a full minute
   wait_began: Int = 0,             // when the group last got air from the pump, or needed none
   excess_began: Int = 0,           // when it last had no spare air, or couldn't be asked to shed it
+  unweighed_began: Int = 0,        // when its region last had an estimate, or wasn't alternating
   ever_had_hole: Bool = false,     // It had a hole in some second since the mattress was new.
   had_hole_in_test: Bool = false,  // It had a hole in some second of the latest leak test.
   had_hole_in_hold: Bool = false,  // It had a hole in some second of that test's isolation.
@@ -84,6 +85,7 @@ pub data Second {
   after: Mattress,
   needed_air: [Bool; group_count],
   had_spare_air: [Bool; group_count],
+  is_weighed: [Bool; group_count],
 }
 
 pub spec fn History.after(self, second: Second) -> History {
@@ -101,16 +103,20 @@ spec fn GroupHistory.after(self, second: Second, group: Group) -> GroupHistory {
   now = second.ended_at
   has_hole = second.before.is_punctured(group)
   is_resting = second.is_weight_off(group)
+  is_unweighed = second.was_alternating() and not second.is_weighed[Int(group)]
   GroupHistory {
     rest_began: if is_resting { @rest_began } else { now },
     relieved_at: if is_resting and now - @rest_began >= 60 { now } else { @relieved_at },
     wait_began: if second.was_kept_waiting(group) { @wait_began } else { now },
     excess_began: if second.had_spare_air[Int(group)] { @excess_began } else { now },
+    unweighed_began: if is_unweighed { @unweighed_began } else { now },
     ever_had_hole: @ever_had_hole or has_hole,
     had_hole_in_test: @had_hole_in_test or (second.mode is :testing(_) and has_hole),
     had_hole_in_hold: @had_hole_in_hold or (second.mode is :testing(:holding(_, _)) and has_hole),
   }
 }
+
+spec fn Second.was_alternating(self) -> Bool { @mode is :alternating and @has_power }
 
 pub spec fn Second.is_weight_off(self, group: Group) -> Bool {
   load = @dummy.load(group.region)
