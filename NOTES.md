@@ -1,14 +1,15 @@
 # Notes
 
 ## Open questions
-- **Should PACK be refused under a dummy?** Its ticket doesn't mention one, but letting every group
-  down would put a sleeper on the bed frame, against rule 1. So PACK gets `ERR occupied`, as TEST does,
-  even if the mattress is flat. Only CPR empties a mattress that someone is on.
-- **What should a dummy that's placed during packing do?** Rule 1 means that the venting has to stop.
-  Here the mattress then alternates, as it does after a leak test that a dummy ends, so the pump starts
-  again. It could go idle instead, but that would leave a sleeper on whatever air was left.
-- **Should packing go on after a power cut?** Rule 3 closes the valves. Here the mode stays `packing`,
-  and the venting goes on when the power is back. It could be abandoned instead, as a leak test is.
+- **Should a region whose groups both leak fast be kept extra firm?** Every region has to be weighed,
+  and that mustn't sink a sleeper who used to stay up. Those clash if both of a region's groups leak
+  too fast to wait for the pump, and other holes keep it busy. Such a region may touch the frame
+  between turns at its proper target, where the 85 mmHg of an unweighed seat held it up. Here it's
+  weighed, and fares as it does under a dummy that was placed on a flat or a firm mattress.
+- **Is a high estimate acceptable after many moves on a soft region with two leaking groups?** A hole
+  can come and go unmeasured, so rules 1, 6 and 10 need a part-filled group to be weighed as if it had
+  the worst leak. A move every second for minutes can then leave the estimate tens of kg too high,
+  until the region rests. With a few moves, or a sound group, it's within about 5 kg.
 
 ## Rules that must always hold
 1. Outside an emergency, air is let out of a group only if its neighbors can carry their real loads,
@@ -28,6 +29,7 @@
 13. Unless it's interrupted, packing leaves the mattress flat and idle within 60 seconds.
 14. The pump never runs while the mattress is packing.
 15. A CPR that reaches the server isn't lost because its sender had been silent, or then hung up.
+16. After ten minutes of alternating with power, every region has been weighed.
 
 ## Other rules
 - A group can carry its region's load at 0.4 mmHg for each kg. It's firm at 15 above that, and is
@@ -37,16 +39,19 @@
   isn't relief. It goes lower only if it may rest.
 - A region that hasn't been weighed is taken to carry the most that it can, so it's made very firm.
 - A region is weighed whenever one of its groups fills from flat, by the first second alone if a
-  movement, a leak or a break spoils the timing. When the dummy moves, the estimate follows the jump
-  in pressure, or is lost if the region is soft. Each move may add some grams, until the next weighing.
+  movement, a leak or a break spoils the timing. A fill from under 10 mmHg can lower an estimate too.
+- When the dummy moves, the estimate follows the jump in pressure. It's lost only if both groups are
+  under 0.05 mmHg, and then the region is weighed again at its next turn of the pump.
+- Each move may add some grams to an estimate, and more on a soft region, until the next weighing. So
+  they mount up in a region that can't rest: a restless day can make a 29 kg seat read over 45.
 - A resting group asks for the pump as soon as a neighbor stops being firm. Until it's filled, a new
   hole or a sudden heavy load can let the dummy sink.
 - A group's leak is measured in each second that its valve is closed, unless it's flat.
 - Beside a fast leak, sinking is worse than going without relief. A group doesn't rest if its partner
   leaks too fast to carry the load through the other groups' seven turns of the pump. That takes a
   hole of about 55 under a 70 kg dummy's seat, 125 under its head, or 15 under the heaviest seat.
-- A region that has sunk waits for its turn at the pump. Changing a 40 kg dummy to 250 kg with the
-  backrest up can leave the seat on the frame for 90 seconds.
+- A region that has sunk waits for its turn at the pump. So a sudden heavy load, such as a 250 kg dummy
+  on an empty mattress that's alternating, can be on the frame for about two minutes.
 - A group that can't be kept firm stops its neighbors from resting, which shows in `unrelieved`.
 - Relief is a full minute at 5 mmHg or less beside a firm partner, or a minute with no dummy. A flat
   mattress is no relief. A region's time is the longer of its two groups' times.

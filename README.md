@@ -146,6 +146,8 @@ Letting air out and in. A group has *spare air* when it's over 3 mmHg above its 
 
 Loads and relief:
 - The controller never takes a region's load to be more than 4 kg lighter than it is.
+- While the mattress alternates and has power, no region goes over 160 seconds without being weighed,
+  whatever leaks and however the dummy moves. That first estimate is within 3 kg.
 - In the second when a flat group starts to fill, its region's estimate is right to within 200 g. The
   rest of the fill may revise it, and a leak can then make it a few kg too light.
 - A region's time without relief is never less than the time since either of its groups last had a
@@ -185,8 +187,6 @@ Alarms:
   or a leak in a power cut can still sink a region whose other group is already down.
 - Spare air is measured against the target of the moment. If a target falls, the group comes down
   again in its own five minutes. A power cut or an idle mattress holds the air for as long as it lasts.
-- Nothing proves that a region ever gets weighed. Until it is, its target is high (85 mmHg for the
-  seat), and leaks can keep it so, with no relief, until they're patched. See REVIEWS.md.
 - Nothing proves that a hole raises a `leak` alarm. A leak is measured only while its group has air and
   its valve is closed, and even a gash can go unmeasured for a day. `TEST` is the proved way to find one.
 - The program's own code is proved not to panic, except if a count overflows, which takes 2^56
@@ -196,8 +196,8 @@ Alarms:
 - That the targets are right, and that the groups reach them in time to take their rests, so that a
   sleeper gets relief and doesn't sink.
 - Which leaks are too fast, and that a steady leak doesn't sink a region that has a sound group.
-- That the estimates don't drift far too high between fills, and that the times without relief aren't
-  too high.
+- That the estimates don't drift far too high between fills, even if the dummy moves on a soft region,
+  and that the times without relief aren't too high.
 - That each alarm has the right name for its cause, that a `leak` alarm goes by the latest measurement,
   and that a sound mattress raises none. Generated sessions compare `ALARMS` with a plain model.
 - The pressures on the way down in packing. Generated sessions compare them with a plain model.

@@ -33,17 +33,27 @@ pub type Bench {
   claim every region: Region {
     @controller.scale.assumed_load(region) + 4000 >= @dummy.load(region)
   }
-  // That's because a movement keeps the error's proportion, and a fill that's being timed began
-  // under the load that's there now.
+  // That's because a movement keeps the error's proportion, a fill that's being timed began under
+  // the load that's there now, and a group has about the air that the scale counts on.
   claim every region: Region {
     is_close(@controller.scale.assumed_load(region), @dummy.load(region))
   }
   claim if @controller.scale.fill is some(fill) {
     fill.first_rise >= 1000 + @dummy.load(fill.group.region) / 200
   }
+  claim every group: Group {
+    is_backed(@controller.scale.least_air_in(group), @mattress.air_in(group))
+  }
   // While the mattress alternates and has power, no region goes over 160 seconds without being
   // weighed, whatever leaks and however the dummy moves.
   claim every group: Group { @seconds - @history.of(group).unweighed_began <= 160 }
+  // That's because an unweighed region is nearly flat, and so is waiting for the pump.
+  claim every group: Group {
+    @controller.scale.estimate(group.region) is not none or @mattress.air_in(group) < 50
+  }
+  claim every group: Group {
+    @history.of(group).unweighed_began >= @history.of(group).wait_began
+  }
   // The cycle keeps to the bench's clock, so no action can restart it or hold it up.
   claim @controller.cycle_second == @seconds % 600
   // A leak test runs only on an empty mattress that has power.
@@ -287,10 +297,8 @@ fn move_dummy(
   has_power: Bool,
   edit controls: Controller,
 ) {
-  claim every region: Region {
-    if is_close((old controls).scale.assumed_load(region), (old dummy).load(region)) {
-      is_close(controls.scale.assumed_load(region), to.load(region))
-    }
+  claim if scale_fits((old controls).scale, cells, old dummy) {
+    scale_fits(controls.scale, cells, to)
   }
 
   claim if controls.mode is :packing and to != old dummy { to.weight == 0 }
@@ -306,41 +314,34 @@ fn move_dummy(
   after = read_sensors(cells, to, has_power)
   spec earlier = controls.scale
   controls.notice_movement(before, after)
-  prove every group: Group {
-    was = earlier.assumed_load(group.region)
-    now = controls.scale.assumed_load(group.region)
-    if is_close(was, dummy.load(group.region))
-        and scale.has_followed(was, now, before.pressure(group), after.pressure(group)) {
-      is_close(now, to.load(group.region))
+  prove if scale_fits(earlier, cells, dummy) { scale_fits(controls.scale, cells, to) } by {
+    prove every group: Group {
+      is_backed(controls.scale.least_air_in(group), cells.air_in(group))
+    } by {
+      stays_backed(
+        cells.air_in(group),
+        dummy.load(group.region),
+        earlier.assumed_load(group.region),
+        controls.scale.least_air_in(group),
+      )
     }
-  } by {
-    stays_close(
-      cells.air_in(group),
-      dummy.load(group.region),
-      to.load(group.region),
-      earlier.assumed_load(group.region),
-      controls.scale.assumed_load(group.region),
-    )
+
+    prove every group: Group {
+      now = controls.scale.assumed_load(group.region)
+      if scale.accounts_for(now, controls.scale.least_air_in(group), after.pressure(group)) {
+        is_close(now, to.load(group.region))
+      }
+    } by {
+      stays_close(
+        cells.air_in(group),
+        to.load(group.region),
+        controls.scale.assumed_load(group.region),
+        controls.scale.least_air_in(group),
+      )
+    }
   }
 
   dummy = to
-}
-
-// The estimate implies at least 98.9% of the filling rate that the load gives.
-spec fn is_close(estimate: Int, load: Int) -> Bool {
-  (estimate + 200_000) * 1000 >= (load + 200_000) * 989
-}
-
-proof fn stays_close(air: Size, load: Load, new_load: Load, estimate: Load, new_estimate: Load) {
-  spec before = air + air * load / 200_000
-  spec after = air + air * new_load / 200_000
-  claim if is_close(estimate, load) and scale.has_followed(estimate, new_estimate, before, after) {
-    is_close(new_estimate, new_load)
-  }
-
-  prove before * 200_000 <= air * (load + 200_000)
-  prove (after + 1) * 200_000 >= air * (new_load + 200_000)
-  prove (after + 1) * (load + 200_000) >= before * (new_load + 200_000)
 }
 
 pub fn Bench.pressure(self, group: Group) -> Pressure {
@@ -624,6 +625,14 @@ fn Bench.run_second(edit self) {
     if (old @mattress).air_in(group) == 0 and @mattress.air_in(group) > 0 {
       @controller.scale.estimate(group.region) is some(estimate)
         and (estimate - @dummy.load(group.region)).abs() <= 200
+    }
+  }
+
+  // The first estimate of a region that had none is within 3 kg, even if it wasn't quite flat.
+  claim every region: Region {
+    if (old @controller).scale.estimate(region) is none
+        and @controller.scale.estimate(region) is some(estimate) {
+      (estimate - @dummy.load(region)).abs() <= 3000
     }
   }
 

@@ -96,11 +96,11 @@ fn Bench.check_estimates_while_restless(
   pause: SecondsBetweenMoves,
 ) {
   angle = @dummy.backrest
-  var soft_at = [0; region_count]
+  var flat_at = [0; region_count]
   for move in 0..7200 / pause {
     for region in Region.all {
-      is_soft = Side.all.all(side => @pressure(region.group(side)) < 10 * mmhg)
-      if is_soft { soft_at[Int(region)] = @seconds }
+      is_flat = Side.all.all(side => @pressure(region.group(side)) < 50)
+      if is_flat { flat_at[Int(region)] = @seconds }
     }
 
     @act(:backrest(if move % 2 == 0 { other_angle } else { angle }))
@@ -110,8 +110,8 @@ fn Bench.check_estimates_while_restless(
         // A move may add a dozen grams, and a cycle has up to 600 moves.
         expect estimate - @dummy.load(region) <= 8000
       } else {
-        // A move on a soft region loses its estimate, until a fill in the next cycle.
-        expect @seconds - soft_at[Int(region)] <= 900
+        // A move on a flat region loses its estimate, until its turn at the pump.
+        expect @seconds - flat_at[Int(region)] <= 160
       }
     }
   }
@@ -461,7 +461,7 @@ test "whatever leaks, and however soft it was when the dummy moved, each region 
 }
 
 test "a restless sleeper on a soft seat that can never rest is weighed to within 4 kg" {
-  var bench = partly_packed(each(20..=51))
+  var bench = partly_packed(each(20..=50))
   bench.act(:weight(each(1, 70, 250)))
   for action in [Action.power(false), :puncture(:back_b, 1000), :puncture(:legs_a, 1000)] {
     bench.act(action)
@@ -478,7 +478,7 @@ test "a restless sleeper on a soft seat that can never rest is weighed to within
 }
 
 test "however soft two holes have left the seat, it rests unless they're too fast" {
-  var bench = partly_packed(each(20..=51))
+  var bench = partly_packed(each(20..=50))
   hole: Hole = each(1, 20, 45)
   for side in Side.all { bench.act(:puncture(Region.seat.group(side), hole)) }
   bench.act(:weight(70))

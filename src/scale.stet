@@ -2,7 +2,9 @@
 // cells, so the heavier it is, the sooner they reach a given pressure.
 
 import ./hardware { Readings, doubling_load, pump_rate }
-import ./layout { Group, Load, Pressure, Region, for_each_region, mmhg, region_count }
+import ./layout {
+  Group, Load, Pressure, Region, for_each_group, for_each_region, group_count, mmhg, region_count,
+}
 
 // A fill is timed up to this pressure, which is low so that a small leak hardly slows it.
 const mark = 10 * mmhg
@@ -10,12 +12,22 @@ const mark = 10 * mmhg
 // With no load that takes 10 seconds.
 type FillSeconds = Int where 1 <= it <= 20
 
+// Under this pressure a move can't be followed. But a fill from here is nearly as good as one from
+// flat, so the region is weighed at its next turn of the pump.
+const nearly_flat = 50
+
+// The pressure that a group's air would have with no load, in millionths of a mmHg.
+type FineAir = Int where 0 <= it <= 200_000_000
+
 // A fill that's being timed. `first_rise` is the pressure after its first second.
 pub data Fill { group: Group, seconds: FillSeconds, first_rise: Pressure }
 
 pub type Scale {
   loads: [Load?; region_count] = [none; region_count],
   pub readonly fill: Fill? = none,
+  // What earlier moves showed of each group's air, or 0 if it has lost some since. Each move is
+  // judged by this and not by the move before, whose rounding would mount up fast on a soft region.
+  least_air: [FineAir; group_count] = [0; group_count],
 }
 
 // A scale that knows nothing yet.
@@ -26,52 +38,98 @@ pub fn Scale.estimate(self, region: Region) -> Load? { @loads[Int(region)] }
 // Until a region has been weighed, it's taken to carry the most that it can.
 pub fn Scale.assumed_load(self, region: Region) -> Load { @estimate(region) else region.heaviest }
 
+pub spec fn Scale.least_air_in(self, group: Group) -> Int { @least_air[Int(group)] }
+
 // The load has just moved, which changes a region's pressures by the same ratio as its filling
 // rate. Forgetting the estimates instead would cut short every rest of a restless sleeper.
 pub fn Scale.follow_movement(edit self, before: Readings, after: Readings) {
+  claim every group: Group {
+    spec air = @least_air_in(group)
+    air == (old self).least_air_in(group)
+      or air * ((old self).assumed_load(group.region) + doubling_load)
+        <= before.pressure(group) * 200_000_000
+  }
+
   claim every region: Region {
-    spec was = (old self).assumed_load(region)
     spec now = @assumed_load(region)
     spec a = region.group(:a)
     spec b = region.group(:b)
     now == region.heaviest
-      or has_followed(was, now, before.pressure(a), after.pressure(a))
-      or has_followed(was, now, before.pressure(b), after.pressure(b))
+      or accounts_for(now, @least_air_in(a), after.pressure(a))
+      or accounts_for(now, @least_air_in(b), after.pressure(b))
   }
+
+  // An estimate is lost only on a region that's nearly flat.
+  claim every group: Group {
+    @estimate(group.region) is not none
+      or (old self).estimate(group.region) is none
+      or before.pressure(group) < 50
+  }
+
+  @least_air = for_each_group(group => {
+    max(@least_air[Int(group)], air_at(before.pressure(group), @assumed_load(group.region)))
+  })
 
   @loads = for_each_region(region => @estimate_after_movement(region, before, after))
   @fill = none
 }
 
-// An estimate has changed by at least the ratio that a pressure did.
-pub spec fn has_followed(estimate: Int, new_estimate: Int, before: Int, after: Int) -> Bool {
-  before > 0 and (new_estimate + doubling_load) * before >= (estimate + doubling_load) * (after + 1)
+// This load is heavy enough to squeeze that air to more than that pressure.
+pub spec fn accounts_for(load: Int, air: Int, pressure: Int) -> Bool {
+  (load + doubling_load) * air >= (pressure + 1) * 200_000_000
+}
+
+fn air_at(pressure: Pressure, load: Load) -> FineAir {
+  claim result * (load + doubling_load) <= pressure * 200_000_000
+
+  pressure * 1000 * doubling_load / (load + doubling_load)
 }
 
 fn Scale.estimate_after_movement(self, region: Region, before: Readings, after: Readings) -> Load? {
-  load = try @estimate(region)
-
-  // Rounding matters least in the firmer group.
   a = region.group(:a)
-  group = if before.pressure(a) >= before.pressure(a.partner()) { a } else { a.partner() }
-  if before.pressure(group) < mark { return none }
+  b = region.group(:b)
+  is_nearly_flat = max(before.pressure(a), before.pressure(b)) < nearly_flat
+  if @estimate(region) is none or is_nearly_flat { return none }
 
-  grams = rescaled(load + doubling_load, before.pressure(group), after.pressure(group))
-  (grams - doubling_load).clamp(0, region.heaviest)
+  // Both answers err on the heavy side.
+  min(
+    load_squeezing(region, @least_air[Int(a)], after.pressure(a)),
+    load_squeezing(region, @least_air[Int(b)], after.pressure(b)),
+  )
 }
 
 // The readings are rounded down, so this rounds up, or many small moves could hide a load.
-fn rescaled(grams: Int, before: Pressure, after: Pressure) -> Int {
-  require 0 <= grams <= 360_000 and before > 0
-  claim result * before >= grams * (after + 1)
+fn load_squeezing(region: Region, air: FineAir, pressure: Pressure) -> Load {
+  claim result <= region.heaviest
+  claim result == region.heaviest or accounts_for(result, air, pressure)
 
-  (grams * (after + 1)).ceil_div(before)
+  if air == 0 { return region.heaviest }
+  grams = ((pressure + 1) * 1000 * doubling_load).ceil_div(air) - doubling_load
+  grams.clamp(0, region.heaviest)
 }
 
 // Takes note of a second in which `pumped` was filled.
 pub fn Scale.observe(edit self, pumped: Group?, before: Readings, after: Readings) {
   claim if pumped is some(group) and before.pressure(group) == 0 {
     @estimate(group.region) == load_at_rate(group.region, after.pressure(group))
+  }
+
+  claim every group: Group {
+    @least_air_in(group)
+      == (if after.pressure(group) < before.pressure(group) {
+        0
+      } else {
+        (old self).least_air_in(group)
+      })
+  }
+
+  @least_air = for_each_group(group => {
+    if after.pressure(group) < before.pressure(group) { 0 } else { @least_air[Int(group)] }
+  })
+
+  if pumped is some(group) and 0 < before.pressure(group) < mark {
+    most = most_load(group.region, before.pressure(group), after.pressure(group))
+    @loads[Int(group.region)] = min(@assumed_load(group.region), most)
   }
 
   @fill = @fill_after_second(pumped, before, after)
@@ -82,6 +140,14 @@ pub fn Scale.observe(edit self, pumped: Group?, before: Readings, after: Reading
   // The first second gives an estimate too, since a movement or a leak may spoil the rest.
   if fill.seconds == 1 or is_done { @loads[Int(fill.group.region)] = load_from(fill, pressure) }
   if is_done { @fill = none }
+}
+
+// The most that the load can be, if a second of pumping took a group from one pressure to the
+// other. A hole can come and go unmeasured, so this allows for the worst, which lets out a tenth of
+// the air.
+fn most_load(region: Region, before: Pressure, after: Pressure) -> Load {
+  rounding = 3
+  load_at_rate(region, after - before * 9 / 10 + rounding)
 }
 
 pub spec fn after(scale: Scale, pumped: Group?, start: Readings, end: Readings) -> Scale {
@@ -115,8 +181,10 @@ fn load_from(fill: Fill, pressure: Pressure) -> Load {
   load_at_rate(fill.group.region, pressure.ceil_div(fill.seconds))
 }
 
+pub type Rise = Int where -200_000 <= it <= 400_000
+
 // The load under which a second of pumping raises the pressure by `rate`.
-pub fn load_at_rate(region: Region, rate: Pressure) -> Load {
+pub fn load_at_rate(region: Region, rate: Rise) -> Load {
   grams = (rate - pump_rate) * (doubling_load / pump_rate)
   grams.clamp(0, region.heaviest)  // A small leak under no load comes out below 0.
 }
