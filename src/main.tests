@@ -175,6 +175,21 @@ test "a half-packed seat between two gashes is weighed, though it can't rest" wi
   })
 }
 
+test "a heavy dummy gets relief all day, though its backrest moves on a timer" with scenarios {
+  set_time_limit(120s)
+  (weight, settling, angle, pause) =
+    each((150, 1690, 70, 300), (250, 1400, 30, 150), (150, 1240, 70, 150))
+  with_server(() => {
+    _ = send("a", "WEIGHT {weight}\nSTART\nWAIT {settling}")
+    for move in 0..86_400 / pause {
+      _ = send("a", "BACKREST {if move % 2 == 0 { angle } else { 0 }}\nWAIT {pause}")
+      for region in ["head", "back", "seat", "legs"] { expect has_had_relief(region) }
+    }
+
+    expect not send("a", "ALARMS").contains("unrelieved")
+  })
+}
+
 test "each region's time without relief is reported" with scenarios {
   with_server(() => {
     _ = send("a", "WAIT 100\nWEIGHT 70\nWAIT 45")
