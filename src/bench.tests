@@ -167,6 +167,45 @@ test "a restless sleeper gets relief too" {
   }
 }
 
+// Makes these moves over and over for an hour. Each is an angle, and how long it's held.
+fn Bench.check_relief_while_moving(edit self, moves: [(Degrees, Size)]) {
+  end = @seconds + 3600
+  while @seconds < end {
+    for (angle, seconds) in moves {
+      @act(:backrest(angle))
+      for _ in 0..seconds {
+        @run(1)
+        expect @longest_unrelieved() < 1200
+      }
+    }
+  }
+}
+
+// A pause that divides the cycle meets every rest at the same point.
+test "at no point of the cycle does a backrest on a timer keep a region from relief" {
+  set_time_limit(120s)
+  var bench = started(each(150, 200, 250))
+  angles: List<Degrees> = each([70, 0], [30, 0], [25, 70, 45, 0])
+  pause = each(60, 75, 150, 300)
+  bench.run(600 + 20 * each(0..30))
+  bench.check_relief_while_moving(angles.map(angle => (angle, pause)))
+}
+
+type SecondsOfCycle = Int where 0 <= it < 600
+type Pause = Int where 60 <= it <= 300
+type Moves = List<(Degrees, Pause)> where 1 <= it.size <= 12
+
+test "on a sound mattress, moves a minute or more apart never cost a region 20 minutes' relief" (
+  weight: Kilograms,
+  start_at: SecondsOfCycle,
+  moves: Moves,
+) {
+  var bench = Bench.new()
+  bench.run(start_at)
+  for action in [Action.weight(weight), :press(:start)] { bench.act(action) }
+  bench.check_relief_while_moving(moves.map(((angle, pause)) => (angle, Size(pause))))
+}
+
 test "both sides get their rests, however often the panel or the power is fiddled with" {
   var bench = started(70)
   actions: List<Action> = each(
