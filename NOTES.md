@@ -30,6 +30,8 @@
 14. The pump never runs while the mattress is packing.
 15. A CPR that reaches the server isn't lost because its sender had been silent, or then hung up.
 16. After ten minutes of alternating with power, every region has been weighed.
+17. On a sound mattress, backrest moves a minute or more apart never keep a region from relief for 20
+    minutes.
 
 ## Other rules
 - A group can carry its region's load at 0.4 mmHg for each kg. It's firm at 15 above that, and is
@@ -44,8 +46,9 @@
   under 0.05 mmHg, and then the region is weighed again at its next turn of the pump.
 - Each move may add some grams to an estimate, and more on a soft region, until the next weighing. So
   they mount up in a region that can't rest: a restless day can make a 29 kg seat read over 45.
-- A resting group asks for the pump as soon as a neighbor stops being firm. Until it's filled, a new
-  hole or a sudden heavy load can let the dummy sink.
+- A resting group's vent closes as soon as a neighbor stops being firm. It then asks for the pump if any
+  `leak` alarm holds, or if its partner couldn't carry 4 kg more than the estimate, and otherwise stays
+  down. Until it's filled, a new hole or a sudden heavy load can let the dummy sink.
 - A group's leak is measured in each second that its valve is closed, unless it's flat.
 - Beside a fast leak, sinking is worse than going without relief. A group doesn't rest if its partner
   leaks too fast to carry the load through the other groups' seven turns of the pump. That takes a

@@ -142,7 +142,8 @@ Letting air out and in. A group has *spare air* when it's over 3 mmHg above its 
 - A group that has never had a hole is never judged to leak.
 - No group keeps spare air through ten unbroken minutes of alternating with power, whatever leaks.
 - While there's power, a group that's over 3 mmHg below its target, and isn't being vented, gets some
-  air within 160 seconds, whatever the other groups need. Filling it may take several turns.
+  air within 160 seconds, whatever the other groups need. Filling it may take several turns. It may
+  wait longer only in its own five minutes, while no leak is known and its partner can carry the load.
 
 Loads and relief:
 - The controller never takes a region's load to be more than 4 kg lighter than it is.
@@ -195,6 +196,8 @@ Alarms:
 ## What's only tested
 - That the targets are right, and that the groups reach them in time to take their rests, so that a
   sleeper gets relief and doesn't sink.
+- That on a sound mattress, backrest moves a minute or more apart never keep a region from relief for
+  20 minutes. Tests sweep timers across the cycle, and draw other weights and timings.
 - Which leaks are too fast, and that a steady leak doesn't sink a region that has a sound group.
 - That the estimates don't drift far too high between fills, even if the dummy moves on a soft region,
   and that the times without relief aren't too high.

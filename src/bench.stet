@@ -415,7 +415,19 @@ pub fn Bench.valves(self) -> Valves {
 // The group is over 3 mmHg below its target, and there's no reason not to fill it.
 spec fn Bench.needs_air(self, group: Group) -> Bool {
   target = @controller.target(group.region) else return false
-  @pressure(group) < target - 3000 and @has_power and not @should_vent(group)
+  @pressure(group) < target - 3000
+    and @has_power
+    and not @should_vent(group)
+    and not @may_wait(group)
+}
+
+// It's the group's own five minutes, no leak has been found, and its partner can carry both the
+// real load and 4 kg more than the estimate.
+spec fn Bench.may_wait(self, group: Group) -> Bool {
+  @is_due_to_rest(group)
+    and not @controller.leak_gauge.has_found_leak()
+    and @can_carry(group.partner())
+    and @pressure(group.partner()) >= 1600 + @controller.scale.assumed_load(group.region) * 2 / 5
 }
 
 // The mattress alternates and has power, and the group is over 3 mmHg above its target.

@@ -384,6 +384,23 @@ test "a resting group is filled again when its partner bursts" {
   expect bench.can_carry(:seat_a)
 }
 
+test "a resting group stays down through a move, unless there's a leak or its partner can't cope" {
+  (weight, has_hole, stays_down) = each((250, false, true), (250, true, false), (70, false, false))
+  var bench = started(weight)
+  if has_hole { bench.act(:puncture(:head_b, 1)) }
+  bench.run(1440)
+  for action in [Action.weight(250), :backrest(70)] { bench.act(action) }
+  expect not bench.valves().is_venting(:seat_a)
+
+  var most = 0
+  for _ in 0..60 {
+    bench.run(1)
+    most = max(most, bench.pressure(:seat_a))
+  }
+
+  expect (most == 0) == stays_down
+}
+
 test "a group isn't let down beside a partner that leaks too fast to wait for the pump" {
   var bench = started(70)
   bench.run(1200)

@@ -54,6 +54,8 @@ pub type Controller {
   pub readonly pump: Pump = Pump.new(),
   // This never stops or restarts, so that no run of commands can keep one side from its rest.
   pub readonly cycle_second: CycleSecond = 0,
+  // Whether each group has been vented in alternation, and not pumped since.
+  is_let_down: [Bool; group_count] = [false; group_count],
 }
 
 pub fn Controller.new() -> Controller { Controller {} }
@@ -135,16 +137,31 @@ pub fn Controller.valves(self, readings: Readings) -> Valves {
 }
 
 spec fn Controller.is_low(self, group: Group, readings: Readings) -> Bool {
-  @target(group.region) is some(target) and readings.pressure(group) < target - 3000
+  @target(group.region) is some(target)
+    and readings.pressure(group) < target - 3000
+    and not @may_stay_down(group, readings)
+}
+
+fn Controller.is_due_to_rest(self, group: Group) -> Bool {
+  @mode is :alternating and group.side == @resting_side()
 }
 
 fn Controller.may_vent(self, group: Group, readings: Readings) -> Bool {
-  @mode is :alternating
-    and group.side == @resting_side()
+  @is_due_to_rest(group)
     and (@has_air_to_spare(group, readings) or @may_give_up_load(group, readings))
 }
 
-// This is asked every second, so a resting group is filled again as soon as a neighbor goes soft.
+// With no leak, a neighbor that a move has left short of firm is topped up in seconds. Filling the
+// resting group meanwhile could cost it its rest in every cycle.
+fn Controller.may_stay_down(self, group: Group, readings: Readings) -> Bool {
+  needed = pressures.surely_carrying(@scale.assumed_load(group.region))
+  @is_due_to_rest(group)
+    and @is_let_down[Int(group)]
+    and readings.pressure(group.partner()) >= needed
+    and not @leak_gauge.has_found_leak()
+}
+
+// This is asked every second, so a resting group's vent closes as soon as a neighbor goes soft.
 fn Controller.may_give_up_load(self, group: Group, readings: Readings) -> Bool {
   Group.all.all(other => not group.is_next_to(other) or @is_firm(other, readings))
     and @can_partner_last(group)
@@ -179,6 +196,7 @@ pub fn Controller.target(self, region: Region) -> Pressure? {
 }
 
 fn Controller.demand(self, group: Group, readings: Readings) -> Demand {
+  if @may_stay_down(group, readings) { return :full }
   pump.demand(readings.pressure(group), @target(group.region) else return :full)
 }
 
@@ -242,6 +260,11 @@ pub fn Controller.finish_second(edit self, valves: Valves, before: Readings, aft
   @leak_gauge.observe(valves, before, after)
   @relief.record_second(for_each_group(group => @is_resting(group, after)))
   @pump.record(valves.pumped)
+  @is_let_down = for_each_group(group => {
+    @mode is :alternating
+      and (valves.is_venting(group) or (@is_let_down[Int(group)] and valves.pumped != group))
+  })
+
   @cycle_second = (@cycle_second + 1) % cycle_seconds
   @advance_mode(after)
 }

@@ -15,6 +15,12 @@ pub fn LeakGauge.new() -> LeakGauge { LeakGauge {} }
 
 pub fn LeakGauge.rate(self, group: Group) -> LeakRate { @rates[Int(group)] }
 
+pub fn LeakGauge.has_found_leak(self) -> Bool {
+  claim result == any group: Group { @rate(group) > 0 }
+
+  Group.all.any(group => @rate(group) > 0)
+}
+
 // Takes note of a second that has passed with these valves.
 pub fn LeakGauge.observe(edit self, valves: Valves, before: Readings, after: Readings) {
   // A leak is seen only in a group that lost pressure with its valve closed.
