@@ -519,6 +519,25 @@ test "a hole stops a watch but not a wait, and its alarms outlast the patch" wit
   })
 }
 
+fn leak_alarms() -> List<Text> {
+  send("a", "ALARMS").lines().filter_map(line => {
+    [name, _, _, state, ..] = line.words().list() else return none
+    if name.starts_with("leak_") { "{name} {state}" } else { none }
+  })
+}
+
+test "a gash raises its alarm beside two smaller holes, until it's patched" with scenarios {
+  with_server(() => {
+    _ = send("a", "WEIGHT 70\nPUNCTURE back_a 350\nPUNCTURE seat_a 350\nSTART\nWAIT 3600")
+    _ = send("a", "PUNCTURE legs_b 1000\nWAIT 600")
+    smaller: List<Text> = ["leak_back_a state=sounding", "leak_seat_a state=sounding"]
+    expect leak_alarms() == smaller + ["leak_legs_b state=sounding"]
+
+    _ = send("a", "PATCH legs_b\nWAIT 1200")
+    expect leak_alarms() == smaller + ["leak_legs_b state=ended"]
+  })
+}
+
 test "a pinhole raises its alarm during a leak test, which goes on" with scenarios {
   with_server(() => {
     expect send("a", "PUNCTURE legs_b 1\nTEST\nWATCH 1200") == "OK\nOK\nOK waited=161"
