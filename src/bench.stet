@@ -47,12 +47,16 @@ pub type Bench {
   // While the mattress alternates and has power, no region goes over 160 seconds without being
   // weighed, whatever leaks and however the dummy moves.
   claim every group: Group { @seconds - @history.of(group).unweighed_began <= 160 }
-  // That's because an unweighed region is nearly flat, and so is waiting for the pump.
+  // That's because an unweighed region is nearly flat, and so is waiting for the pump. No fill is
+  // being timed on it, since a fill's first second gives an estimate.
+  claim if @controller.scale.fill is some(fill) {
+    @controller.scale.estimate(fill.group.region) is not none
+  }
   claim every group: Group {
     @controller.scale.estimate(group.region) is not none or @mattress.air_in(group) < 50
   }
   claim every group: Group {
-    @history.of(group).unweighed_began >= @history.of(group).wait_began
+    @history.of(group).wait_began <= @history.of(group).unweighed_began <= @seconds
   }
   // The cycle keeps to the bench's clock, so no action can restart it or hold it up.
   claim @controller.cycle_second == @seconds % 600
@@ -414,6 +418,7 @@ pub fn Bench.valves(self) -> Valves {
 
 // The group is over 3 mmHg below its target, and there's no reason not to fill it.
 spec fn Bench.needs_air(self, group: Group) -> Bool {
+  opaque
   target = @controller.target(group.region) else return false
   @pressure(group) < target - 3000
     and @has_power
@@ -424,6 +429,7 @@ spec fn Bench.needs_air(self, group: Group) -> Bool {
 // It's the group's own five minutes, no leak has been found, and its partner can carry both the
 // real load and 4 kg more than the estimate.
 spec fn Bench.may_wait(self, group: Group) -> Bool {
+  opaque
   @is_due_to_rest(group)
     and not @controller.leak_gauge.has_found_leak()
     and @can_carry(group.partner())
@@ -641,10 +647,10 @@ fn Bench.run_second(edit self) {
   }
 
   // The first estimate of a region that had none is within 3 kg, even if it wasn't quite flat.
-  claim every region: Region {
-    if (old @controller).scale.estimate(region) is none
-        and @controller.scale.estimate(region) is some(estimate) {
-      (estimate - @dummy.load(region)).abs() <= 3000
+  claim every group: Group {
+    if (old @controller).scale.estimate(group.region) is none
+        and @controller.scale.estimate(group.region) is some(estimate) {
+      (estimate - @dummy.load(group.region)).abs() <= 3000
     }
   }
 
@@ -668,6 +674,10 @@ fn Bench.run_second(edit self) {
   prove every group: Group { @will_near_its_turn(group) } by { turn_comes_nearer(self, group) }
 
   prove every region: Region { @will_stay_close(region) } by { weighing_stays_close(self, region) }
+  prove every group: Group { @will_stay_backed(group) } by { air_stays_backed(self, group) }
+  prove every group: Group { @will_be_weighed_or_wait(group) } by {
+    unweighed_group_waits(self, group)
+  }
 
   spec needed_air = for_each_group(group => @needs_air(group))
   spec had_spare_air = for_each_group(group => @has_spare_air(group))
@@ -746,6 +756,12 @@ fn Bench.run_second(edit self) {
     if second.was_kept_waiting(group) {
       @controller.pump.longest_wait(group) < (old @controller).pump.longest_wait(group)
     }
+  }
+
+  prove every group: Group {
+    second.is_weighed[Int(group)] or not second.was_alternating() or second.was_kept_waiting(group)
+  } by {
+    unfold (old self).will_be_weighed_or_wait(group)
   }
 
   @history = proof_only(@history.after(second))

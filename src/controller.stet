@@ -252,9 +252,13 @@ pub fn Controller.finish_second(edit self, valves: Valves, before: Readings, aft
   }
 
   claim every group: Group {
-    @relief.rest_seconds(group) == 60
-      or @relief.group_seconds(group) == (old @relief).group_seconds(group) + 1
+    spec rested = @relief.rest_seconds(group)
+    rested <= (old @relief).rest_seconds(group) + 1
+      and @relief.group_seconds(group)
+        == (if rested == 60 { 0 } else { (old @relief).group_seconds(group) + 1 })
   }
+
+  claim @cycle_second == (old @cycle_second + 1) % 600
 
   @scale.observe(valves.pumped, before, after)
   @leak_gauge.observe(valves, before, after)

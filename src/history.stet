@@ -116,7 +116,7 @@ spec fn GroupHistory.after(self, second: Second, group: Group) -> GroupHistory {
   }
 }
 
-spec fn Second.was_alternating(self) -> Bool { @mode is :alternating and @has_power }
+pub spec fn Second.was_alternating(self) -> Bool { @mode is :alternating and @has_power }
 
 pub spec fn Second.is_weight_off(self, group: Group) -> Bool {
   load = @dummy.load(group.region)

@@ -145,12 +145,13 @@ pub fn Scale.observe(edit self, pumped: Group?, before: Readings, after: Reading
 // The most that the load can be, if a second of pumping took a group from one pressure to the
 // other. A hole can come and go unmeasured, so this allows for the worst, which lets out a tenth of
 // the air.
-fn most_load(region: Region, before: Pressure, after: Pressure) -> Load {
+pub fn most_load(region: Region, before: Pressure, after: Pressure) -> Load {
   rounding = 3
   load_at_rate(region, after - before * 9 / 10 + rounding)
 }
 
 pub spec fn after(scale: Scale, pumped: Group?, start: Readings, end: Readings) -> Scale {
+  opaque
   var next = scale
   next.observe(pumped, start, end)
   next

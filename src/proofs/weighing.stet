@@ -54,4 +54,90 @@ proof fn weighing_stays_close(bench: Bench, region: Region) {
   prove if bench.next_scale().fill is some(fill) {
     fill.first_rise >= 1000 + bench.dummy.load(fill.group.region) / 200
   }
+
+  if bench.valves().pumped is some(group) and bench.pressure(group) < 10_000 {
+    fill_shows_load(bench, group)
+  }
+}
+
+// A second of pumping a soft group never makes its load seem too light, whatever its holes. If the
+// group was nearly flat, it doesn't make it seem much too heavy either.
+proof fn fill_shows_load(bench: Bench, group: Group) {
+  spec load = bench.dummy.load(group.region)
+  spec air = bench.mattress.air_in(group)
+  spec most =
+    scale.most_load(group.region, bench.pressure(group), bench.next_readings().pressure(group))
+
+  require bench.valves().pumped == group and bench.pressure(group) < 10_000
+
+  claim is_close(most, load)
+  claim if air < 50 { load - 3000 <= most <= load + 3000 }
+
+  spec left = bench.air_left_by_holes(group)
+  prove bench.next_mattress().air_in(group) == left + 1000
+  prove left * 10 >= air * 9 - 9
+  rise_shows_load(air, left, load)
+}
+
+proof fn rise_shows_load(air: Size, left: Size, load: Load) {
+  spec before = air + air * load / 200_000
+  spec after = (left + 1000) + (left + 1000) * load / 200_000
+  spec rise = after - before * 9 / 10
+
+  require air * 9 - 9 <= left * 10 and left <= air
+
+  claim rise >= 997 + load / 200
+  claim if air < 50 { rise <= 1011 + load / 200 }
+
+  prove left * 10 * load >= (air * 9 - 9) * load
+  prove left * load <= air * load
+  prove if air < 50 { air * load <= 49 * load }
+}
+
+spec fn Bench.will_stay_backed(self, group: Group) -> Bool {
+  opaque
+  is_backed(@next_scale().least_air_in(group), @next_mattress().air_in(group))
+}
+
+// A group that loses air loses pressure, and the scale then stops counting on its air.
+proof fn air_stays_backed(bench: Bench, group: Group) {
+  claim bench.will_stay_backed(group)
+
+  less_air_is_less_pressure(
+    bench.mattress.air_in(group),
+    bench.next_mattress().air_in(group),
+    bench.dummy.load(group.region),
+  )
+}
+
+proof fn less_air_is_less_pressure(air: Size, left: Size, load: Load) {
+  claim if left < air { left + left * load / 200_000 < air + air * load / 200_000 }
+}
+
+// An unweighed group is either weighed in the next second, or kept waiting for air.
+spec fn Bench.will_be_weighed_or_wait(self, group: Group) -> Bool {
+  opaque
+  was_weighed = @controller.scale.estimate(group.region) is not none
+  if @next_scale().estimate(group.region) is some(estimate) {
+    return was_weighed or (estimate - @dummy.load(group.region)).abs() <= 3000
+  }
+
+  not was_weighed
+    and @next_mattress().air_in(group) <= @air_left_by_holes(group)
+    and (@needs_air(group) or not (@controller.mode is :alternating and @has_power))
+}
+
+proof fn unweighed_group_waits(bench: Bench, group: Group) {
+  claim bench.will_be_weighed_or_wait(group)
+
+  if bench.controller.scale.estimate(group.region) is none {
+    prove every other: Group {
+      if other.region == group.region { bench.pressure(other) < 90 }
+    }
+
+    prove bench.pressure(group.partner()) < 90
+    if bench.valves().pumped is some(other) and other.region == group.region {
+      fill_shows_load(bench, other)
+    }
+  }
 }
