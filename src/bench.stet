@@ -98,6 +98,11 @@ pub type Bench {
   claim every group: Group {
     @history.of(group).ever_had_hole or @controller.leak_gauge.rate(group) == 0
   }
+  // A group that has had a hole through ten minutes of alternating with power is known to leak,
+  // whatever else leaks. `holes_raise_alarms` follows from this.
+  claim every group: Group {
+    @seconds - @history.of(group).hole_began < 600 or @controller.leak_gauge.rate(group) > 0
+  }
   // A leak test blames every group that had a hole at any time while it was isolated.
   claim every group: Group {
     if @controller.findings is some(findings) and @history.of(group).had_hole_in_hold {
@@ -823,6 +828,13 @@ spec fn sunk_alarm(region: Region) -> Alarm {
     :seat => :sunk_seat
     :legs => :sunk_legs
   }
+}
+
+// After ten minutes of alternating with power, a hole that was there throughout has its alarm.
+pub proof fn holes_raise_alarms(bench: Bench, group: Group, alarm: Alarm) {
+  require bench.seconds - bench.history.of(group).hole_began >= 600
+  require alarm.cause == :leak(group)
+  claim bench.alarms.state(alarm, bench.seconds) is some(:sounding | :silenced(_))
 }
 
 // An alarm whose cause holds is silent only within 600 seconds of an ACK that found it sounding.

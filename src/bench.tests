@@ -563,6 +563,36 @@ test "whatever else leaks, a region that has a sound group never bottoms out" (
   }
 }
 
+fn Bench.leak_alarms(self) -> List<Group> {
+  Alarm.all.filter_map(alarm => {
+    if alarm.cause is :leak(group) and @alarms.is_raised(alarm) { group } else { none }
+  })
+}
+
+test "after ten minutes, the groups with holes have leak alarms, and no others" (
+  dummy: Dummy,
+  holes: [HoleChoice?; group_count],
+  punctured_at: SecondsOfCycle,
+) {
+  var bench = started(dummy.weight, dummy.backrest)
+  bench.run(each(0, 1200) + punctured_at)
+  for group in Group.all {
+    if holes[Int(group)] is some(choice) { bench.act(:puncture(group, hole_sizes[choice])) }
+  }
+
+  bench.run(600)
+  expect bench.leak_alarms() == Group.all.filter(group => holes[Int(group)] is not none)
+}
+
+test "a gash that has the pump to itself raises its alarm, whenever it's made" {
+  var bench = started(70)
+  for group in [Group.back_a, :seat_a] { bench.act(:puncture(group, 350)) }
+  bench.run(3600 + each(0..600))
+  bench.act(:puncture(:legs_b, 1000))
+  bench.run(600)
+  expect bench.leak_alarms() == [:back_a, :seat_a, :legs_b]
+}
+
 test "the pump keeps up with a pinhole in every group" (dummy: Dummy) {
   var bench = started(dummy.weight, dummy.backrest)
   for group in Group.all { bench.act(:puncture(group, 2)) }

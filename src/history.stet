@@ -16,13 +16,15 @@ pub spec data History {
   packing_seconds: Int = 0,
 }
 
-// The times are by the bench's clock. A new mattress has been empty for a minute.
+// The times are by the bench's clock, and alternating takes power. A new mattress has been empty
+// for a minute.
 pub data GroupHistory {
   rest_began: Int = -60,           // when the weight was last on the group
   relieved_at: Int = 0,            // when the weight had last been off it for a full minute
   wait_began: Int = 0,             // when the group last got air from the pump, or needed none
   excess_began: Int = 0,           // when it last had no spare air, or couldn't be asked to shed it
   unweighed_began: Int = 0,        // when its region last had an estimate, or wasn't alternating
+  hole_began: Int = 0,             // when it last had no hole, or wasn't alternating
   ever_had_hole: Bool = false,     // It had a hole in some second since the mattress was new.
   had_hole_in_test: Bool = false,  // It had a hole in some second of the latest leak test.
   had_hole_in_hold: Bool = false,  // It had a hole in some second of that test's isolation.
@@ -110,6 +112,7 @@ spec fn GroupHistory.after(self, second: Second, group: Group) -> GroupHistory {
     wait_began: if second.was_kept_waiting(group) { @wait_began } else { now },
     excess_began: if second.had_spare_air[Int(group)] { @excess_began } else { now },
     unweighed_began: if is_unweighed { @unweighed_began } else { now },
+    hole_began: if has_hole and second.was_alternating() { @hole_began } else { now },
     ever_had_hole: @ever_had_hole or has_hole,
     had_hole_in_test: @had_hole_in_test or (second.mode is :testing(_) and has_hole),
     had_hole_in_hold: @had_hole_in_hold or (second.mode is :testing(:holding(_, _)) and has_hole),
