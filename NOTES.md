@@ -29,7 +29,8 @@
 13. Unless it's interrupted, packing leaves the mattress flat and idle within 60 seconds.
 14. The pump never runs while the mattress is packing.
 15. A CPR that reaches the server isn't lost because its sender had been silent, or then hung up.
-16. After ten minutes of alternating with power, every region has been weighed.
+16. After ten minutes of alternating with power, every region has been weighed, and every hole that was
+    there throughout has its alarm.
 17. On a sound mattress, backrest moves a minute or more apart never keep a region from relief for 20
     minutes.
 
@@ -49,7 +50,9 @@
 - A resting group's vent closes as soon as a neighbor stops being firm. It then asks for the pump if any
   `leak` alarm holds, or if its partner couldn't carry 4 kg more than the estimate, and otherwise stays
   down. Until it's filled, a new hole or a sudden heavy load can let the dummy sink.
-- A group's leak is measured in each second that its valve is closed, unless it's flat.
+- A group's leak is measured in each second that its valve is closed, unless it's flat. In the other
+  side's five minutes, the pump leaves a group alone for a second if it has gone unmeasured for 450
+  seconds of alternating, or for 149 just before its own five minutes.
 - Beside a fast leak, sinking is worse than going without relief. A group doesn't rest if its partner
   leaks too fast to carry the load through the other groups' seven turns of the pump. That takes a
   hole of about 55 under a 70 kg dummy's seat, 125 under its head, or 15 under the heaviest seat.
@@ -76,7 +79,7 @@
 - Other clients' commands take effect partway through a WAIT or a WATCH, and those that overlap add up.
 - A `sunk` alarm adds its 4 kg to an unknown load too, so an unweighed seat has to carry 164 kg.
 - A `leak` alarm changes only when the leak is measured. So a group that's flat, or whose valve is
-  open, raises none for a new hole, and keeps the one that it has after a patch.
+  open, raises none for a new hole, and keeps the one that it has after a patch, until it's measured.
 - Any alarm that sounds during a WATCH stops it, even if another client's command or WAIT raised it,
   and it has ended or been acknowledged by the time that the WATCH replies.
 - An alarm stops only the WATCH. The clock and other clients' WAITs go on, so the mattress stays just

@@ -168,6 +168,8 @@ The leak test and packing:
 
 Alarms:
 - Whenever a region is really on the bed frame, its `sunk` alarm is sounding or silenced.
+- After ten unbroken minutes of alternating with power, every group that had a hole throughout has its
+  `leak` alarm sounding or silenced, whatever else leaks. A group that has never had a hole raises none.
 - After every command and every second, an alarm is sounding or silenced just if its cause holds, and
   its `since`, `times` and `ended_at` are as described above.
 - No alarm leaves the list until it has ended and is then acknowledged.
@@ -188,8 +190,8 @@ Alarms:
   or a leak in a power cut can still sink a region whose other group is already down.
 - Spare air is measured against the target of the moment. If a target falls, the group comes down
   again in its own five minutes. A power cut or an idle mattress holds the air for as long as it lasts.
-- Nothing proves that a hole raises a `leak` alarm. A leak is measured only while its group has air and
-  its valve is closed, and even a gash can go unmeasured for a day. `TEST` is the proved way to find one.
+- A leak is measured only while its group has air and its valve is closed. So unless the mattress
+  alternates with power for ten unbroken minutes, a hole may raise no alarm. `TEST` finds one too.
 - The program's own code is proved not to panic, except if a count overflows, which takes 2^56
   seconds or commands. That alone is checked at run time.
 

@@ -1,5 +1,6 @@
 // The workshop's bench: a mattress, its controller and a dummy, which move on a second at a time.
 
+part proofs/leak_alarms
 part proofs/leak_verdicts
 part proofs/packing
 part proofs/pump_turns
@@ -13,7 +14,7 @@ import ./dummy { Degrees, Dummy, Kilograms }
 import ./hardware { Readings, Valves }
 import ./history { History, Second }
 import ./layout { Group, Load, Pressure, Region, Side, for_each_group }
-import ./leak_gauge
+import ./leak_gauge { LeakGauge }
 import ./leak_test
 import ./mattress { Hole, Mattress, TooManyHoles }
 import ./pump
@@ -83,9 +84,15 @@ pub type Bench {
   }
   // A group that needs air never waits more than 160 seconds for it.
   claim every group: Group { @seconds - @history.of(group).wait_began <= 160 }
-  // That's because its turn comes nearer with every second that it waits.
+  // That's because its turn comes nearer with every second that it waits. It misses a second to be
+  // measured only if it hasn't been waiting, since a group that waits with air is measured anyway.
   claim every group: Group {
     @seconds - @history.of(group).wait_began + @controller.pump.longest_wait(group) <= 160
+  }
+  claim every group: Group {
+    @controller.leak_gauge.unmeasured_seconds(group) == 0
+      or @mattress.air_in(group) == 0
+      or @history.of(group).wait_began == @seconds
   }
   // While the mattress alternates and has power, no group stays over 3 mmHg above its target for
   // ten minutes, wherever the air came from and whatever leaks.
@@ -102,6 +109,19 @@ pub type Bench {
   // whatever else leaks. `holes_raise_alarms` follows from this.
   claim every group: Group {
     @seconds - @history.of(group).hole_began < 600 or @controller.leak_gauge.rate(group) > 0
+  }
+  // That's because it gets air early in the other side's five minutes, and its valve is then
+  // closed.
+  claim every group: Group {
+    @controller.leak_gauge.rate(group) > 0
+      or is_measured_in_time(
+        group,
+        @seconds - @history.of(group).hole_began,
+        @mattress.air_in(group),
+        @controller.leak_gauge.unmeasured_seconds(group),
+        @controller.pump.longest_wait(group),
+        @seconds,
+      )
   }
   // A leak test blames every group that had a hole at any time while it was isolated.
   claim every group: Group {
@@ -407,7 +427,11 @@ pub fn Bench.valves(self) -> Valves {
   claim if result.pumped is some(group) { @has_power and not result.is_venting(group) }
 
   claim every group: Group {
-    if @needs_air(group) { @controller.pump.is_fair_to(group, result.pumped) }
+    if @is_being_measured(group) {
+      result.is_closed(group)
+    } else if @needs_air(group) {
+      @controller.pump.is_fair_to(group, result.pumped)
+    }
   }
 
   // The pump never runs while the mattress is packing.
@@ -419,6 +443,11 @@ pub fn Bench.valves(self) -> Valves {
   claim result.is_dumping == @is_in_emergency()
 
   @controller.valves(@readings())
+}
+
+spec fn Bench.is_being_measured(self, group: Group) -> Bool {
+  opaque
+  @controller.is_due_to_be_measured(group, @readings())
 }
 
 // The group is over 3 mmHg below its target, and there's no reason not to fill it.
@@ -759,8 +788,15 @@ fn Bench.run_second(edit self) {
 
   prove every group: Group {
     if second.was_kept_waiting(group) {
-      @controller.pump.longest_wait(group) < (old @controller).pump.longest_wait(group)
+      @controller.pump.longest_wait(group) < (old self).wait_allowed(group)
     }
+  }
+
+  prove every group: Group {
+    (old self).will_measure_in_time(@controller.leak_gauge, group)
+      and (old self).will_measure_if_waiting(@controller.leak_gauge, group)
+  } by {
+    measuring_stays_on_course(old self, @controller.leak_gauge, group)
   }
 
   prove every group: Group {

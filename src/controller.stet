@@ -120,6 +120,10 @@ pub fn Controller.valves(self, readings: Readings) -> Valves {
     }
   }
 
+  claim every group: Group {
+    if @is_due_to_be_measured(group, readings) { result.is_closed(group) }
+  }
+
   if @mode is :emergency { return Valves { is_dumping: true } }
   if not readings.has_power { return Valves {} }
   if @mode is :packing { return Valves { vents: [true; group_count] } }
@@ -140,6 +144,7 @@ spec fn Controller.is_low(self, group: Group, readings: Readings) -> Bool {
   @target(group.region) is some(target)
     and readings.pressure(group) < target - 3000
     and not @may_stay_down(group, readings)
+    and not @is_due_to_be_measured(group, readings)
 }
 
 fn Controller.is_due_to_rest(self, group: Group) -> Bool {
@@ -196,8 +201,21 @@ pub fn Controller.target(self, region: Region) -> Pressure? {
 }
 
 fn Controller.demand(self, group: Group, readings: Readings) -> Demand {
-  if @may_stay_down(group, readings) { return :full }
+  if @may_stay_down(group, readings) or @is_due_to_be_measured(group, readings) { return :full }
   pump.demand(readings.pressure(group), @target(group.region) else return :full)
+}
+
+// A leak is measured only while its valve is closed, and a gash could be pumped and vented by turns
+// all day. So the pump leaves such a group alone for a second. The limit is shorter in the last
+// second before the group's own five minutes, since it may be flat from then until well after them.
+pub fn Controller.is_due_to_be_measured(self, group: Group, readings: Readings) -> Bool {
+  half = cycle_seconds / 2
+  is_last_chance = @cycle_second % half == half - 1
+  limit = leak_gauge.max_unmeasured_seconds - (if is_last_chance { half + 1 } else { 0 })
+  @mode is :alternating
+    and not @is_due_to_rest(group)
+    and readings.pressure(group) > 0
+    and @leak_gauge.unmeasured_seconds(group) >= limit
 }
 
 // Whether an alarm's cause holds.
@@ -240,6 +258,11 @@ pub fn Controller.finish_second(edit self, valves: Valves, before: Readings, aft
       or leak_gauge.shows_leak(group, valves, before, after)
   }
 
+  claim every group: Group {
+    spec is_alternating = old @mode is :alternating and before.has_power
+    @leak_gauge.follows(old @leak_gauge, group, valves, before, after, is_alternating)
+  }
+
   claim if valves.pumped is some(group) and before.pressure(group) == 0 {
     @scale.estimate(group.region) == scale.load_at_rate(group.region, after.pressure(group))
   }
@@ -261,7 +284,7 @@ pub fn Controller.finish_second(edit self, valves: Valves, before: Readings, aft
   claim @cycle_second == (old @cycle_second + 1) % 600
 
   @scale.observe(valves.pumped, before, after)
-  @leak_gauge.observe(valves, before, after)
+  @leak_gauge.observe(valves, before, after, @mode is :alternating and before.has_power)
   @relief.record_second(for_each_group(group => @is_resting(group, after)))
   @pump.record(valves.pumped)
   @is_let_down = for_each_group(group => {
