@@ -201,8 +201,10 @@ pub fn Controller.target(self, region: Region) -> Pressure? {
 }
 
 fn Controller.demand(self, group: Group, readings: Readings) -> Demand {
+  wanted = pump.demand(readings.pressure(group), @target(group.region) else return :full)
+  if wanted is :full { return :full }
   if @may_stay_down(group, readings) or @is_due_to_be_measured(group, readings) { return :full }
-  pump.demand(readings.pressure(group), @target(group.region) else return :full)
+  wanted
 }
 
 // A leak is measured only while its valve is closed, and a gash could be pumped and vented by turns
