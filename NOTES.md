@@ -50,6 +50,8 @@
 - A resting group's vent closes as soon as a neighbor stops being firm. It then asks for the pump if any
   `leak` alarm holds, or if its partner couldn't carry 4 kg more than the estimate, and otherwise stays
   down. Until it's filled, a new hole or a sudden heavy load can let the dummy sink.
+- With no `leak` alarm, a group whose rest is short of a minute when its five minutes end lets the
+  others have the pump first.
 - A group's leak is measured in each second that its valve is closed, unless it's flat. In the other
   side's five minutes, the pump leaves a group alone for a second if it has gone unmeasured for 450
   seconds of alternating, or for 149 just before its own five minutes.

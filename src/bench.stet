@@ -84,8 +84,8 @@ pub type Bench {
   }
   // A group that needs air never waits more than 160 seconds for it.
   claim every group: Group { @seconds - @history.of(group).wait_began <= 160 }
-  // That's because its turn comes nearer with every second that it waits. It misses a second to be
-  // measured only if it hasn't been waiting, since a group that waits with air is measured anyway.
+  // That's because its turn comes nearer with every second that it waits. It misses a turn, to be
+  // measured or to finish its rest, only if it hasn't been waiting.
   claim every group: Group {
     @seconds - @history.of(group).wait_began + @controller.pump.longest_wait(group) <= 160
   }
@@ -93,6 +93,11 @@ pub type Bench {
     @controller.leak_gauge.unmeasured_seconds(group) == 0
       or @mattress.air_in(group) == 0
       or @history.of(group).wait_began == @seconds
+  }
+  claim every group: Group {
+    if @controller.is_let_down[Int(group)] {
+      @history.of(group).wait_began == @seconds and is_own_time(group, @seconds + 599)
+    }
   }
   // While the mattress alternates and has power, no group stays over 3 mmHg above its target for
   // ten minutes, wherever the air came from and whatever leaks.
@@ -429,7 +434,7 @@ pub fn Bench.valves(self) -> Valves {
   claim every group: Group {
     if @is_being_measured(group) {
       result.is_closed(group)
-    } else if @needs_air(group) {
+    } else if @needs_air(group) and not @is_staying_down(group) {
       @controller.pump.is_fair_to(group, result.pumped)
     }
   }
@@ -443,6 +448,11 @@ pub fn Bench.valves(self) -> Valves {
   claim result.is_dumping == @is_in_emergency()
 
   @controller.valves(@readings())
+}
+
+spec fn Bench.is_staying_down(self, group: Group) -> Bool {
+  opaque
+  @controller.may_stay_down(group, @readings())
 }
 
 spec fn Bench.is_being_measured(self, group: Group) -> Bool {
@@ -494,8 +504,10 @@ spec fn Bench.is_backing_up_leak(self, group: Group) -> Bool {
 
 // The `a` groups rest in the first five minutes of every ten, and the `b` groups in the second.
 spec fn Bench.is_due_to_rest(self, group: Group) -> Bool {
-  @controller.mode is :alternating and @has_power and (group.side is :a) == (@seconds % 600 < 300)
+  @controller.mode is :alternating and @has_power and is_own_time(group, @seconds)
 }
+
+spec fn is_own_time(group: Group, now: Int) -> Bool { (group.side is :a) == (now % 600 < 300) }
 
 spec fn Bench.has_firm_neighbors(self, group: Group) -> Bool {
   every other: Group {
@@ -707,6 +719,12 @@ fn Bench.run_second(edit self) {
   prove every group: Group { @will_pack_in_time(group) } by { packing_stays_on_course(self, group) }
   prove every group: Group { @will_near_its_turn(group) } by { turn_comes_nearer(self, group) }
 
+  prove every group: Group {
+    if @is_staying_down(group) and is_own_time(group, @seconds) { not @needs_air(group) }
+  } by {
+    staying_down_is_no_wait(self, group)
+  }
+
   prove every region: Region { @will_stay_close(region) } by { weighing_stays_close(self, region) }
   prove every group: Group { @will_stay_backed(group) } by { air_stays_backed(self, group) }
   prove every group: Group { @will_be_weighed_or_wait(group) } by {
@@ -803,6 +821,12 @@ fn Bench.run_second(edit self) {
     second.is_weighed[Int(group)] or not second.was_alternating() or second.was_kept_waiting(group)
   } by {
     unfold (old self).will_be_weighed_or_wait(group)
+  }
+
+  prove every group: Group {
+    if @controller.is_let_down[Int(group)] {
+      not second.was_kept_waiting(group) and is_own_time(group, @seconds + 599)
+    }
   }
 
   @history = proof_only(@history.after(second))

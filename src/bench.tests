@@ -401,6 +401,17 @@ test "a resting group stays down through a move, unless there's a leak or its pa
   expect (most == 0) == stays_down
 }
 
+test "a rest that a late move began again is finished before the group is filled" {
+  var bench = started(250)
+  bench.run(1500 + each(245, 270, 290))
+  bench.act(:backrest(70))
+  bench.run(10)
+  expect bench.controller.relief.is_partway_through_rest(:seat_b)
+
+  bench.run(55)
+  expect bench.controller.relief.group_seconds(:seat_b) == 0
+}
+
 test "a group isn't let down beside a partner that leaks too fast to wait for the pump" {
   var bench = started(70)
   bench.run(1200)

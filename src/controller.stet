@@ -54,8 +54,8 @@ pub type Controller {
   pub readonly pump: Pump = Pump.new(),
   // This never stops or restarts, so that no run of commands can keep one side from its rest.
   pub readonly cycle_second: CycleSecond = 0,
-  // Whether each group has been vented in alternation, and not pumped since.
-  is_let_down: [Bool; group_count] = [false; group_count],
+  // Whether the last second was in the group's own five minutes, and it was vented or stayed down.
+  pub readonly is_let_down: [Bool; group_count] = [false; group_count],
 }
 
 pub fn Controller.new() -> Controller { Controller {} }
@@ -157,11 +157,14 @@ fn Controller.may_vent(self, group: Group, readings: Readings) -> Bool {
 }
 
 // With no leak, a neighbor that a move has left short of firm is topped up in seconds. Filling the
-// resting group meanwhile could cost it its rest in every cycle.
-fn Controller.may_stay_down(self, group: Group, readings: Readings) -> Bool {
+// resting group meanwhile could cost it its rest in every cycle. If that rest is still short of a
+// minute when its five minutes end, it stays down a second more, so that the others are filled
+// first.
+pub fn Controller.may_stay_down(self, group: Group, readings: Readings) -> Bool {
   needed = pressures.surely_carrying(@scale.assumed_load(group.region))
-  @is_due_to_rest(group)
-    and @is_let_down[Int(group)]
+  @is_let_down[Int(group)]
+    and @mode is :alternating
+    and (@is_due_to_rest(group) or @relief.is_partway_through_rest(group))
     and readings.pressure(group.partner()) >= needed
     and not @leak_gauge.has_found_leak()
 }
@@ -285,15 +288,21 @@ pub fn Controller.finish_second(edit self, valves: Valves, before: Readings, aft
 
   claim @cycle_second == (old @cycle_second + 1) % 600
 
+  claim every group: Group {
+    if @is_let_down[Int(group)] {
+      (old self).is_due_to_rest(group)
+        and (valves.is_venting(group) or (old self).may_stay_down(group, before))
+    }
+  }
+
+  @is_let_down = for_each_group(group => {
+    @is_due_to_rest(group) and (valves.is_venting(group) or @may_stay_down(group, before))
+  })
+
   @scale.observe(valves.pumped, before, after)
   @leak_gauge.observe(valves, before, after, @mode is :alternating and before.has_power)
   @relief.record_second(for_each_group(group => @is_resting(group, after)))
   @pump.record(valves.pumped)
-  @is_let_down = for_each_group(group => {
-    @mode is :alternating
-      and (valves.is_venting(group) or (@is_let_down[Int(group)] and valves.pumped != group))
-  })
-
   @cycle_second = (@cycle_second + 1) % cycle_seconds
   @advance_mode(after)
 }

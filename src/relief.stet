@@ -47,6 +47,10 @@ pub fn Relief.record_second(edit self, is_resting: [Bool; group_count]) {
 
 pub fn Relief.group_seconds(self, group: Group) -> Size { @skin[Int(group)].unrelieved_seconds }
 
+pub fn Relief.is_partway_through_rest(self, group: Group) -> Bool {
+  0 < @skin[Int(group)].rest_seconds < min_rest_seconds
+}
+
 // How much of a minute the group's present rest has lasted.
 pub spec fn Relief.rest_seconds(self, group: Group) -> Int { @skin[Int(group)].rest_seconds }
 

@@ -75,9 +75,11 @@ proof fn measuring_stays_on_course(bench: Bench, gauge: LeakGauge, group: Group)
   if bench.is_alternating() and not bench.is_due_to_rest(group) {
     prove is_closed or air > 0
 
-    // A flat group is waiting for the pump.
-    prove if before == 0 and is_closed {
-      wait <= 140 and wait < bench.controller.pump.longest_wait(group)
+    // A flat group is waiting for the pump, unless it stays down for the first second.
+    prove if bench.is_staying_down(group) { bench.seconds % 300 == 0 }
+    prove if is_closed { wait <= 140 }
+    prove if before == 0 and is_closed and not bench.is_staying_down(group) {
+      wait < bench.controller.pump.longest_wait(group)
     } by {
       prove bench.needs_air(group) and not bench.is_being_measured(group)
     }

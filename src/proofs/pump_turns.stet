@@ -15,3 +15,10 @@ spec fn Bench.will_near_its_turn(self, group: Group) -> Bool {
 }
 
 proof fn turn_comes_nearer(bench: Bench, group: Group) { claim bench.will_near_its_turn(group) }
+
+// In its own five minutes, a group stays down only as long as it may wait.
+proof fn staying_down_is_no_wait(bench: Bench, group: Group) {
+  claim if bench.is_staying_down(group) and is_own_time(group, bench.seconds) {
+    not bench.needs_air(group)
+  }
+}
