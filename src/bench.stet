@@ -351,13 +351,6 @@ fn move_dummy(
   prove if scale_fits(earlier, cells, dummy) { scale_fits(controls.scale, cells, to) } by {
     prove every group: Group {
       is_backed(controls.scale.least_air_in(group), cells.air_in(group))
-    } by {
-      stays_backed(
-        cells.air_in(group),
-        dummy.load(group.region),
-        earlier.assumed_load(group.region),
-        controls.scale.least_air_in(group),
-      )
     }
 
     prove every group: Group {
@@ -365,13 +358,6 @@ fn move_dummy(
       if scale.accounts_for(now, controls.scale.least_air_in(group), after.pressure(group)) {
         is_close(now, to.load(group.region))
       }
-    } by {
-      stays_close(
-        cells.air_in(group),
-        to.load(group.region),
-        controls.scale.assumed_load(group.region),
-        controls.scale.least_air_in(group),
-      )
     }
   }
 

@@ -18,24 +18,6 @@ spec fn scale_fits(weights: scale.Scale, cells: Mattress, dummy: Dummy) -> Bool 
     })
 }
 
-proof fn stays_backed(air: Size, load: Load, estimate: Load, least_air: Int) {
-  spec pressure = air + air * load / 200_000
-  claim if is_close(estimate, load) and least_air * (estimate + 200_000) <= pressure * 200_000_000 {
-    is_backed(least_air, air)
-  }
-
-  prove pressure * 200_000 <= air * (load + 200_000)
-}
-
-proof fn stays_close(air: Size, load: Load, estimate: Load, least_air: Int) {
-  spec pressure = air + air * load / 200_000
-  claim if is_backed(least_air, air) and scale.accounts_for(estimate, least_air, pressure) {
-    is_close(estimate, load)
-  }
-
-  prove (pressure + 1) * 200_000 > air * (load + 200_000)
-}
-
 spec fn Bench.next_scale(self) -> scale.Scale {
   scale.after(@controller.scale, @valves().pumped, @readings(), @next_readings())
 }
@@ -75,7 +57,6 @@ proof fn fill_shows_load(bench: Bench, group: Group) {
 
   spec left = bench.air_left_by_holes(group)
   prove bench.next_mattress().air_in(group) == left + 1000
-  prove left * 10 >= air * 9 - 9
   rise_shows_load(air, left, load)
 }
 
@@ -88,10 +69,6 @@ proof fn rise_shows_load(air: Size, left: Size, load: Load) {
 
   claim rise >= 997 + load / 200
   claim if air < 50 { rise <= 1011 + load / 200 }
-
-  prove left * 10 * load >= (air * 9 - 9) * load
-  prove left * load <= air * load
-  prove if air < 50 { air * load <= 49 * load }
 }
 
 spec fn Bench.will_stay_backed(self, group: Group) -> Bool {
@@ -136,8 +113,23 @@ proof fn unweighed_group_waits(bench: Bench, group: Group) {
     }
 
     prove bench.pressure(group.partner()) < 90
+
+    // A soft partner gives it no reason to go without air.
+    prove not bench.has_firm_neighbors(group) and not bench.has_spare_air(group)
+    prove if bench.is_alternating() { bench.needs_air(group) }
     if bench.valves().pumped is some(other) and other.region == group.region {
+      // Its first second of air weighs it, whether or not it was quite flat.
+      spec before = bench.pressure(other)
+      spec after = bench.next_readings().pressure(other)
+      spec estimate = bench.next_scale().estimate(group.region)
       fill_shows_load(bench, other)
+      prove if before == 0 { after == 1000 + bench.dummy.load(group.region) / 200 }
+      prove if before == 0 { estimate == scale.load_at_rate(group.region, after) }
+      prove if before > 0 { estimate == scale.most_load(group.region, before, after) }
+    } else {
+      // The pump is elsewhere, so nothing changes.
+      prove bench.next_scale().estimate(group.region) is none
+      prove bench.next_mattress().air_in(group) <= bench.air_left_by_holes(group)
     }
   }
 }
