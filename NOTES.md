@@ -2,10 +2,10 @@
 
 ## Open questions
 - **Should a region whose groups both leak fast be kept extra firm?** Every region has to be weighed,
-  and that mustn't sink a sleeper who used to stay up. Those clash if both of a region's groups leak
-  too fast to wait for the pump, and other holes keep it busy. Such a region may touch the frame
-  between turns at its proper target, where the 85 mmHg of an unweighed seat held it up. Here it's
-  weighed, and fares as it does under a dummy that was placed on a flat or a firm mattress.
+  and no fix may sink a sleeper who stayed up before. Those clash if both of a region's groups leak too
+  fast to wait for the pump, and other holes keep it busy, since only the 85 mmHg of an unweighed seat
+  held it up. Here rule 16 wins, and the `sunk` alarm sounds. With holes of 150 in both seat groups and
+  gashes in `head_a` and `legs_b`, a 100 kg dummy's seat is on the frame for 3% of the time.
 - **Is a high estimate acceptable after many moves on a soft region with two leaking groups?** A hole
   can come and go unmeasured, so rules 1, 6 and 10 need a part-filled group to be weighed as if it had
   the worst leak. A move every second for minutes can then leave the estimate tens of kg too high,
@@ -47,10 +47,10 @@
   under 0.05 mmHg, and then the region is weighed again at its next turn of the pump.
 - Each move may add some grams to an estimate, and more on a soft region, until the next weighing. So
   they mount up in a region that can't rest: a restless day can make a 29 kg seat read over 45.
-- A resting group's vent closes as soon as a neighbor stops being firm. It then asks for the pump if any
-  `leak` alarm holds, or if its partner couldn't carry 4 kg more than the estimate, and otherwise stays
-  down. Until it's filled, a new hole or a sudden heavy load can let the dummy sink.
-- With no `leak` alarm, a group whose rest is short of a minute when its five minutes end lets the
+- A resting group's vent closes as soon as a neighbor stops being firm. It then asks for the pump if
+  any group is known to leak, or if its partner couldn't carry 4 kg more than the estimate, and otherwise
+  stays down. Until it's filled, a new hole or a sudden heavy load can let the dummy sink.
+- If no leak is known, a group whose rest is short of a minute when its five minutes end lets the
   others have the pump first.
 - A group's leak is measured in each second that its valve is closed, unless it's flat. In the other
   side's five minutes, the pump leaves a group alone for a second if it has gone unmeasured for 450

@@ -142,8 +142,8 @@ Letting air out and in. A group has *spare air* when it's over 3 mmHg above its 
 - A group that has never had a hole is never judged to leak.
 - No group keeps spare air through ten unbroken minutes of alternating with power, whatever leaks.
 - While there's power, a group that's over 3 mmHg below its target, and isn't being vented, gets some
-  air within 160 seconds, whatever the other groups need. Filling it may take several turns. It may
-  wait longer only in its own five minutes, while no leak is known and its partner can carry the load.
+  air within 160 seconds, whatever the other groups need. Filling it may take several turns. That leaves
+  out time in its own five minutes while no leak is known and its partner can carry the load.
 
 Loads and relief:
 - The controller never takes a region's load to be more than 4 kg lighter than it is.
@@ -188,6 +188,8 @@ Alarms:
 - A group that's patched during a test, before the isolation, may get either verdict.
 - The rule about neighbors covers only the second in which air is let out. A new hole, a heavier dummy
   or a leak in a power cut can still sink a region whose other group is already down.
+- A move on a flat region loses its estimate until the pump next reaches it. Only that first estimate is
+  proved not to be too high, and many moves on a soft, leaking region can make a later one far too high.
 - Spare air is measured against the target of the moment. If a target falls, the group comes down
   again in its own five minutes. A power cut or an idle mattress holds the air for as long as it lasts.
 - A leak is measured only while its group has air and its valve is closed. So unless the mattress
