@@ -188,8 +188,9 @@ Alarms:
 - A group that's patched during a test, before the isolation, may get either verdict.
 - The rule about neighbors covers only the second in which air is let out. A new hole, a heavier dummy
   or a leak in a power cut can still sink a region whose other group is already down.
-- A move on a flat region loses its estimate until the pump next reaches it. Only that first estimate is
-  proved not to be too high, and many moves on a soft, leaking region can make a later one far too high.
+- A move on a flat region loses its estimate until the pump next reaches it. Only that new estimate, and
+  one from a flat group, are proved not to be too high. Many moves on a soft, leaking region can make a
+  later one far too high.
 - Spare air is measured against the target of the moment. If a target falls, the group comes down
   again in its own five minutes. A power cut or an idle mattress holds the air for as long as it lasts.
 - A leak is measured only while its group has air and its valve is closed. So unless the mattress
