@@ -1,16 +1,5 @@
 # Notes
 
-## Open questions
-- **Should a region whose groups both leak fast be kept extra firm?** Every region has to be weighed,
-  and no fix may sink a sleeper who stayed up before. Those clash if both of a region's groups leak too
-  fast to wait for the pump, and other holes keep it busy, since only the 85 mmHg of an unweighed seat
-  held it up. Here rule 16 wins, and the `sunk` alarm sounds. With holes of 150 in both seat groups and
-  gashes in `head_a` and `legs_b`, a 100 kg dummy's seat is on the frame for 3% of the time.
-- **Is a high estimate acceptable after many moves on a soft region with two leaking groups?** A hole
-  can come and go unmeasured, so rules 1, 6 and 10 need a part-filled group to be weighed as if it had
-  the worst leak. A move every second for minutes can then leave the estimate tens of kg too high,
-  until the region rests. With a few moves, or a sound group, it's within about 5 kg.
-
 ## Rules that must always hold
 1. Outside an emergency, air is let out of a group only if its neighbors can carry their real loads,
    or it can still carry its region's real load by itself afterwards.
@@ -94,3 +83,7 @@
   connection that hasn't yet sent a whole line may lose its place in under five seconds.
 - HTTP's own PATCH, as in `PATCH /path HTTP/1.1`, is a web request too, and not a bad argument.
 - A connection that opens as a browser's TLS or STUN handshake does is closed with no reply.
+
+## Accepted limits
+- A region whose groups both leak fast gets no extra pressure, and its `sunk` alarm is the safeguard.
+- Many moves on a soft, leaking region can leave its estimate tens of kg too high, until it rests.
