@@ -175,6 +175,29 @@ test "a half-packed seat between two gashes is weighed, though it can't rest" wi
   })
 }
 
+test "a move on a flat mattress loses every estimate, until the pump has been round"
+    with scenarios {
+  with_server(() => {
+    _ = send("a", "WEIGHT 70\nSTART\nWAIT 600\nCPR\nWAIT 14\nBACKREST 35\nRESET")
+    expect send("a", "REGIONS") == """
+      OK 4
+      head estimate=unknown target=29.0 unrelieved=310
+      back estimate=unknown target=55.0 unrelieved=290
+      seat estimate=unknown target=85.0 unrelieved=270
+      legs estimate=unknown target=37.0 unrelieved=250
+      """
+
+    _ = send("a", "WAIT 160")
+    expect send("a", "REGIONS") == """
+      OK 4
+      head estimate=4.2 target=22.7 unrelieved=174
+      back estimate=18.0 target=28.2 unrelieved=450
+      seat estimate=36.8 target=35.7 unrelieved=430
+      legs estimate=11.2 target=25.5 unrelieved=174
+      """
+  })
+}
+
 test "a heavy dummy gets relief all day, though its backrest moves on a timer" with scenarios {
   set_time_limit(120s)
   (weight, settling, angle, pause) =
@@ -342,6 +365,32 @@ test "a leak test locates a pinhole and a gash" with scenarios {
       legs_a leaking before=10.0 after=0.0
       legs_b sound before=60.0 after=60.0
       """
+  })
+}
+
+test "a hole that lasts one second of the isolation is found, though LEAKS shows no loss"
+    with scenarios {
+  with_server(() => {
+    _ = send("a", "TEST\nWAIT 600\nPUNCTURE seat_a 5\nWAIT 1\nPATCH seat_a\nWAIT 600")
+    expect send("a", "LEAKS").contains("\nseat_a leaking before=60.0 after=60.0\n")
+    expect send("a", "LEAKS").count(" sound ") == 7
+    expect send("a", "ALARMS") == "OK 1\nleak_seat_a since=601 times=1 state=ended ended_at=602"
+  })
+}
+
+test "a leak is found and patched, and the mattress is tested again and packed" with scenarios {
+  with_server(() => {
+    _ = send("a", "PUNCTURE back_b 3\nTEST\nWAIT 1200")
+    expect send("a", "LEAKS").contains("\nback_b leaking before=57.5 after=52.4\n")
+    expect send("a", "LEAKS").count(" sound ") == 7
+
+    _ = send("a", "PATCH back_b\nTEST\nWAIT 1200")
+    expect send("a", "LEAKS").contains("\nback_b sound before=57.1 after=57.1\n")
+    expect send("a", "LEAKS").count(" sound ") == 8
+    expect send("a", "ALARMS") == "OK 1\nleak_back_b since=81 times=1 state=ended ended_at=1212"
+
+    _ = send("a", "ACK all\nPACK\nWAIT 60")
+    expect send("a", "STATUS\nALARMS") == "OK time=2460 power=on mode=idle\nOK 0"
   })
 }
 
@@ -538,6 +587,28 @@ test "a gash raises its alarm beside two smaller holes, until it's patched" with
   })
 }
 
+test "a seat whose groups both leak fast gets no extra pressure, and raises its sunk alarm"
+    with scenarios {
+  with_server(() => {
+    _ = send("a", "PUNCTURE seat_a 150\nPUNCTURE seat_b 150")
+    _ = send("a", "PUNCTURE head_a 1000\nPUNCTURE legs_b 1000\nTEST\nWAIT 1200")
+    _ = send("a", "WEIGHT 100\nSTART\nWAIT 7200")
+    expect send("a", "REGIONS").lines().has("seat estimate=42.1 target=37.8 unrelieved=7200")
+    expect send("a", "ALARMS")
+      .lines()
+      .has("sunk_seat since=1200 times=27 state=ended ended_at=8216")
+  })
+}
+
+test "a patch on a flat mattress ends no alarm until the group has air again" with scenarios {
+  with_server(() => {
+    _ = send("a", "PUNCTURE legs_b 1\nTEST\nWAIT 1200\nPACK\nWAIT 60\nPATCH legs_b\nWAIT 600")
+    expect send("a", "ALARMS") == "OK 1\nleak_legs_b since=161 times=1 state=sounding"
+    _ = send("a", "START\nWAIT 600")
+    expect send("a", "ALARMS") == "OK 1\nleak_legs_b since=161 times=1 state=ended ended_at=2021"
+  })
+}
+
 test "a pinhole raises its alarm during a leak test, which goes on" with scenarios {
   with_server(() => {
     expect send("a", "PUNCTURE legs_b 1\nTEST\nWATCH 1200") == "OK\nOK\nOK waited=161"
@@ -725,6 +796,14 @@ test "a bad argument or command keeps the connection, and a long line closes it"
   })
 }
 
+test "a line may have 256 bytes, not counting its LF or CRLF" with scenarios {
+  with_server(() => {
+    (size, reply, mode) = each((256, "OK\n", "alternating"), (257, "ERR too_long\n", "idle"))
+    expect write_bytes("a", "{"START".pad_end(size)}{each("\n", "\r\n")}", 1s).bytes() == reply
+    expect send("b", "STATUS") == "OK time=0 power=on mode={mode}"
+  })
+}
+
 test "no silence closes a connection, before its first line, after one or partway through one"
     with scenarios {
   with_server(() => {
@@ -855,6 +934,18 @@ test "of the lines that a hang-up leaves unfinished, only CPR is obeyed" with sc
     send_and_hang_up("START\n{unfinished}")
     expect send("b", "STATUS") == "OK time=0 power=on mode={mode}"
     expect send("b", "DUMMY").count(" load=0.0 ") == 4
+  })
+}
+
+test "a CPR that's read after a hang-up may have 256 bytes too" with scenarios {
+  with_server(() => {
+    (size, mode) = each((256, "emergency"), (257, "alternating"))
+
+    // The waits' replies find the client gone before the server has come to the last line.
+    (waits, time) = each(("", 0), ("WAIT 600\nWAIT 600\n", 1200))
+    last_line = "{"CPR".pad_end(size)}{each("", "\n", "\r\n")}"
+    send_and_hang_up("START\n{waits}{last_line}", is_half_close: each(false, true))
+    expect send("b", "STATUS") == "OK time={time} power=on mode={mode}"
   })
 }
 

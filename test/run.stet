@@ -14,13 +14,16 @@ fn main() {
   with_server(port, () => check_longest_watches(port))
   with_server(port, () => check_packing_in_a_crowd(port))
   with_server(port, () => check_hanging_up(port))
+  with_server(port, () => check_failures_to_start(port))
   if Process.system() is not :windows {
     with_server(port, max_files: 128, () => check_cpr_among_silent_clients(port))
   }
 }
 
+fn program_path() -> Setting { Env.get("PROGRAM") else panic("PROGRAM isn't set") }
+
 fn with_server<E>(port: net.Port, max_files: Size? = none, run_check: fn() fails E) {
-  program = Env.get("PROGRAM") else panic("PROGRAM isn't set")
+  program = program_path()
   flags: List<Text> = ["--listen", "127.0.0.1:{port}", "--speed", "0"]
   command = if max_files is some(limit) {
     exec.any_program(
@@ -181,6 +184,22 @@ fn check_cpr_among_silent_clients(port: net.Port) {
   replies = crowd.map(client => read_reply(client))
   served = replies.count(reply => reply == "OK time=0 power=on mode=emergency")
   if served != crowd.size - 1 or not replies.has("ERR full") { panic("they got {replies}") }
+}
+
+// The port is in use, since a server is running.
+fn check_failures_to_start(port: net.Port) {
+  address = "127.0.0.1:{port}"
+  expect_exit(["--listen", address, "--speed", "3601"], 2, "--speed must be 0 to 3600")
+  expect_exit([], 2, "--listen is needed")
+  expect_exit(["--listen", address], 1, "already in use")
+}
+
+fn expect_exit(flags: [Text], code: Int, reason: Str) {
+  run = exec.run(exec.any_program(program_path(), flags), timeout: 10s)
+  said = run.error.utf8_lossy()
+  if run.status != :exited(code) or not said.contains(reason) {
+    panic("with {flags}, it ended as {run.status} and said {said}")
+  }
 }
 
 fn await_status(client: net.Conn, expected: Str) {
