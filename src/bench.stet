@@ -1,7 +1,9 @@
 // The workshop's bench: a mattress, its controller and a dummy, which move on a second at a time.
 
+part bench_terms
 part proofs/leak_alarms
 part proofs/leak_verdicts
+part proofs/next_second
 part proofs/packing
 part proofs/pump_turns
 part proofs/relief_counts
@@ -176,10 +178,6 @@ pub type Action =
   | acknowledge(Alarm)
   | acknowledge_all
 
-spec fn Action.acknowledges(self, alarm: Alarm) -> Bool {
-  self is :acknowledge_all or self == :acknowledge(alarm)
-}
-
 pub fn Bench.new() -> Bench { Bench {} }
 
 pub fn Bench.act(edit self, action: Action) fails Refusal | TooManyHoles | NoAlarm {
@@ -287,40 +285,6 @@ pub fn Bench.act(edit self, action: Action) fails Refusal | TooManyHoles | NoAla
 
   readings = read_sensors(@mattress, @dummy, @has_power)
   @alarms.check(@seconds, cause => @controller.detects(cause, readings))
-}
-
-spec fn Bench.allows(self, action: Action) -> Bool {
-  is_panel_live = @has_power and not @is_in_emergency()
-  match action {
-    :weight(_) | :backrest(_) | :power(_) | :patch(_) | :press(:cpr) | :acknowledge_all => true
-    :puncture(group, hole) => @mattress.holes_in(group) + hole <= 1000
-    :press(:start) => is_panel_live
-    :press(:nurse) => is_panel_live and @controller.mode is not :nursing(_)
-    :press(:test) => is_panel_live and @dummy.weight == 0 and not @is_testing()
-    :press(:pack) => is_panel_live and @dummy.weight == 0 and not @is_packing()
-    :press(:reset) => @has_power and @is_in_emergency() and @is_flat()
-    :acknowledge(alarm) => @alarms.entry(alarm) is not none
-  }
-}
-
-spec fn Bench.is_in_emergency(self) -> Bool { @controller.mode is :emergency }
-
-spec fn Bench.is_testing(self) -> Bool { @controller.mode is :testing(_) }
-
-spec fn Bench.is_packing(self) -> Bool { @controller.mode is :packing }
-
-spec fn Bench.is_packed(self) -> Bool { @controller.mode is :idle and @is_flat() }
-
-spec fn Bench.has_just_begun_test(self) -> Bool {
-  @controller.mode == :testing(leak_test.first_stage())
-}
-
-spec fn Bench.has_finished_test(self) -> Bool {
-  @controller.mode is :idle and @controller.findings is not none
-}
-
-spec fn Bench.is_flat(self) -> Bool {
-  every group: Group { @mattress.air_in(group) == 0 }
 }
 
 // This takes the parts, since the alarms are out of date until the action is over.
@@ -436,73 +400,6 @@ pub fn Bench.valves(self) -> Valves {
   @controller.valves(@readings())
 }
 
-spec fn Bench.is_staying_down(self, group: Group) -> Bool {
-  opaque
-  @controller.may_stay_down(group, @readings())
-}
-
-spec fn Bench.is_being_measured(self, group: Group) -> Bool {
-  opaque
-  @controller.is_due_to_be_measured(group, @readings())
-}
-
-// The group is over 3 mmHg below its target, and there's no reason not to fill it.
-spec fn Bench.needs_air(self, group: Group) -> Bool {
-  opaque
-  target = @controller.target(group.region) else return false
-  @pressure(group) < target - 3000
-    and @has_power
-    and not @should_vent(group)
-    and not @may_wait(group)
-}
-
-// It's the group's own five minutes, no leak has been found, and its partner can carry both the
-// real load and 4 kg more than the estimate.
-spec fn Bench.may_wait(self, group: Group) -> Bool {
-  opaque
-  @is_due_to_rest(group)
-    and not @controller.leak_gauge.has_found_leak()
-    and @can_carry(group.partner())
-    and @pressure(group.partner()) >= 1600 + @controller.scale.assumed_load(group.region) * 2 / 5
-}
-
-// The mattress alternates and has power, and the group is over 3 mmHg above its target.
-spec fn Bench.has_spare_air(self, group: Group) -> Bool {
-  opaque
-  @controller.mode is :alternating
-    and @has_power
-    and @pressure(group) > 24_000 + @controller.scale.assumed_load(group.region) * 2 / 5
-}
-
-spec fn Bench.should_vent(self, group: Group) -> Bool {
-  if @is_packing() { return @has_power }
-  @is_due_to_rest(group)
-    and (@has_spare_air(group) or (@has_firm_neighbors(group) and not @is_backing_up_leak(group)))
-}
-
-// Its partner leaks too fast to be left with the load.
-spec fn Bench.is_backing_up_leak(self, group: Group) -> Bool {
-  opaque
-  load = @controller.scale.assumed_load(group.region)
-  @controller.leak_gauge.rate(group.partner()) > 0
-    and not @controller.leak_gauge.can_wait_for_pump(group.partner(), load)
-}
-
-// The `a` groups rest in the first five minutes of every ten, and the `b` groups in the second.
-spec fn Bench.is_due_to_rest(self, group: Group) -> Bool {
-  @controller.mode is :alternating and @has_power and is_own_time(group, @seconds)
-}
-
-spec fn is_own_time(group: Group, now: Int) -> Bool { (group.side is :a) == (now % 600 < 300) }
-
-spec fn Bench.has_firm_neighbors(self, group: Group) -> Bool {
-  every other: Group {
-    if group.is_next_to(other) {
-      @pressure(other) >= 15_000 + @controller.scale.assumed_load(other.region) * 2 / 5
-    }
-  }
-}
-
 pub fn Bench.run(edit self, seconds: Size) {
   claim @seconds == old @seconds + seconds
 
@@ -598,22 +495,6 @@ pub fn Bench.run_until_alarm(edit self, seconds: Size) -> Size {
   }
 
   seconds
-}
-
-// Whether all that the latest test saw of the group fits the holes that it has now.
-spec fn Bench.test_agrees_with_holes(self, group: Group) -> Bool {
-  seen = @history.of(group)
-  if not @mattress.is_punctured(group) { return not seen.had_hole_in_test }
-  seen.had_hole_in_hold or @controller.findings is none
-}
-
-spec fn Bench.ends_test_within(self, seconds: Int) -> Bool {
-  @has_finished_test() or (@controller.mode is :testing(stage) and stage.longest_left() <= seconds)
-}
-
-spec fn Bench.is_nursing_for(self, seconds: Int) -> Bool {
-  if seconds <= 0 { return @controller.mode is :alternating }
-  @controller.mode is :nursing(left) and left == seconds
 }
 
 fn Bench.run_second(edit self) {
@@ -819,61 +700,12 @@ fn Bench.run_second(edit self) {
   @alarms.check(@seconds, cause => @controller.detects(cause, after))
 }
 
-// How a second's passing changes the mode.
-spec fn mode_follows(before: Mode, after: Mode) -> Bool {
-  match before {
-    :idle | :alternating | :emergency => after == before
-    :packing => after is :packing | :idle
-    :nursing(1) => after is :alternating
-    :nursing(left) => after is :nursing(now_left) and now_left == left - 1
-    :testing(stage) => {
-      after is :idle or (after is :testing(next) and next.longest_left() < stage.longest_left())
-    }
-  }
-}
-
-spec fn Bench.was_let_down(self, earlier: Bench, group: Group) -> Bool {
-  @mattress.air_in(group) < earlier.air_left_by_holes(group) and not @is_in_emergency()
-}
-
-spec fn Bench.air_left_by_holes(self, group: Group) -> Int {
-  mattress.left_by_holes(@mattress.air_in(group), @mattress.holes_in(group))
-}
-
-// The figures here come from README.md, so that a slip in the controller's constants can't move
-// them.
-spec fn Bench.has_cause(self, cause: Cause) -> Bool {
-  opaque
-  match cause {
-    :emergency => @is_in_emergency()
-    :power => not @has_power
-    :idle => @dummy.weight > 0 and @controller.mode is :idle
-    :sunk(region) => {
-      needed = ((@controller.scale.estimate(region) else region.heaviest) + 4000) * 2 / 5
-      @dummy.weight > 0
-        and @pressure(region.group(:a)) < needed
-        and @pressure(region.group(:b)) < needed
-    }
-    :unrelieved(region) => @controller.relief.region_seconds(region) >= 2700
-    :leak(group) => @controller.leak_gauge.rate(group) > 0
-  }
-}
-
 // Whenever a region is really on the bed frame, its alarm is sounding or silenced.
 pub proof fn sinking_raises_alarm(bench: Bench, region: Region) {
   require bench.is_bottomed_out(region)
   claim bench.alarms.state(sunk_alarm(region), bench.seconds) is some(:sounding | :silenced(_))
 
   prove sunk_alarm(region).cause == :sunk(region)
-}
-
-spec fn sunk_alarm(region: Region) -> Alarm {
-  match region {
-    :head => :sunk_head
-    :back => :sunk_back
-    :seat => :sunk_seat
-    :legs => :sunk_legs
-  }
 }
 
 // After ten minutes of alternating with power, a hole that was there throughout has its alarm.
@@ -888,10 +720,4 @@ pub proof fn silence_is_brief(bench: Bench, alarm: Alarm) {
   require bench.has_cause(alarm.cause)
   claim bench.alarms.state(alarm, bench.seconds) is some(:sounding)
     or (bench.history.last_silenced(alarm) is some(at) and 0 <= bench.seconds - at < 600)
-}
-
-spec fn is_silence_accounted_for(list: Alarms, seen: History, now: Size, alarm: Alarm) -> Bool {
-  opaque
-  began = list.entry(alarm)?.silenced_at else return true
-  seen.last_silenced(alarm) == began and began <= now
 }

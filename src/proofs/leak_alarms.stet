@@ -35,7 +35,7 @@ spec fn Bench.will_measure_in_time(self, gauge: LeakGauge, group: Group) -> Bool
         unseen,
         @next_mattress().air_in(group),
         gauge.unmeasured_seconds(group),
-        pump.after(@controller.pump, @valves().pumped).longest_wait(group),
+        @next_pump().longest_wait(group),
         @seconds + 1,
       ))
 }
@@ -47,8 +47,6 @@ spec fn Bench.will_measure_if_waiting(self, gauge: LeakGauge, group: Group) -> B
     or air == 0
     or gauge.unmeasured_seconds(group) == 0
 }
-
-spec fn Bench.is_alternating(self) -> Bool { @controller.mode is :alternating and @has_power }
 
 proof fn measuring_stays_on_course(bench: Bench, gauge: LeakGauge, group: Group) {
   require gauge.follows(
@@ -65,7 +63,7 @@ proof fn measuring_stays_on_course(bench: Bench, gauge: LeakGauge, group: Group)
   spec before = bench.mattress.air_in(group)
   spec air = bench.next_mattress().air_in(group)
   spec is_closed = bench.valves().is_closed(group)
-  spec wait = pump.after(bench.controller.pump, bench.valves().pumped).longest_wait(group)
+  spec wait = bench.next_pump().longest_wait(group)
   less_air_is_less_pressure(before, air, bench.dummy.load(group.region))
   prove (bench.readings().pressure(group) > 0) == (before > 0)
 

@@ -58,14 +58,4 @@ proof fn test_stays_on_course(bench: Bench, group: Group) {
   }
 }
 
-spec fn Bench.next_mattress(self) -> Mattress {
-  var next = @mattress
-  next.run_second(@valves(), @dummy)
-  next
-}
-
-spec fn Bench.next_readings(self) -> Readings { read_sensors(@next_mattress(), @dummy, @has_power) }
-
-spec fn Bench.next_lag(self, group: Group) -> Int {
-  pump.after(@controller.pump, @valves().pumped).lag(group)
-}
+spec fn Bench.next_lag(self, group: Group) -> Int { @next_pump().lag(group) }

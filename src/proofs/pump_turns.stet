@@ -8,10 +8,9 @@ spec fn Bench.wait_allowed(self, group: Group) -> Int {
 }
 
 spec fn Bench.will_near_its_turn(self, group: Group) -> Bool {
-  next_pump = pump.after(@controller.pump, @valves().pumped)
   not @needs_air(group)
     or @next_mattress().air_in(group) > @air_left_by_holes(group)
-    or next_pump.longest_wait(group) < @wait_allowed(group)
+    or @next_pump().longest_wait(group) < @wait_allowed(group)
 }
 
 proof fn turn_comes_nearer(bench: Bench, group: Group) { claim bench.will_near_its_turn(group) }

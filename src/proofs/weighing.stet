@@ -18,10 +18,6 @@ spec fn scale_fits(weights: scale.Scale, cells: Mattress, dummy: Dummy) -> Bool 
     })
 }
 
-spec fn Bench.next_scale(self) -> scale.Scale {
-  scale.after(@controller.scale, @valves().pumped, @readings(), @next_readings())
-}
-
 spec fn Bench.will_stay_close(self, region: Region) -> Bool {
   is_close(@next_scale().assumed_load(region), @dummy.load(region))
 }
@@ -87,10 +83,6 @@ proof fn air_stays_backed(bench: Bench, group: Group) {
   )
 }
 
-proof fn less_air_is_less_pressure(air: Size, left: Size, load: Load) {
-  claim if left < air { left + left * load / 200_000 < air + air * load / 200_000 }
-}
-
 // An unweighed group is either weighed in the next second, or kept waiting for air.
 spec fn Bench.will_be_weighed_or_wait(self, group: Group) -> Bool {
   opaque
@@ -101,7 +93,7 @@ spec fn Bench.will_be_weighed_or_wait(self, group: Group) -> Bool {
 
   not was_weighed
     and @next_mattress().air_in(group) <= @air_left_by_holes(group)
-    and (@needs_air(group) or not (@controller.mode is :alternating and @has_power))
+    and (@needs_air(group) or not @is_alternating())
 }
 
 proof fn unweighed_group_waits(bench: Bench, group: Group) {
