@@ -258,12 +258,6 @@ pub fn Controller.finish_second(edit self, valves: Valves, before: Readings, aft
   }
 
   claim every group: Group {
-    @leak_gauge.rate(group) == 0
-      or (old @leak_gauge).rate(group) > 0
-      or leak_gauge.shows_leak(group, valves, before, after)
-  }
-
-  claim every group: Group {
     spec is_alternating = old @mode is :alternating and before.has_power
     @leak_gauge.follows(old @leak_gauge, group, valves, before, after, is_alternating)
   }

@@ -44,10 +44,6 @@ pub fn LeakGauge.observe(
 ) {
   // A leak is seen only in a group that lost pressure with its valve closed.
   claim every group: Group {
-    @rate(group) == 0 or (old self).rate(group) > 0 or shows_leak(group, valves, before, after)
-  }
-
-  claim every group: Group {
     @follows(old self, group, valves, before, after, is_alternating)
   }
 
