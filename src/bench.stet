@@ -20,7 +20,6 @@ import ./leak_gauge { LeakGauge }
 import ./leak_test
 import ./mattress { Hole, Mattress, TooManyHoles }
 import ./pump
-import ./relief { Relief }
 import ./scale
 
 pub type Bench {
@@ -32,115 +31,40 @@ pub type Bench {
   pub readonly seconds: Size = 0,  // since the simulation began
   history: ProofOnly<History> = proof_only(History {}),
 }
+  // ---- Letting air out and in ----
+  // The cycle keeps to the bench's clock, so no action can restart it or hold it up.
+  claim @controller.cycle_second == @seconds % 600
+  // A group that has never had a hole is never taken to leak, so it can't cost its partner a rest.
+  claim every group: Group {
+    @history.of(group).ever_had_hole or @controller.leak_gauge.rate(group) == 0
+  }
+  // While the mattress alternates and has power, no group stays over 3 mmHg above its target for
+  // ten minutes, wherever the air came from and whatever leaks.
+  claim every group: Group { @seconds - @history.of(group).excess_began < 600 }
+  // A group that needs air never waits more than 160 seconds for it.
+  claim every group: Group { @seconds - @history.of(group).wait_began <= 160 }
+
+  // ---- Loads and relief ----
   // The controller never takes a region's load to be more than 4 kg lighter than it is.
   claim every region: Region {
     @controller.scale.assumed_load(region) + 4000 >= @dummy.load(region)
   }
-  // That's because a movement keeps the error's proportion, a fill that's being timed began under
-  // the load that's there now, and a group has about the air that the scale counts on.
-  claim every region: Region {
-    is_close(@controller.scale.assumed_load(region), @dummy.load(region))
-  }
-  claim if @controller.scale.fill is some(fill) {
-    fill.first_rise >= 1000 + @dummy.load(fill.group.region) / 200
-  }
-  claim every group: Group {
-    is_backed(@controller.scale.least_air_in(group), @mattress.air_in(group))
-  }
   // While the mattress alternates and has power, no region goes over 160 seconds without being
   // weighed, whatever leaks and however the dummy moves.
   claim every group: Group { @seconds - @history.of(group).unweighed_began <= 160 }
-  // That's because an unweighed region is nearly flat, and so is waiting for the pump. No fill is
-  // being timed on it, since a fill's first second gives an estimate.
-  claim if @controller.scale.fill is some(fill) {
-    @controller.scale.estimate(fill.group.region) is not none
-  }
-  claim every group: Group {
-    @controller.scale.estimate(group.region) is not none or @mattress.air_in(group) < 50
-  }
-  claim every group: Group {
-    @history.of(group).wait_began <= @history.of(group).unweighed_began <= @seconds
-  }
-  // The cycle keeps to the bench's clock, so no action can restart it or hold it up.
-  claim @controller.cycle_second == @seconds % 600
-  // A leak test runs only on an empty mattress that has power.
-  claim if @controller.mode is :testing(_) { @dummy.weight == 0 and @has_power }
-  // Only an empty mattress is ever packing.
-  claim if @is_packing() { @dummy.weight == 0 }
-  // Packing never outlasts 60 seconds with power, however those seconds are split up.
-  claim if @is_packing() { 0 <= @history.packing_seconds < 60 }
-  // That's because every group is vented in each of them.
-  claim every group: Group {
-    if @is_packing() {
-      @mattress.air_in(group) <= most_air_after(@history.packing_seconds)
-    }
-  }
   // A region's time without relief is never less than the time since either of its groups last had
   // the weight off it for a full minute.
   claim every group: Group {
     @controller.relief.region_seconds(group.region) >= @seconds - @history.of(group).relieved_at
   }
-  // That's because each group's own counts err on the safe side.
-  claim every group: Group {
-    errs_on_safe_side(@controller.relief, @history, @seconds, group)
-  }
-  // A group that needs air never waits more than 160 seconds for it.
-  claim every group: Group { @seconds - @history.of(group).wait_began <= 160 }
-  // That's because its turn comes nearer with every second that it waits. It misses a turn, to be
-  // measured or to finish its rest, only if it hasn't been waiting.
-  claim every group: Group {
-    @seconds - @history.of(group).wait_began + @controller.pump.longest_wait(group) <= 160
-  }
-  claim every group: Group {
-    @controller.leak_gauge.unmeasured_seconds(group) == 0
-      or @mattress.air_in(group) == 0
-      or @history.of(group).wait_began == @seconds
-  }
-  claim every group: Group {
-    if @controller.is_let_down[Int(group)] {
-      @history.of(group).wait_began == @seconds and is_own_time(group, @seconds + 599)
-    }
-  }
-  // While the mattress alternates and has power, no group stays over 3 mmHg above its target for
-  // ten minutes, wherever the air came from and whatever leaks.
-  claim every group: Group { @seconds - @history.of(group).excess_began < 600 }
-  // That's because it gains no air meanwhile, and sheds some in each second of its five minutes.
-  claim every group: Group {
-    sheds_in_time(group, @mattress.air_in(group), @history.of(group).excess_began, @seconds)
-  }
-  // A group that has never had a hole is never taken to leak, so it can't cost its partner a rest.
-  claim every group: Group {
-    @history.of(group).ever_had_hole or @controller.leak_gauge.rate(group) == 0
-  }
-  // A group that has had a hole through ten minutes of alternating with power is known to leak,
-  // whatever else leaks. `holes_raise_alarms` follows from this.
-  claim every group: Group {
-    @seconds - @history.of(group).hole_began < 600 or @controller.leak_gauge.rate(group) > 0
-  }
-  // That's because it gets air early in the other side's five minutes, and its valve is then
-  // closed.
-  claim every group: Group {
-    @controller.leak_gauge.rate(group) > 0
-      or is_measured_in_time(
-        group,
-        @seconds - @history.of(group).hole_began,
-        @mattress.air_in(group),
-        @controller.leak_gauge.unmeasured_seconds(group),
-        @controller.pump.longest_wait(group),
-        @seconds,
-      )
-  }
+
+  // ---- The leak test and packing ----
+  // A leak test runs only on an empty mattress that has power.
+  claim if @controller.mode is :testing(_) { @dummy.weight == 0 and @has_power }
   // A leak test blames every group that had a hole at any time while it was isolated.
   claim every group: Group {
     if @controller.findings is some(findings) and @history.of(group).had_hole_in_hold {
       findings[Int(group)].is_leaking()
-    }
-  }
-  // That's because a test starts with no findings, and an isolated group never regains air.
-  claim if @controller.mode is :testing(_) { @controller.findings is none }
-  claim every group: Group {
-    if @controller.mode is :testing(stage) {
-      stage.shows_leak(group, @mattress.air_in(group), @history.of(group).had_hole_in_hold)
     }
   }
   // A leak test never blames a group that had no hole while it ran.
@@ -149,23 +73,30 @@ pub type Bench {
       not findings[Int(group)].is_leaking()
     }
   }
-  // That's because such a group gets enough of the pump to fill, however badly the others leak.
-  claim every group: Group {
-    if @controller.mode is :testing(stage) and not @history.of(group).had_hole_in_test {
-      stage.is_keeping_up(group, @mattress.air_in(group), @controller.pump.lag(group))
-    }
-  }
-  // What an earlier test saw isn't held against a new one.
-  claim every group: Group {
-    if @has_just_begun_test() {
-      not @history.of(group).had_hole_in_test and not @history.of(group).had_hole_in_hold
-    }
-  }
+  // Only an empty mattress is ever packing.
+  claim if @is_packing() { @dummy.weight == 0 }
+  // Packing never outlasts 60 seconds with power, however those seconds are split up.
+  claim if @is_packing() { 0 <= @history.packing_seconds < 60 }
+
+  // ---- Alarms. The three lemmas at the end of this file follow from these. ----
   // An alarm is sounding or silenced just while its cause holds.
   claim every alarm: Alarm { @alarms.is_raised(alarm) == @has_cause(alarm.cause) }
-  // A silence runs from the latest ACK that found its alarm sounding. The rules that follow from
-  // these two are `sinking_raises_alarm` and `silence_is_brief`.
+  // A group that has had a hole through ten minutes of alternating with power is known to leak,
+  // whatever else leaks.
+  claim every group: Group {
+    @seconds - @history.of(group).hole_began < 600 or @controller.leak_gauge.rate(group) > 0
+  }
+  // A silence runs from the latest ACK that found its alarm sounding.
   claim every alarm: Alarm { is_silence_accounted_for(@alarms, @history, @seconds, alarm) }
+
+  // ---- What keeps those promises true. Each of these has its own file in proofs/. ----
+  claim every group: Group { @snapshot().supports_spare_air(group) }
+  claim every group: Group { @snapshot().supports_pump_turns(group) }
+  claim every group: Group { @snapshot().supports_weighing(group) }
+  claim every group: Group { @snapshot().supports_relief_counts(group) }
+  claim every group: Group { @snapshot().supports_leak_verdicts(group) }
+  claim every group: Group { @snapshot().supports_packing(group) }
+  claim every group: Group { @snapshot().supports_leak_alarms(group) }
 
 // What the workshop does to the mattress.
 pub type Action =
@@ -500,30 +431,8 @@ pub fn Bench.run_until_alarm(edit self, seconds: Size) -> Size {
 fn Bench.run_second(edit self) {
   claim @seconds == old @seconds + 1
   claim mode_follows((old @controller).mode, @controller.mode)
-  claim if (old self).is_testing() { @is_testing() or @has_finished_test() }
-  claim if not (old self).is_testing() { @controller.findings == (old @controller).findings }
-
   claim every group: Group { @mattress.holes_in(group) == (old @mattress).holes_in(group) }
-
   claim every alarm: Alarm { @alarms.follows(old @alarms, alarm, @seconds) }
-
-  // Packing ends with the first second that leaves every group flat, and the mattress stays so.
-  claim if (old self).is_packing() { @is_packing() == not @is_flat() }
-  claim if (old self).is_packed() { @is_packed() }
-  claim if (old self).is_packing() and @has_power {
-    @history.packing_seconds == (old @history).packing_seconds + 1
-  }
-
-  // It leaves the load estimates alone.
-  claim every region: Region {
-    if (old self).is_packing() {
-      @controller.scale.estimate(region) == (old @controller).scale.estimate(region)
-    }
-  }
-
-  claim every group: Group {
-    if (old self).test_agrees_with_holes(group) { @test_agrees_with_holes(group) }
-  }
 
   // The air goes where the valves send it.
   claim every group: Group {
@@ -554,16 +463,14 @@ fn Bench.run_second(edit self) {
   // or leak can prevent that, so no error outlasts it.
   claim every group: Group {
     if (old @mattress).air_in(group) == 0 and @mattress.air_in(group) > 0 {
-      @controller.scale.estimate(group.region) is some(estimate)
-        and (estimate - @dummy.load(group.region)).abs() <= 200
+      @is_weighed_within(group.region, 200)
     }
   }
 
   // The first estimate of a region that had none is within 3 kg, even if it wasn't quite flat.
   claim every group: Group {
-    if (old @controller).scale.estimate(group.region) is none
-        and @controller.scale.estimate(group.region) is some(estimate) {
-      (estimate - @dummy.load(group.region)).abs() <= 3000
+    if (old @controller).scale.estimate(group.region) is none {
+      @controller.scale.estimate(group.region) is none or @is_weighed_within(group.region, 3000)
     }
   }
 
@@ -574,130 +481,55 @@ fn Bench.run_second(edit self) {
       or (@pressure(group) <= 5000 and @can_carry(group.partner()))
   }
 
-  prove every group: Group { @will_find_hole(group) and @will_pass_sound_group(group) } by {
-    test_stays_on_course(self, group)
+  // Time ends a leak test only with its findings, which it changes in no other way.
+  claim if (old self).is_testing() { @is_testing() or @has_finished_test() }
+  claim if not (old self).is_testing() { @controller.findings == (old @controller).findings }
+  claim every group: Group {
+    if (old self).test_agrees_with_holes(group) { @test_agrees_with_holes(group) }
   }
 
-  prove every group: Group { @will_shed_in_time(group) } by {
-    shedding_stays_on_course(self, group)
+  // Packing ends with the first second that leaves every group flat, and the mattress stays so.
+  claim if (old self).is_packing() { @is_packing() == not @is_flat() }
+  claim if (old self).is_packed() { @is_packed() }
+  claim if (old self).is_packing() and @has_power {
+    @history.packing_seconds == (old @history).packing_seconds + 1
   }
 
-  prove every group: Group { @will_keep_enough(group) } by { shedding_leaves_enough(self, group) }
-  prove every group: Group { @will_pack_in_time(group) } by { packing_stays_on_course(self, group) }
-  prove every group: Group { @will_near_its_turn(group) } by { turn_comes_nearer(self, group) }
-
-  prove every group: Group {
-    if @is_staying_down(group) and is_own_time(group, @seconds) { not @needs_air(group) }
-  } by {
-    staying_down_is_no_wait(self, group)
+  // It leaves the load estimates alone.
+  claim every region: Region {
+    if (old self).is_packing() {
+      @controller.scale.estimate(region) == (old @controller).scale.estimate(region)
+    }
   }
 
-  prove every region: Region { @will_stay_close(region) } by { weighing_stays_close(self, region) }
-  prove every group: Group { @will_stay_backed(group) } by { air_stays_backed(self, group) }
-  prove every group: Group { @will_be_weighed_or_wait(group) } by {
-    unweighed_group_waits(self, group)
-  }
-
-  spec needed_air = for_each_group(group => @needs_air(group))
-  spec had_spare_air = for_each_group(group => @has_spare_air(group))
   before = @readings()
   valves = @valves()
   @mattress.run_second(valves, @dummy)
   after = read_sensors(@mattress, @dummy, @has_power)
-  prove if valves.pumped is some(group) and before.pressure(group) == 0 {
-    after.pressure(group) == 1000 + @dummy.load(group.region) / 200
-  }
-
-  prove every group: Group {
-    (old @mattress).is_punctured(group) or not leak_gauge.shows_leak(group, valves, before, after)
-  }
-
   @controller.finish_second(valves, before, after)
-
-  // This ties the leak test's lemma to the state that the second really left.
-  prove every group: Group {
-    if @controller.mode is :testing(stage)
-        and not @history.of(group).had_hole_in_test
-        and not (old @mattress).is_punctured(group) {
-      stage.is_keeping_up(group, @mattress.air_in(group), @controller.pump.lag(group))
-    }
-  }
-
-  // These three steps keep the search for the claims on the mode and on weighing short.
-  prove mode_follows((old @controller).mode, @controller.mode)
-  prove every group: Group {
-    if (old @mattress).air_in(group) == 0 and @mattress.air_in(group) > 0 {
-      valves.pumped == group and before.pressure(group) == 0
-    }
-  }
-
-  prove if @controller.scale.fill is some(fill) {
-    fill.first_rise >= 1000 + @dummy.load(fill.group.region) / 200
-  }
-
-  prove @controller.scale == (old self).next_scale()
-  prove every region: Region {
-    is_close(@controller.scale.assumed_load(region), @dummy.load(region))
-  }
-
-  prove every group: Group {
-    @controller.relief.rest_seconds(group) == 0
-      or @dummy.weight == 0
-      or (after.pressure(group) <= 5000
-        and after.pressure(group.partner())
-          >= mattress.carrying_pressure(@dummy.load(group.region)))
-  }
-
   @seconds += 1
-  spec second = Second {
-    ended_at: @seconds,
-    mode: (old @controller).mode,
-    has_power: @has_power,
-    dummy: @dummy,
-    before: old @mattress,
-    after: @mattress,
-    needed_air,
-    had_spare_air,
-    is_weighed: for_each_group(group => @controller.scale.estimate(group.region) is not none),
-  }
-
-  prove every group: Group {
-    @controller.relief.rest_seconds(group) == 0 or second.is_weight_off(group)
-  }
-
-  prove every group: Group {
-    errs_on_safe_side(@controller.relief, @history.after(second), @seconds, group)
-  } by {
-    counts_stay_safe((old @controller).relief, @controller.relief, @history, second, group)
-  }
-
-  prove every group: Group {
-    if second.was_kept_waiting(group) {
-      @controller.pump.longest_wait(group) < (old self).wait_allowed(group)
-    }
-  }
-
-  prove every group: Group {
-    (old self).will_measure_in_time(@controller.leak_gauge, group)
-      and (old self).will_measure_if_waiting(@controller.leak_gauge, group)
-  } by {
-    measuring_stays_on_course(old self, @controller.leak_gauge, group)
-  }
-
-  prove every group: Group {
-    second.is_weighed[Int(group)] or not second.was_alternating() or second.was_kept_waiting(group)
-  } by {
-    unfold (old self).will_be_weighed_or_wait(group)
-  }
-
-  prove every group: Group {
-    if @controller.is_let_down[Int(group)] {
-      not second.was_kept_waiting(group) and is_own_time(group, @seconds + 599)
-    }
-  }
-
-  @history = proof_only(@history.after(second))
   @alarms.check(@seconds, cause => @controller.detects(cause, after))
+
+  // The rest never runs. It notes what happened, and says why the claims hold.
+  @history = proof_only(@history.after((old self).second_ending_with(@mattress, @controller.scale)))
+  proof {
+    // The controller's sensors show it the true causes of the alarms.
+    prove every alarm: Alarm {
+      @controller.detects(alarm.cause, after) == @has_cause(alarm.cause)
+    }
+
+    // Every other subject has a lemma in proofs/.
+    spec now = @snapshot()
+    prove (old self).leads_to(now)
+    mode_stays_on_course(old self, now)
+    shedding_stays_on_course(old self, now)
+    turns_stay_on_course(old self, now)
+    weighing_stays_on_course(old self, now)
+    relief_stays_on_course(old self, now)
+    test_stays_on_course(old self, now)
+    packing_stays_on_course(old self, now)
+    measuring_stays_on_course(old self, now)
+  }
 }
 
 // Whenever a region is really on the bed frame, its alarm is sounding or silenced.

@@ -21,19 +21,6 @@ spec fn Bench.is_nursing_for(self, seconds: Int) -> Bool {
   @controller.mode is :nursing(left) and left == seconds
 }
 
-// How a second's passing changes the mode.
-spec fn mode_follows(before: Mode, after: Mode) -> Bool {
-  match before {
-    :idle | :alternating | :emergency => after == before
-    :packing => after is :packing | :idle
-    :nursing(1) => after is :alternating
-    :nursing(left) => after is :nursing(now_left) and now_left == left - 1
-    :testing(stage) => {
-      after is :idle or (after is :testing(next) and next.longest_left() < stage.longest_left())
-    }
-  }
-}
-
 // ---- Commands ----
 
 spec fn Bench.allows(self, action: Action) -> Bool {
@@ -62,10 +49,6 @@ spec fn Bench.is_flat(self) -> Bool {
 
 spec fn Bench.air_left_by_holes(self, group: Group) -> Int {
   mattress.left_by_holes(@mattress.air_in(group), @mattress.holes_in(group))
-}
-
-spec fn Bench.was_let_down(self, earlier: Bench, group: Group) -> Bool {
-  @mattress.air_in(group) < earlier.air_left_by_holes(group) and not @is_in_emergency()
 }
 
 spec fn Bench.should_vent(self, group: Group) -> Bool {
@@ -189,4 +172,43 @@ spec fn is_silence_accounted_for(list: Alarms, seen: History, now: Size, alarm: 
   opaque
   began = list.entry(alarm)?.silenced_at else return true
   seen.last_silenced(alarm) == began and began <= now
+}
+
+// ---- A second's passing. `earlier` is the bench as it was a second before. ----
+
+// What someone who watched the bench would have seen in a second that left these parts.
+spec fn Bench.second_ending_with(self, cells: Mattress, weights: scale.Scale) -> Second {
+  Second {
+    ended_at: @seconds + 1,
+    mode: @controller.mode,
+    has_power: @has_power,
+    dummy: @dummy,
+    before: @mattress,
+    after: cells,
+    needed_air: for_each_group(group => @needs_air(group)),
+    had_spare_air: for_each_group(group => @has_spare_air(group)),
+    is_weighed: for_each_group(group => weights.estimate(group.region) is not none),
+  }
+}
+
+// How a second's passing changes the mode.
+spec fn mode_follows(before: Mode, after: Mode) -> Bool {
+  match before {
+    :idle | :alternating | :emergency => after == before
+    :packing => after is :packing | :idle
+    :nursing(1) => after is :alternating
+    :nursing(left) => after is :nursing(now_left) and now_left == left - 1
+    :testing(stage) => {
+      after is :idle or (after is :testing(next) and next.longest_left() < stage.longest_left())
+    }
+  }
+}
+
+spec fn Bench.was_let_down(self, earlier: Bench, group: Group) -> Bool {
+  @mattress.air_in(group) < earlier.air_left_by_holes(group) and not @is_in_emergency()
+}
+
+spec fn Bench.is_weighed_within(self, region: Region, grams: Int) -> Bool {
+  estimate = @controller.scale.estimate(region) else return false
+  (estimate - @dummy.load(region)).abs() <= grams
 }

@@ -242,52 +242,7 @@ fn Controller.may_have_sunk(self, region: Region, readings: Readings) -> Bool {
 
 // Takes note of a second that has passed with these valves.
 pub fn Controller.finish_second(edit self, valves: Valves, before: Readings, after: Readings) {
-  claim @pump == pump.after(old @pump, valves.pumped)
-  claim @scale == scale.after(old @scale, valves.pumped, before, after)
-  claim if old @mode is :packing {
-    @mode == (if after.is_flat() { :idle } else { :packing })
-  }
-
-  claim if old @mode is :testing(stage) {
-    match stage.after_second(after) {
-      :running(next) => @mode == :testing(next) and @findings == old @findings
-      :finished(findings) => @mode is :idle and @findings == findings
-    }
-  } else {
-    @mode is not :testing(_) and @findings == old @findings
-  }
-
-  claim every group: Group {
-    spec is_alternating = old @mode is :alternating and before.has_power
-    @leak_gauge.follows(old @leak_gauge, group, valves, before, after, is_alternating)
-  }
-
-  claim if valves.pumped is some(group) and before.pressure(group) == 0 {
-    @scale.estimate(group.region) == scale.load_at_rate(group.region, after.pressure(group))
-  }
-
-  // A second counts toward a rest only on an empty mattress, or beside a firm partner.
-  claim every group: Group {
-    @relief.rest_seconds(group) == 0
-      or not after.is_occupied
-      or (after.pressure(group) <= 5000 and @is_firm(group.partner(), after))
-  }
-
-  claim every group: Group {
-    spec rested = @relief.rest_seconds(group)
-    rested <= (old @relief).rest_seconds(group) + 1
-      and @relief.group_seconds(group)
-        == (if rested == 60 { 0 } else { (old @relief).group_seconds(group) + 1 })
-  }
-
-  claim @cycle_second == (old @cycle_second + 1) % 600
-
-  claim every group: Group {
-    if @is_let_down[Int(group)] {
-      (old self).is_due_to_rest(group)
-        and (valves.is_venting(group) or (old self).may_stay_down(group, before))
-    }
-  }
+  claim @follows(old self, valves, before, after)
 
   @is_let_down = for_each_group(group => {
     @is_due_to_rest(group) and (valves.is_venting(group) or @may_stay_down(group, before))
@@ -321,4 +276,64 @@ fn Controller.advance_mode(edit self, readings: Readings) {
 fn Controller.is_resting(self, group: Group, readings: Readings) -> Bool {
   not readings.is_occupied
     or (readings.pressure(group) <= relief.soft_pressure and @is_firm(group.partner(), readings))
+}
+
+// Whether the controller is as it should be after a second, given how it was before.
+pub spec fn Controller.follows(
+  self,
+  earlier: Controller,
+  valves: Valves,
+  before: Readings,
+  after: Readings,
+) -> Bool {
+  is_alternating = earlier.mode is :alternating and before.has_power
+  @cycle_second == (earlier.cycle_second + 1) % 600
+    and @pump == pump.after(earlier.pump, valves.pumped)
+    and @scale == scale.after(earlier.scale, valves.pumped, before, after)
+    and (if valves.pumped is some(group) and before.pressure(group) == 0 {
+      @scale.estimate(group.region) == scale.load_at_rate(group.region, after.pressure(group))
+    })
+    and @mode_follows(earlier, after)
+    and (every group: Group {
+      @leak_gauge.follows(earlier.leak_gauge, group, valves, before, after, is_alternating)
+    })
+    and (every group: Group { @relief_follows(earlier, group, after) })
+    and (every group: Group {
+      if @is_let_down[Int(group)] {
+        earlier.is_due_to_rest(group)
+          and (valves.is_venting(group) or earlier.may_stay_down(group, before))
+      }
+    })
+}
+
+// Time ends nursing mode, packing and leak tests. Only a test's end changes the findings.
+spec fn Controller.mode_follows(self, earlier: Controller, after: Readings) -> Bool {
+  if earlier.mode is :testing(stage) {
+    return match stage.after_second(after) {
+      :running(next) => @mode == :testing(next) and @findings == earlier.findings
+      :finished(findings) => @mode is :idle and @findings == findings
+    }
+  }
+
+  @findings == earlier.findings and match earlier.mode {
+    :packing => @mode == (if after.is_flat() { :idle } else { :packing })
+    :nursing(1) => @mode is :alternating
+    :nursing(left) => @mode is :nursing(now_left) and now_left == left - 1
+    else => @mode == earlier.mode
+  }
+}
+
+// A second counts toward a rest only on an empty mattress, or beside a firm partner.
+spec fn Controller.relief_follows(
+  self,
+  earlier: Controller,
+  group: Group,
+  after: Readings,
+) -> Bool {
+  rested = @relief.rest_seconds(group)
+  is_weight_off = after.pressure(group) <= 5000 and @is_firm(group.partner(), after)
+  (rested == 0 or not after.is_occupied or is_weight_off)
+    and rested <= earlier.relief.rest_seconds(group) + 1
+    and @relief.group_seconds(group)
+      == (if rested == 60 { 0 } else { earlier.relief.group_seconds(group) + 1 })
 }

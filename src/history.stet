@@ -79,7 +79,7 @@ pub spec fn History.with_silences(self, now: Size, is_silenced: fn(Alarm) -> Boo
 
 // What was seen in one second.
 pub data Second {
-  ended_at: Size,
+  ended_at: Int,
   mode: Mode,
   has_power: Bool,
   dummy: Dummy,

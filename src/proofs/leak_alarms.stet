@@ -2,6 +2,19 @@
 
 part of bench
 
+// A group gets air early in the other side's five minutes, and its valve is then closed.
+spec fn Snapshot.supports_leak_alarms(self, group: Group) -> Bool {
+  @controller.leak_gauge.rate(group) > 0
+    or is_measured_in_time(
+      group,
+      @seconds - @history.of(group).hole_began,
+      @mattress.air_in(group),
+      @controller.leak_gauge.unmeasured_seconds(group),
+      @controller.pump.longest_wait(group),
+      @seconds,
+    )
+}
+
 // Whether a group whose hole has gone unseen for this long will still be measured in time. It can
 // be sure of that only in the other side's five minutes, where it has air within 141 seconds.
 spec fn is_measured_in_time(
@@ -24,46 +37,28 @@ spec fn is_measured_in_time(
     }
 }
 
-// `gauge` is the leak gauge after the next second.
-spec fn Bench.will_measure_in_time(self, gauge: LeakGauge, group: Group) -> Bool {
-  is_counted = @mattress.is_punctured(group) and @is_alternating()
-  unseen = if is_counted { @seconds + 1 - @history.of(group).hole_began } else { 0 }
-  gauge.rate(group) > 0
-    or (unseen < 600
-      and is_measured_in_time(
-        group,
-        unseen,
-        @next_mattress().air_in(group),
-        gauge.unmeasured_seconds(group),
-        @next_pump().longest_wait(group),
-        @seconds + 1,
-      ))
+proof fn measuring_stays_on_course(bench: Bench, next: Snapshot) {
+  require bench.leads_to(next)
+  claim every group: Group { next.supports_leak_alarms(group) } by {
+    measuring_keeps_pace(bench, next, group)
+  }
+
+  // A group with no hole shows no leak.
+  claim every group: Group {
+    next.history.of(group).ever_had_hole or next.controller.leak_gauge.rate(group) == 0
+  }
 }
 
-spec fn Bench.will_measure_if_waiting(self, gauge: LeakGauge, group: Group) -> Bool {
-  air = @next_mattress().air_in(group)
-  not @needs_air(group)
-    or air > @air_left_by_holes(group)
-    or air == 0
-    or gauge.unmeasured_seconds(group) == 0
-}
+proof fn measuring_keeps_pace(bench: Bench, next: Snapshot, group: Group) {
+  require bench.leads_to(next)
+  claim next.supports_leak_alarms(group)
 
-proof fn measuring_stays_on_course(bench: Bench, gauge: LeakGauge, group: Group) {
-  require gauge.follows(
-    bench.controller.leak_gauge,
-    group,
-    bench.valves(),
-    bench.readings(),
-    bench.next_readings(),
-    bench.is_alternating(),
-  )
-  claim bench.will_measure_in_time(gauge, group)
-  claim bench.will_measure_if_waiting(gauge, group)
-
+  spec gauge = next.controller.leak_gauge
   spec before = bench.mattress.air_in(group)
   spec air = bench.next_mattress().air_in(group)
   spec is_closed = bench.valves().is_closed(group)
   spec wait = bench.next_pump().longest_wait(group)
+  prove bench.is_next_gauge(gauge, group)
   less_air_is_less_pressure(before, air, bench.dummy.load(group.region))
   prove (bench.readings().pressure(group) > 0) == (before > 0)
 

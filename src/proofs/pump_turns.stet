@@ -2,22 +2,61 @@
 
 part of bench
 
-// What's left of the 160 seconds that the group may wait.
-spec fn Bench.wait_allowed(self, group: Group) -> Int {
-  160 - (@seconds - @history.of(group).wait_began)
+// A group's turn comes nearer with every second that it waits. It misses a turn, to be measured or
+// to finish its rest, only if it hasn't been waiting.
+spec fn Snapshot.supports_pump_turns(self, group: Group) -> Bool {
+  waited = @seconds - @history.of(group).wait_began
+  is_unmeasured =
+    @controller.leak_gauge.unmeasured_seconds(group) > 0 and @mattress.air_in(group) > 0
+  waited + @controller.pump.longest_wait(group) <= 160
+    and (if is_unmeasured { waited == 0 })
+    and (if @controller.is_let_down[Int(group)] {
+      waited == 0 and is_own_time(group, @seconds + 599)
+    })
 }
 
-spec fn Bench.will_near_its_turn(self, group: Group) -> Bool {
-  not @needs_air(group)
-    or @next_mattress().air_in(group) > @air_left_by_holes(group)
-    or @next_pump().longest_wait(group) < @wait_allowed(group)
+proof fn turns_stay_on_course(bench: Bench, next: Snapshot) {
+  require bench.leads_to(next)
+  claim every group: Group { next.supports_pump_turns(group) } by {
+    prove bench.snapshot().supports_pump_turns(group)
+    prove next.controller.pump == bench.next_pump()
+    turn_comes_nearer(bench, group)
+    staying_down_is_no_wait(bench, group)
+    waiting_group_is_measured(bench, next, group)
+    prove if next.controller.is_let_down[Int(group)] {
+      not bench.next_second().was_kept_waiting(group) and is_own_time(group, bench.seconds)
+    }
+  }
 }
 
-proof fn turn_comes_nearer(bench: Bench, group: Group) { claim bench.will_near_its_turn(group) }
+// The pump is fair to a group that it keeps waiting.
+proof fn turn_comes_nearer(bench: Bench, group: Group) {
+  spec waited = bench.seconds - bench.history.of(group).wait_began
+  claim if bench.next_second().was_kept_waiting(group) {
+    waited + bench.next_pump().longest_wait(group) < 160
+  }
+
+  prove bench.snapshot().supports_pump_turns(group)
+}
 
 // In its own five minutes, a group stays down only as long as it may wait.
 proof fn staying_down_is_no_wait(bench: Bench, group: Group) {
   claim if bench.is_staying_down(group) and is_own_time(group, bench.seconds) {
     not bench.needs_air(group)
+  }
+}
+
+// A group that's kept waiting has its valve closed, so it's measured unless it's flat.
+proof fn waiting_group_is_measured(bench: Bench, next: Snapshot, group: Group) {
+  require bench.leads_to(next)
+  claim if bench.next_second().was_kept_waiting(group) and next.mattress.air_in(group) > 0 {
+    next.controller.leak_gauge.unmeasured_seconds(group) == 0
+  }
+
+  if bench.next_second().was_kept_waiting(group) and next.mattress.air_in(group) > 0 {
+    prove bench.needs_air(group)
+    prove bench.mattress.air_in(group) > 0
+    prove bench.valves().is_closed(group)
+    prove bench.is_next_gauge(next.controller.leak_gauge, group)
   }
 }

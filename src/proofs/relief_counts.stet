@@ -3,22 +3,32 @@
 
 part of bench
 
-spec fn errs_on_safe_side(counts: Relief, seen: History, now: Int, group: Group) -> Bool {
-  counts.group_seconds(group) >= now - seen.of(group).relieved_at
-    and counts.rest_seconds(group) <= now - seen.of(group).rest_began
+// Each group's own counts err on the safe side.
+spec fn Snapshot.supports_relief_counts(self, group: Group) -> Bool {
+  counts = @controller.relief
+  counts.group_seconds(group) >= @seconds - @history.of(group).relieved_at
+    and counts.rest_seconds(group) <= @seconds - @history.of(group).rest_began
 }
 
-proof fn counts_stay_safe(
-  before: Relief,
-  after: Relief,
-  seen: History,
-  second: Second,
-  group: Group,
-) {
-  require errs_on_safe_side(before, seen, second.ended_at - 1, group)
-  require after.rest_seconds(group) == 0 or second.is_weight_off(group)
-  require after.rest_seconds(group) <= before.rest_seconds(group) + 1
-  require after.group_seconds(group)
-    == (if after.rest_seconds(group) == 60 { 0 } else { before.group_seconds(group) + 1 })
-  claim errs_on_safe_side(after, seen.after(second), second.ended_at, group)
+proof fn relief_stays_on_course(bench: Bench, next: Snapshot) {
+  require bench.leads_to(next)
+  claim every group: Group { next.supports_relief_counts(group) } by {
+    rest_is_real(bench, next, group)
+  }
+
+  claim every group: Group {
+    next.controller.relief.group_seconds(group) == bench.controller.relief.group_seconds(group) + 1
+      or bench.next_second().is_weight_off(group)
+  } by {
+    rest_is_real(bench, next, group)
+  }
+}
+
+// The controller counts a rest only beside a firm partner, which can carry the real load too.
+proof fn rest_is_real(bench: Bench, next: Snapshot, group: Group) {
+  require bench.leads_to(next)
+  claim next.controller.relief.rest_seconds(group) == 0 or bench.next_second().is_weight_off(group)
+
+  estimate_stays_close(bench, group.region)
+  prove next.controller.scale == bench.next_scale()
 }

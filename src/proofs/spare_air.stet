@@ -2,6 +2,12 @@
 
 part of bench
 
+// A group gains no air while it has some to spare, and sheds some in each second of its own five
+// minutes.
+spec fn Snapshot.supports_spare_air(self, group: Group) -> Bool {
+  sheds_in_time(group, @mattress.air_in(group), @history.of(group).excess_began, @seconds)
+}
+
 // Whether a group that has had spare air since `began` will be rid of it in time, if it loses
 // 1 mmHg in each second of its own five minutes. It may have to sit out the other side's first.
 spec fn sheds_in_time(group: Group, air: Int, began: Int, now: Int) -> Bool {
@@ -18,14 +24,24 @@ spec fn sheds_in_time(group: Group, air: Int, began: Int, now: Int) -> Bool {
   1000 * (now - began + wait) + air < 1000 * 600
 }
 
-spec fn Bench.will_shed_in_time(self, group: Group) -> Bool {
-  began = if @has_spare_air(group) { @history.of(group).excess_began } else { @seconds + 1 }
-  sheds_in_time(group, @next_mattress().air_in(group), began, @seconds + 1)
-    and @seconds + 1 - began < 600
+proof fn shedding_stays_on_course(bench: Bench, next: Snapshot) {
+  require bench.leads_to(next)
+  claim every group: Group {
+    next.supports_spare_air(group) and next.seconds - next.history.of(group).excess_began < 600
+  } by {
+    shedding_keeps_pace(bench, group)
+  }
+
+  claim every group: Group { bench.will_keep_enough(group) } by {
+    shedding_leaves_enough(bench, group)
+  }
 }
 
-proof fn shedding_stays_on_course(bench: Bench, group: Group) {
-  claim bench.will_shed_in_time(group)
+// A group with spare air is never pumped, and its vent lets out at least 1 mmHg a second.
+proof fn shedding_keeps_pace(bench: Bench, group: Group) {
+  spec now = bench.seconds + 1
+  spec began = if bench.has_spare_air(group) { bench.history.of(group).excess_began } else { now }
+  claim sheds_in_time(group, bench.next_mattress().air_in(group), began, now) and now - began < 600
 
   spec before = bench.mattress.air_in(group)
   spec air = bench.next_mattress().air_in(group)

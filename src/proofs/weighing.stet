@@ -2,6 +2,24 @@
 
 part of bench
 
+spec fn Snapshot.supports_weighing(self, group: Group) -> Bool {
+  weights = @controller.scale
+  seen = @history.of(group)
+
+  // An estimate stays close because a move keeps the error's proportion, a group has about the air
+  // that the scale counts on, and a fill that's being timed began under the load that's there now.
+  is_close(weights.assumed_load(group.region), @dummy.load(group.region))
+    and is_backed(weights.least_air_in(group), @mattress.air_in(group))
+    and (if weights.fill is some(fill) {
+      fill.first_rise >= 1000 + @dummy.load(fill.group.region) / 200
+    })
+    // An unweighed region is nearly flat, and so is waiting for the pump. No fill is being timed on
+    // it, since a fill's first second gives an estimate.
+    and (weights.estimate(group.region) is not none or @mattress.air_in(group) < 50)
+    and seen.wait_began <= seen.unweighed_began <= @seconds
+    and (if weights.fill is some(fill) { weights.estimate(fill.group.region) is not none })
+}
+
 // The estimate implies at least 98.9% of the filling rate that the load gives.
 spec fn is_close(estimate: Int, load: Int) -> Bool {
   (estimate + 200_000) * 1000 >= (load + 200_000) * 989
@@ -18,21 +36,82 @@ spec fn scale_fits(weights: scale.Scale, cells: Mattress, dummy: Dummy) -> Bool 
     })
 }
 
-spec fn Bench.will_stay_close(self, region: Region) -> Bool {
-  is_close(@next_scale().assumed_load(region), @dummy.load(region))
+proof fn weighing_stays_on_course(bench: Bench, next: Snapshot) {
+  require bench.leads_to(next)
+  claim every group: Group { next.supports_weighing(group) } by {
+    prove bench.snapshot().supports_weighing(group)
+    prove next.controller.scale == bench.next_scale()
+    estimate_stays_close(bench, group.region)
+    air_stays_backed(bench, group)
+    timed_fill_fits_load(bench)
+
+    // A region's time unweighed is time spent waiting for the pump.
+    unweighed_group_waits(bench, group)
+    unfold bench.will_be_weighed_or_wait(group)
+    prove if bench.next_scale().estimate(group.region) is none and bench.is_alternating() {
+      bench.next_second().was_kept_waiting(group)
+    }
+
+    prove next.history.of(group).wait_began <= next.history.of(group).unweighed_began
+  }
+
+  // A region's first estimate is within 3 kg.
+  claim every group: Group {
+    if bench.controller.scale.estimate(group.region) is none
+        and next.controller.scale.estimate(group.region) is some(estimate) {
+      (estimate - bench.dummy.load(group.region)).abs() <= 3000
+    }
+  } by {
+    unweighed_group_waits(bench, group)
+    unfold bench.will_be_weighed_or_wait(group)
+  }
+
+  // A flat group's first second of air weighs its region to within 200 g.
+  claim every group: Group {
+    if bench.mattress.air_in(group) == 0 and next.mattress.air_in(group) > 0 {
+      next.controller.scale.estimate(group.region) is some(estimate)
+        and (estimate - bench.dummy.load(group.region)).abs() <= 200
+    }
+  } by {
+    prove bench.valves().pumped == group and bench.readings().pressure(group) == 0
+    prove bench.next_readings().pressure(group) == 1000 + bench.dummy.load(group.region) / 200
+  }
+
+  prove next.controller.scale == bench.next_scale()
 }
 
-proof fn weighing_stays_close(bench: Bench, region: Region) {
-  claim bench.will_stay_close(region)
+// A fill's first second rises as fast as the real load makes it, and gives an estimate.
+proof fn timed_fill_fits_load(bench: Bench) {
+  claim if bench.next_scale().fill is some(fill) {
+    fill.first_rise >= 1000 + bench.dummy.load(fill.group.region) / 200
+  }
+
+  claim if bench.next_scale().fill is some(fill) {
+    bench.next_scale().estimate(fill.group.region) is not none
+  }
+
+  if bench.controller.scale.fill is some(fill) {
+    prove bench.snapshot().supports_weighing(fill.group)
+  }
+
+  prove if bench.valves().pumped is some(group) and bench.readings().pressure(group) == 0 {
+    bench.next_readings().pressure(group) == 1000 + bench.dummy.load(group.region) / 200
+  }
+}
+
+// Neither a timed fill nor a single second of pumping makes a load seem too light.
+proof fn estimate_stays_close(bench: Bench, region: Region) {
+  claim is_close(bench.next_scale().assumed_load(region), bench.dummy.load(region))
+
+  prove is_close(bench.controller.scale.assumed_load(region), bench.dummy.load(region)) by {
+    prove bench.snapshot().supports_weighing(region.group(:a))
+  }
 
   prove if bench.valves().pumped is some(group) and bench.readings().pressure(group) == 0 {
     bench.next_readings().pressure(group) == 1000 + bench.dummy.load(group.region) / 200
   }
 
-  prove if bench.next_scale().fill is some(fill) {
-    fill.first_rise >= 1000 + bench.dummy.load(fill.group.region) / 200
-  }
-
+  timed_fill_fits_load(bench)
   if bench.valves().pumped is some(group) and bench.pressure(group) < 10_000 {
     fill_shows_load(bench, group)
   }
