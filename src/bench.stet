@@ -453,9 +453,9 @@ fn Bench.run_second(edit self) {
   // the load, or it had spare air and can still carry its own. They aren't let down with it, except
   // in packing.
   claim every group: Group, neighbor: Group {
-    if @was_let_down(old self, group) and group.is_next_to(neighbor) {
+    if @lost_air_by_vent(old self, group) and group.is_next_to(neighbor) {
       ((old self).can_carry(neighbor) or ((old self).has_spare_air(group) and @can_carry(group)))
-        and ((old self).is_packing() or not @was_let_down(old self, neighbor))
+        and ((old self).is_packing() or not @lost_air_by_vent(old self, neighbor))
     }
   }
 

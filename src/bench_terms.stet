@@ -57,11 +57,12 @@ spec fn Bench.should_vent(self, group: Group) -> Bool {
     and (@has_spare_air(group) or (@has_firm_neighbors(group) and not @is_backing_up_leak(group)))
 }
 
-// The `a` groups rest in the first five minutes of every ten, and the `b` groups in the second.
+// It's the group's own five minutes, and the mattress has the power to act on that.
 spec fn Bench.is_due_to_rest(self, group: Group) -> Bool {
   @is_alternating() and is_own_time(group, @seconds)
 }
 
+// The `a` groups rest in the first five minutes of every ten, and the `b` groups in the second.
 spec fn is_own_time(group: Group, now: Int) -> Bool { (group.side is :a) == (now % 600 < 300) }
 
 // The mattress alternates and has power, and the group is over 3 mmHg above its target.
@@ -204,7 +205,8 @@ spec fn mode_follows(before: Mode, after: Mode) -> Bool {
   }
 }
 
-spec fn Bench.was_let_down(self, earlier: Bench, group: Group) -> Bool {
+// The group lost more than its holes let out, and not through the emergency valve.
+spec fn Bench.lost_air_by_vent(self, earlier: Bench, group: Group) -> Bool {
   @mattress.air_in(group) < earlier.air_left_by_holes(group) and not @is_in_emergency()
 }
 

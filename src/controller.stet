@@ -55,7 +55,7 @@ pub type Controller {
   // This never stops or restarts, so that no run of commands can keep one side from its rest.
   pub readonly cycle_second: CycleSecond = 0,
   // Whether the last second was in the group's own five minutes, and it was vented or stayed down.
-  pub readonly is_let_down: [Bool; group_count] = [false; group_count],
+  pub readonly was_kept_down: [Bool; group_count] = [false; group_count],
 }
 
 pub fn Controller.new() -> Controller { Controller {} }
@@ -130,9 +130,9 @@ pub fn Controller.valves(self, readings: Readings) -> Valves {
 
   vents = for_each_group(group => @may_vent(group, readings))
   demands =
-    for_each_group(group => if vents[Int(group)] { :full } else { @demand(group, readings) })
+    for_each_group(group => if vents[Int(group)] { :leave_alone } else { @demand(group, readings) })
   prove every group: Group {
-    if demands[Int(group)] is :low { @pump.is_fair_to(group, @pump.choose(demands)) }
+    if demands[Int(group)] is :take_turn { @pump.is_fair_to(group, @pump.choose(demands)) }
   } by {
     pump.no_group_starves(@pump, demands, group)
   }
@@ -147,12 +147,13 @@ spec fn Controller.is_low(self, group: Group, readings: Readings) -> Bool {
     and not @is_due_to_be_measured(group, readings)
 }
 
-fn Controller.is_due_to_rest(self, group: Group) -> Bool {
+// It's the group's own five minutes. The schedule runs on in a power cut, when no valve can open.
+fn Controller.is_scheduled_to_rest(self, group: Group) -> Bool {
   @mode is :alternating and group.side == @resting_side()
 }
 
 fn Controller.may_vent(self, group: Group, readings: Readings) -> Bool {
-  @is_due_to_rest(group)
+  @is_scheduled_to_rest(group)
     and (@has_air_to_spare(group, readings) or @may_give_up_load(group, readings))
 }
 
@@ -162,9 +163,9 @@ fn Controller.may_vent(self, group: Group, readings: Readings) -> Bool {
 // first.
 pub fn Controller.may_stay_down(self, group: Group, readings: Readings) -> Bool {
   needed = pressures.surely_carrying(@scale.assumed_load(group.region))
-  @is_let_down[Int(group)]
+  @was_kept_down[Int(group)]
     and @mode is :alternating
-    and (@is_due_to_rest(group) or @relief.is_partway_through_rest(group))
+    and (@is_scheduled_to_rest(group) or @relief.is_partway_through_rest(group))
     and readings.pressure(group.partner()) >= needed
     and not @leak_gauge.has_found_leak()
 }
@@ -204,9 +205,12 @@ pub fn Controller.target(self, region: Region) -> Pressure? {
 }
 
 fn Controller.demand(self, group: Group, readings: Readings) -> Demand {
-  wanted = pump.demand(readings.pressure(group), @target(group.region) else return :full)
-  if wanted is :full { return :full }
-  if @may_stay_down(group, readings) or @is_due_to_be_measured(group, readings) { return :full }
+  wanted = pump.demand(readings.pressure(group), @target(group.region) else return :leave_alone)
+  if wanted is :leave_alone { return :leave_alone }
+  if @may_stay_down(group, readings) or @is_due_to_be_measured(group, readings) {
+    return :leave_alone
+  }
+
   wanted
 }
 
@@ -218,7 +222,7 @@ pub fn Controller.is_due_to_be_measured(self, group: Group, readings: Readings) 
   is_last_chance = @cycle_second % half == half - 1
   limit = leak_gauge.max_unmeasured_seconds - (if is_last_chance { half + 1 } else { 0 })
   @mode is :alternating
-    and not @is_due_to_rest(group)
+    and not @is_scheduled_to_rest(group)
     and readings.pressure(group) > 0
     and @leak_gauge.unmeasured_seconds(group) >= limit
 }
@@ -244,8 +248,8 @@ fn Controller.may_have_sunk(self, region: Region, readings: Readings) -> Bool {
 pub fn Controller.finish_second(edit self, valves: Valves, before: Readings, after: Readings) {
   claim @follows(old self, valves, before, after)
 
-  @is_let_down = for_each_group(group => {
-    @is_due_to_rest(group) and (valves.is_venting(group) or @may_stay_down(group, before))
+  @was_kept_down = for_each_group(group => {
+    @is_scheduled_to_rest(group) and (valves.is_venting(group) or @may_stay_down(group, before))
   })
 
   @scale.observe(valves.pumped, before, after)
@@ -299,8 +303,8 @@ pub spec fn Controller.follows(
     })
     and (every group: Group { @relief_follows(earlier, group, after) })
     and (every group: Group {
-      if @is_let_down[Int(group)] {
-        earlier.is_due_to_rest(group)
+      if @was_kept_down[Int(group)] {
+        earlier.is_scheduled_to_rest(group)
           and (valves.is_venting(group) or earlier.may_stay_down(group, before))
       }
     })

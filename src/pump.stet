@@ -6,14 +6,18 @@ import ./pressures
 
 pub const max_turn_seconds = 20
 
-// A group that's nearly full may finish its turn, but doesn't start one.
-pub type Demand = full | nearly_full | low
+// What a group asks of the pump.
+pub type Demand =
+  | leave_alone  // It's to get no air now, however much it has.
+  | finish_turn  // It may finish a turn that it has begun, but doesn't start one.
+  | take_turn    // It's low, and waits in line.
 
 pub type Demands = [Demand; group_count]
 
+// What a group asks for by its pressure alone.
 pub fn demand(pressure: Pressure, target: Pressure) -> Demand {
-  if pressure >= target { return :full }
-  if pressure >= target - pressures.top_up_margin { :nearly_full } else { :low }
+  if pressure >= target { return :leave_alone }
+  if pressure >= target - pressures.top_up_margin { :finish_turn } else { :take_turn }
 }
 
 type TurnSeconds = Int where 0 <= it <= max_turn_seconds
@@ -24,18 +28,20 @@ pub fn Pump.new() -> Pump { Pump {} }
 
 // Returns the group to fill in the next second.
 pub fn Pump.choose(self, demands: Demands) -> Group? {
-  claim if result is some(chosen) { demands[Int(chosen)] is not :full }
+  claim if result is some(chosen) { demands[Int(chosen)] is not :leave_alone }
   claim every group: Group {
-    if demands[Int(group)] is :low { result is not none }
+    if demands[Int(group)] is :take_turn { result is not none }
   }
 
-  if @turn_seconds_left > 0 and demands[Int(@last_served)] is not :full { return @last_served }
+  if @turn_seconds_left > 0 and demands[Int(@last_served)] is not :leave_alone {
+    return @last_served
+  }
 
   var next: Group? = none
   for group in Group.all {
     is_sooner =
       next is none or (next is some(other) and @turns_before(group) < @turns_before(other))
-    if demands[Int(group)] is :low and is_sooner { next = group }
+    if demands[Int(group)] is :take_turn and is_sooner { next = group }
   }
 
   next
@@ -91,6 +97,6 @@ pub spec fn Pump.is_fair_to(self, group: Group, pumped: Group?) -> Bool {
 // Whatever the others ask for, a group that stays low waits no more than 160 seconds, and gets an
 // eighth of the pump's time.
 pub proof fn no_group_starves(pump: Pump, demands: Demands, group: Group) {
-  require demands[Int(group)] is :low
+  require demands[Int(group)] is :take_turn
   claim pump.is_fair_to(group, pump.choose(demands))
 }

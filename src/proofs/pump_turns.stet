@@ -10,7 +10,7 @@ spec fn Snapshot.supports_pump_turns(self, group: Group) -> Bool {
     @controller.leak_gauge.unmeasured_seconds(group) > 0 and @mattress.air_in(group) > 0
   waited + @controller.pump.longest_wait(group) <= 160
     and (if is_unmeasured { waited == 0 })
-    and (if @controller.is_let_down[Int(group)] {
+    and (if @controller.was_kept_down[Int(group)] {
       waited == 0 and is_own_time(group, @seconds + 599)
     })
 }
@@ -23,7 +23,7 @@ proof fn turns_stay_on_course(bench: Bench, next: Snapshot) {
     turn_comes_nearer(bench, group)
     staying_down_is_no_wait(bench, group)
     waiting_group_is_measured(bench, next, group)
-    prove if next.controller.is_let_down[Int(group)] {
+    prove if next.controller.was_kept_down[Int(group)] {
       not bench.next_second().was_kept_waiting(group) and is_own_time(group, bench.seconds)
     }
   }
