@@ -112,7 +112,8 @@ spec fn Bench.may_wait(self, group: Group) -> Bool {
 
 spec fn Bench.is_staying_down(self, group: Group) -> Bool {
   opaque
-  @controller.may_stay_down(group, @readings())
+  @controller.stays_down_through_move(group, @readings())
+    or @controller.gives_up_place_in_line(group, @readings())
 }
 
 spec fn Bench.is_being_measured(self, group: Group) -> Bool {

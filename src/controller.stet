@@ -13,6 +13,7 @@ import ./scale { Scale }
 
 // Each side rests for half of a cycle.
 const cycle_seconds = 600
+const half_cycle_seconds = cycle_seconds / 2
 
 pub type CycleSecond = Int where 0 <= it < cycle_seconds
 
@@ -60,6 +61,8 @@ pub type Controller {
 
 pub fn Controller.new() -> Controller { Controller {} }
 
+// ---- Commands and events ----
+
 pub fn Controller.obey(edit self, command: Command, readings: Readings) fails Refusal {
   claim if fails { identical(self, old self) }
 
@@ -102,6 +105,8 @@ pub fn Controller.notice_power_cut(edit self) {
   if @mode is :testing(_) { @mode = :idle }
 }
 
+// ---- Setting the valves ----
+
 // How the valves are set for the next second.
 pub fn Controller.valves(self, readings: Readings) -> Valves {
   // Except in packing, a group is vented only while it has air to spare or each of its neighbors is
@@ -140,11 +145,11 @@ pub fn Controller.valves(self, readings: Readings) -> Valves {
   Valves { pumped: @pump.choose(demands), vents }
 }
 
-spec fn Controller.is_low(self, group: Group, readings: Readings) -> Bool {
-  @target(group.region) is some(target)
-    and readings.pressure(group) < target - 3000
-    and not @may_stay_down(group, readings)
-    and not @is_due_to_be_measured(group, readings)
+// ---- Venting ----
+
+fn Controller.may_vent(self, group: Group, readings: Readings) -> Bool {
+  @is_scheduled_to_rest(group)
+    and (@has_air_to_spare(group, readings) or @may_give_up_load(group, readings))
 }
 
 // It's the group's own five minutes. The schedule runs on in a power cut, when no valve can open.
@@ -152,32 +157,8 @@ fn Controller.is_scheduled_to_rest(self, group: Group) -> Bool {
   @mode is :alternating and group.side == @resting_side()
 }
 
-fn Controller.may_vent(self, group: Group, readings: Readings) -> Bool {
-  @is_scheduled_to_rest(group)
-    and (@has_air_to_spare(group, readings) or @may_give_up_load(group, readings))
-}
-
-// With no leak, a neighbor that a move has left short of firm is topped up in seconds. Filling the
-// resting group meanwhile could cost it its rest in every cycle. If that rest is still short of a
-// minute when its five minutes end, it stays down a second more, so that the others are filled
-// first.
-pub fn Controller.may_stay_down(self, group: Group, readings: Readings) -> Bool {
-  needed = pressures.surely_carrying(@scale.assumed_load(group.region))
-  @was_kept_down[Int(group)]
-    and @mode is :alternating
-    and (@is_scheduled_to_rest(group) or @relief.is_partway_through_rest(group))
-    and readings.pressure(group.partner()) >= needed
-    and not @leak_gauge.has_found_leak()
-}
-
-// This is asked every second, so a resting group's vent closes as soon as a neighbor goes soft.
-fn Controller.may_give_up_load(self, group: Group, readings: Readings) -> Bool {
-  Group.all.all(other => not group.is_next_to(other) or @is_firm(other, readings))
-    and @can_partner_last(group)
-}
-
-fn Controller.can_partner_last(self, group: Group) -> Bool {
-  @leak_gauge.can_wait_for_pump(group.partner(), @scale.assumed_load(group.region))
+fn Controller.resting_side(self) -> Side {
+  if @cycle_second < half_cycle_seconds { :a } else { :b }
 }
 
 // A group that's too firm, as after nursing mode, can lose some air and still carry the load
@@ -186,13 +167,21 @@ fn Controller.has_air_to_spare(self, group: Group, readings: Readings) -> Bool {
   readings.pressure(group) > pressures.too_firm(@scale.assumed_load(group.region))
 }
 
-fn Controller.resting_side(self) -> Side {
-  if @cycle_second < cycle_seconds / 2 { :a } else { :b }
+// This is asked every second, so a resting group's vent closes as soon as a neighbor goes soft.
+fn Controller.may_give_up_load(self, group: Group, readings: Readings) -> Bool {
+  Group.all.all(other => not group.is_next_to(other) or @is_firm(other, readings))
+    and @can_partner_last(group)
 }
 
 fn Controller.is_firm(self, group: Group, readings: Readings) -> Bool {
   readings.pressure(group) >= pressures.firm(@scale.assumed_load(group.region))
 }
+
+fn Controller.can_partner_last(self, group: Group) -> Bool {
+  @leak_gauge.can_wait_for_pump(group.partner(), @scale.assumed_load(group.region))
+}
+
+// ---- Filling ----
 
 // What the region's groups are filled to, or none if they aren't being filled.
 pub fn Controller.target(self, region: Region) -> Pressure? {
@@ -205,27 +194,62 @@ pub fn Controller.target(self, region: Region) -> Pressure? {
 }
 
 fn Controller.demand(self, group: Group, readings: Readings) -> Demand {
-  wanted = pump.demand(readings.pressure(group), @target(group.region) else return :leave_alone)
-  if wanted is :leave_alone { return :leave_alone }
-  if @may_stay_down(group, readings) or @is_due_to_be_measured(group, readings) {
-    return :leave_alone
-  }
-
+  target = @target(group.region) else return :leave_alone
+  wanted = pump.demand(readings.pressure(group), target)
+  if wanted is not :leave_alone and @is_passed_over(group, readings) { return :leave_alone }
   wanted
 }
 
+// The three reasons for which the pump leaves a group alone, though it wants air.
+fn Controller.is_passed_over(self, group: Group, readings: Readings) -> Bool {
+  @stays_down_through_move(group, readings)
+    or @gives_up_place_in_line(group, readings)
+    or @is_due_to_be_measured(group, readings)
+}
+
+// A move can leave a neighbor short of firm, which closes a resting group's vent. With no leak, the
+// neighbor is topped up in seconds. Filling the resting group meanwhile could cost it its rest in
+// every cycle.
+pub fn Controller.stays_down_through_move(self, group: Group, readings: Readings) -> Bool {
+  @can_stay_down(group, readings) and @is_scheduled_to_rest(group)
+}
+
+// If a group's rest is still short of a minute when its five minutes end, it stays down a second
+// more. The pump then goes to the others first, which gives the rest time to finish.
+pub fn Controller.gives_up_place_in_line(self, group: Group, readings: Readings) -> Bool {
+  @can_stay_down(group, readings)
+    and @mode is :alternating
+    and not @is_scheduled_to_rest(group)
+    and @relief.is_partway_through_rest(group)
+}
+
+// The group is down already, and it's safe to leave its partner with the load.
+fn Controller.can_stay_down(self, group: Group, readings: Readings) -> Bool {
+  needed = pressures.surely_carrying(@scale.assumed_load(group.region))
+  @was_kept_down[Int(group)]
+    and readings.pressure(group.partner()) >= needed
+    and not @leak_gauge.has_found_leak()
+}
+
 // A leak is measured only while its valve is closed, and a gash could be pumped and vented by turns
-// all day. So the pump leaves such a group alone for a second. The limit is shorter in the last
-// second before the group's own five minutes, since it may be flat from then until well after them.
+// all day. So the pump leaves a group alone for a second, if it would otherwise reach the gauge's
+// limit before there's another chance.
 pub fn Controller.is_due_to_be_measured(self, group: Group, readings: Readings) -> Bool {
-  half = cycle_seconds / 2
-  is_last_chance = @cycle_second % half == half - 1
-  limit = leak_gauge.max_unmeasured_seconds - (if is_last_chance { half + 1 } else { 0 })
   @mode is :alternating
     and not @is_scheduled_to_rest(group)
     and readings.pressure(group) > 0
-    and @leak_gauge.unmeasured_seconds(group) >= limit
+    and @leak_gauge.unmeasured_seconds(group) + @seconds_with_no_chance_ahead()
+      >= leak_gauge.max_unmeasured_seconds
 }
+
+// A group may be vented or flat all through its own five minutes. So if it isn't measured in the
+// last second before them, its next chance is that second and those five minutes away.
+fn Controller.seconds_with_no_chance_ahead(self) -> Int {
+  is_last_chance = @cycle_second % half_cycle_seconds == half_cycle_seconds - 1
+  if is_last_chance { 1 + half_cycle_seconds } else { 0 }
+}
+
+// ---- Alarms ----
 
 // Whether an alarm's cause holds.
 pub fn Controller.detects(self, cause: Cause, readings: Readings) -> Bool {
@@ -244,12 +268,14 @@ fn Controller.may_have_sunk(self, region: Region, readings: Readings) -> Bool {
   readings.pressure(region.group(:a)) < needed and readings.pressure(region.group(:b)) < needed
 }
 
+// ---- A second's passing ----
+
 // Takes note of a second that has passed with these valves.
 pub fn Controller.finish_second(edit self, valves: Valves, before: Readings, after: Readings) {
   claim @follows(old self, valves, before, after)
 
   @was_kept_down = for_each_group(group => {
-    @is_scheduled_to_rest(group) and (valves.is_venting(group) or @may_stay_down(group, before))
+    @is_scheduled_to_rest(group) and (valves.is_venting(group) or @can_stay_down(group, before))
   })
 
   @scale.observe(valves.pumped, before, after)
@@ -282,6 +308,14 @@ fn Controller.is_resting(self, group: Group, readings: Readings) -> Bool {
     or (readings.pressure(group) <= relief.soft_pressure and @is_firm(group.partner(), readings))
 }
 
+// ---- The terms that its claims are written in ----
+
+spec fn Controller.is_low(self, group: Group, readings: Readings) -> Bool {
+  @target(group.region) is some(target)
+    and readings.pressure(group) < target - 3000
+    and not @is_passed_over(group, readings)
+}
+
 // Whether the controller is as it should be after a second, given how it was before.
 pub spec fn Controller.follows(
   self,
@@ -305,7 +339,7 @@ pub spec fn Controller.follows(
     and (every group: Group {
       if @was_kept_down[Int(group)] {
         earlier.is_scheduled_to_rest(group)
-          and (valves.is_venting(group) or earlier.may_stay_down(group, before))
+          and (valves.is_venting(group) or earlier.stays_down_through_move(group, before))
       }
     })
 }

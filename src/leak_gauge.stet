@@ -9,7 +9,8 @@ import ./pump
 // The ten-thousandths of its pressure that a group loses in a second.
 type LeakRate = Int where 0 <= it <= 10_000
 
-// A group that has gone this long without being measured is measured as soon as it has air.
+// A group that has gone this long without being measured is measured as soon as it has air. Every
+// hole has to be found within 600 seconds, and a flat group may wait 140 of them for the pump.
 pub const max_unmeasured_seconds = 450
 
 pub type UnmeasuredSeconds = Int where 0 <= it <= max_unmeasured_seconds
