@@ -231,6 +231,7 @@ fn move_dummy(
   }
 
   claim if controls.mode is :packing and to != old dummy { to.weight == 0 }
+  claim if controls.mode is :testing(_) { controls.mode == (old controls).mode }
   claim dummy == to
   claim if to == old dummy {
     identical(controls, old controls)

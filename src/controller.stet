@@ -327,7 +327,7 @@ pub spec fn Controller.follows(
   is_alternating = earlier.mode is :alternating and before.has_power
   @cycle_second == (earlier.cycle_second + 1) % 600
     and @pump == pump.after(earlier.pump, valves.pumped)
-    and @scale == scale.after(earlier.scale, valves.pumped, before, after)
+    and @scale == earlier.scale.after_second(valves.pumped, before, after)
     and (if valves.pumped is some(group) and before.pressure(group) == 0 {
       @scale.estimate(group.region) == scale.load_at_rate(group.region, after.pressure(group))
     })

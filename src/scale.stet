@@ -1,5 +1,8 @@
-// Estimates each region's load from the time that a flat group takes to fill. A load squeezes the
-// cells, so the heavier it is, the sooner they reach a given pressure.
+// Estimates each region's load. A load squeezes the cells, so the heavier it is, the more pressure
+// the same air has. The scale uses that in three ways:
+// - It times a fill from flat, which gives a new estimate.
+// - One second of filling a soft group shows the most that the load can be, which may lower one.
+// - When the dummy moves, the estimate follows the jump in pressure.
 
 import ./hardware { Readings, doubling_load, pump_rate }
 import ./layout {
@@ -16,8 +19,11 @@ type FillSeconds = Int where 1 <= it <= 20
 // flat, so the region is weighed at its next turn of the pump.
 const nearly_flat = 50
 
-// The pressure that a group's air would have with no load, in millionths of a mmHg.
-type FineAir = Int where 0 <= it <= 200_000_000
+// Air is measured by the pressure that it would have with no load. The scale counts it in units
+// this many times finer than a Pressure's, so that rounding matters little even on a soft group.
+pub const fine_units = 1000
+
+type FineAir = Int where 0 <= it <= 200 * mmhg * fine_units
 
 // A fill that's being timed. `first_rise` is the pressure after its first second.
 pub data Fill { group: Group, seconds: FillSeconds, first_rise: Pressure }
@@ -40,6 +46,8 @@ pub fn Scale.assumed_load(self, region: Region) -> Load { @estimate(region) else
 
 pub spec fn Scale.least_air_in(self, group: Group) -> Int { @least_air[Int(group)] }
 
+// ---- Following a move ----
+
 // The load has just moved, which changes a region's pressures by the same ratio as its filling
 // rate. Forgetting the estimates instead would cut short every rest of a restless sleeper.
 pub fn Scale.follow_movement(edit self, before: Readings, after: Readings) {
@@ -47,7 +55,7 @@ pub fn Scale.follow_movement(edit self, before: Readings, after: Readings) {
     spec air = @least_air_in(group)
     air == (old self).least_air_in(group)
       or air * ((old self).assumed_load(group.region) + doubling_load)
-        <= before.pressure(group) * 200_000_000
+        <= before.pressure(group) * fine_units * doubling_load
   }
 
   claim every region: Region {
@@ -76,13 +84,14 @@ pub fn Scale.follow_movement(edit self, before: Readings, after: Readings) {
 
 // This load is heavy enough to squeeze that air to more than that pressure.
 pub spec fn accounts_for(load: Int, air: Int, pressure: Int) -> Bool {
-  (load + doubling_load) * air >= (pressure + 1) * 200_000_000
+  (load + doubling_load) * air >= (pressure + 1) * fine_units * doubling_load
 }
 
+// The least air that has this pressure under this load.
 fn air_at(pressure: Pressure, load: Load) -> FineAir {
-  claim result * (load + doubling_load) <= pressure * 200_000_000
+  claim result * (load + doubling_load) <= pressure * fine_units * doubling_load
 
-  pressure * 1000 * doubling_load / (load + doubling_load)
+  pressure * fine_units * doubling_load / (load + doubling_load)
 }
 
 fn Scale.estimate_after_movement(self, region: Region, before: Readings, after: Readings) -> Load? {
@@ -104,9 +113,11 @@ fn load_squeezing(region: Region, air: FineAir, pressure: Pressure) -> Load {
   claim result == region.heaviest or accounts_for(result, air, pressure)
 
   if air == 0 { return region.heaviest }
-  grams = ((pressure + 1) * 1000 * doubling_load).ceil_div(air) - doubling_load
+  grams = ((pressure + 1) * fine_units * doubling_load).ceil_div(air) - doubling_load
   grams.clamp(0, region.heaviest)
 }
+
+// ---- Weighing by the pump ----
 
 // Takes note of a second in which `pumped` was filled.
 pub fn Scale.observe(edit self, pumped: Group?, before: Readings, after: Readings) {
@@ -123,49 +134,60 @@ pub fn Scale.observe(edit self, pumped: Group?, before: Readings, after: Reading
       })
   }
 
-  @least_air = for_each_group(group => {
-    if after.pressure(group) < before.pressure(group) { 0 } else { @least_air[Int(group)] }
-  })
+  @forget_lost_air(before, after)
 
-  if pumped is some(group) and 0 < before.pressure(group) < mark {
-    most = most_load(group.region, before.pressure(group), after.pressure(group))
-    @loads[Int(group.region)] = min(@assumed_load(group.region), most)
+  group = pumped else {
+    @fill = none
+    return
   }
 
-  @fill = @fill_after_second(pumped, before, after)
-  fill = @fill else return
-  pressure = after.pressure(fill.group)
-  is_done = pressure >= mark
-
-  // The first second gives an estimate too, since a movement or a leak may spoil the rest.
-  if fill.seconds == 1 or is_done { @loads[Int(fill.group.region)] = load_from(fill, pressure) }
-  if is_done { @fill = none }
+  from = before.pressure(group)
+  to = after.pressure(group)
+  fill = @fill_after_second(group, from, to)
+  @loads[Int(group.region)] = @estimate_after_pumping(group.region, fill, from, to)
+  @fill = if to < mark { fill } else { none }
 }
 
-// The most that the load can be, if a second of pumping took a group from one pressure to the
-// other. A hole can come and go unmeasured, so this allows for the worst, which lets out a tenth of
-// the air.
-pub fn most_load(region: Region, before: Pressure, after: Pressure) -> Load {
-  rounding = 3
-  load_at_rate(region, after - before * 9 / 10 + rounding)
-}
-
-pub spec fn after(scale: Scale, pumped: Group?, start: Readings, end: Readings) -> Scale {
+// The scale after a second, for claims.
+pub spec fn Scale.after_second(self, pumped: Group?, before: Readings, after: Readings) -> Scale {
   opaque
-  var next = scale
-  next.observe(pumped, start, end)
+  var next = self
+  next.observe(pumped, before, after)
   next
 }
 
+fn Scale.forget_lost_air(edit self, before: Readings, after: Readings) {
+  @least_air = for_each_group(group => {
+    if after.pressure(group) < before.pressure(group) { 0 } else { @least_air[Int(group)] }
+  })
+}
+
+// A timed fill gives the estimate when it reaches the mark. Its first second does too, since a
+// movement or a leak may spoil the rest. Any other second of filling can only lower the estimate.
+fn Scale.estimate_after_pumping(
+  self,
+  region: Region,
+  timed: Fill?,
+  from: Pressure,
+  to: Pressure,
+) -> Load? {
+  require if timed is some(fill) { is_steady(fill, to) }
+
+  if timed is some(fill) and (fill.seconds == 1 or to >= mark) { return load_from(fill, to) }
+  if 0 < from < mark {
+    return min(@assumed_load(region), most_load(region, from, to))
+  }
+
+  @estimate(region)
+}
+
 // Returns none unless the group has been filled from flat, steadily and without a break.
-fn Scale.fill_after_second(self, pumped: Group?, before: Readings, after: Readings) -> Fill? {
-  group = try pumped
-  pressure = after.pressure(group)
-  if before.pressure(group) == 0 { return Fill { group, seconds: 1, first_rise: pressure } }
+fn Scale.fill_after_second(self, group: Group, from: Pressure, to: Pressure) -> Fill? {
+  if from == 0 { return Fill { group, seconds: 1, first_rise: to } }
 
   so_far = try @fill
   fill = Fill { ..so_far, seconds: try FillSeconds.of(so_far.seconds + 1) }
-  if fill.group == group and is_steady(fill, pressure) { fill } else { none }
+  if fill.group == group and is_steady(fill, to) { fill } else { none }
 }
 
 // A leak slows a fill more and more, which would make the sleeper seem lighter than they are.
@@ -180,6 +202,18 @@ fn load_from(fill: Fill, pressure: Pressure) -> Load {
   claim result == fill.group.region.heaviest or result + 200_000 >= fill.first_rise * 198
 
   load_at_rate(fill.group.region, pressure.ceil_div(fill.seconds))
+}
+
+// Rounding can hide less than this much of a second's rise. A hole's loss is rounded up by up to
+// one unit of air, which the heaviest load squeezes to 1.8 of pressure, and a reading is rounded
+// down by up to 1.
+const hidden_rise = 3
+
+// The most that the load can be, if a second of pumping took a group from one pressure to the
+// other. A hole can come and go unmeasured, so this allows for the worst, which lets out a tenth of
+// the air.
+pub fn most_load(region: Region, from: Pressure, to: Pressure) -> Load {
+  load_at_rate(region, to - from * 9 / 10 + hidden_rise)
 }
 
 pub type Rise = Int where -200_000 <= it <= 400_000

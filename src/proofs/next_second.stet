@@ -44,7 +44,7 @@ spec fn Bench.next_readings(self) -> Readings { read_sensors(@next_mattress(), @
 spec fn Bench.next_pump(self) -> pump.Pump { pump.after(@controller.pump, @valves().pumped) }
 
 spec fn Bench.next_scale(self) -> scale.Scale {
-  scale.after(@controller.scale, @valves().pumped, @readings(), @next_readings())
+  @controller.scale.after_second(@valves().pumped, @readings(), @next_readings())
 }
 
 spec fn Bench.is_next_gauge(self, gauge: LeakGauge, group: Group) -> Bool {

@@ -37,6 +37,16 @@ proof fn turn_comes_nearer(bench: Bench, group: Group) {
   }
 
   prove bench.snapshot().supports_pump_turns(group)
+  if bench.next_second().was_kept_waiting(group) {
+    prove bench.needs_air(group)
+    if bench.is_being_measured(group) or bench.is_staying_down(group) {
+      // It's passed over only if it hasn't been waiting.
+      prove waited == 0
+    } else {
+      prove bench.controller.pump.is_fair_to(group, bench.valves().pumped)
+      prove bench.valves().pumped != group
+    }
+  }
 }
 
 // In its own five minutes, a group stays down only as long as it may wait.

@@ -26,7 +26,9 @@ spec fn is_close(estimate: Int, load: Int) -> Bool {
 }
 
 // A group has at least 98.9% of the air that the scale counts on, which is in finer units.
-spec fn is_backed(least_air: Int, air: Int) -> Bool { least_air * 989 <= air * 1_000_000 }
+spec fn is_backed(least_air: Int, air: Int) -> Bool {
+  least_air * 989 <= air * scale.fine_units * 1000
+}
 
 spec fn scale_fits(weights: scale.Scale, cells: Mattress, dummy: Dummy) -> Bool {
   (every region: Region { is_close(weights.assumed_load(region), dummy.load(region)) })
