@@ -7,11 +7,10 @@ import server/listener
 import ./alarms
 import ./bench { Bench }
 import ./controller
+import ./input { Input }
 import ./mattress
 import ./protocol { Request }
 import ./workshop { Workshop }
-
-const max_line_size = 256
 
 pub const options: listener.Options = listener.Options {
   shutdown_timeout: 4s,
@@ -30,51 +29,36 @@ pub fn handle_connection(edit connection: listener.Connection) {
   _ = connection.peek(1)
   if protocol.is_browser_handshake(connection.buffered()) { return }
 
-  loop {
-    line = connection.read_line(max_line_size) catch reason {
-      answer_the_rest(edit connection)
-      fail reason
-    }
-
-    if not answer(edit connection, line) { return }
-  }
+  var input = Input.new()
+  answer_each_line(edit connection, edit input)
+  if input.end_reason is some(reason) { fail reason }  // The listener then calls `send_goodbye`.
 }
 
-// Once a connection has ended, `read_line` gives no more, but lines may still be waiting in its
-// buffer and in the system's.
-fn answer_the_rest(edit connection: listener.Connection) {
-  var input = copy connection.buffered()
-  connection.skip(input.size)
+fn answer_each_line(edit connection: listener.Connection, edit input: Input) {
   loop {
-    if input.find_last('\n') is some(end) {
-      for line in input[..end].split('\n') {
-        if is_too_long(line) or not tasks.yield_now() { return }
-        if not answer(edit connection, line) { return }
+    match input.next(edit connection) {
+      :line(line) => if answer(edit connection, line) is :hang_up { return }
+      :unfinished(line) => {
+        // Any other unfinished line might have been cut short, as WEIGHT 7 is from WEIGHT 70.
+        if protocol.is_cpr(line) { _ = answer(edit connection, line) }
+        return
       }
-
-      input.remove_range(0, end + 1)
+      :dropped => return
     }
-
-    if is_too_long(input) { return }
-    :ok(count) = Net.read_some(connection.socket, edit input, 4096) else break
-    if count == 0 { break }
   }
-
-  // Any other unfinished line might have been cut short, as WEIGHT 7 is from WEIGHT 70.
-  if protocol.is_cpr(input) { _ = answer(edit connection, input) }
 }
 
-fn is_too_long(line: [u8]) -> Bool { (line.strip_suffix("\r") else line).size > max_line_size }
+type AfterReply = read_on | hang_up
 
-// Returns false after a web request, whose body mustn't work the mattress.
-fn answer(edit connection: listener.Connection, line: [u8]) -> Bool {
+fn answer(edit connection: listener.Connection, line: [u8]) -> AfterReply {
   request = protocol.parse(line) catch protocol.BadLine(bad) {
     match bad {
       :web_request | :unknown_command => reply(edit connection, "ERR unknown_command")
       :usage(usage) => reply(edit connection, "ERR usage {usage}")
     }
 
-    return bad is not :web_request
+    // A web request's body mustn't work the mattress.
+    return if bad is :web_request { :hang_up } else { :read_on }
   }
 
   // Earlier replies shouldn't be held up while time passes.
@@ -83,7 +67,7 @@ fn answer(edit connection: listener.Connection, line: [u8]) -> Bool {
   }
 
   reply(edit connection, carry_out(request))
-  true
+  :read_on
 }
 
 // A reply that can't be delivered stops nothing, since a later line may be CPR.
