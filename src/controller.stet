@@ -196,8 +196,7 @@ pub fn Controller.target(self, region: Region) -> Pressure? {
 fn Controller.demand(self, group: Group, readings: Readings) -> Demand {
   target = @target(group.region) else return :leave_alone
   wanted = pump.demand(readings.pressure(group), target)
-  if wanted is not :leave_alone and @is_passed_over(group, readings) { return :leave_alone }
-  wanted
+  if wanted is :leave_alone or @is_passed_over(group, readings) { :leave_alone } else { wanted }
 }
 
 // The three reasons for which the pump leaves a group alone, though it wants air.
@@ -225,10 +224,9 @@ pub fn Controller.gives_up_place_in_line(self, group: Group, readings: Readings)
 
 // The group is down already, and it's safe to leave its partner with the load.
 fn Controller.can_stay_down(self, group: Group, readings: Readings) -> Bool {
+  if not @was_kept_down[Int(group)] { return false }
   needed = pressures.surely_carrying(@scale.assumed_load(group.region))
-  @was_kept_down[Int(group)]
-    and readings.pressure(group.partner()) >= needed
-    and not @leak_gauge.has_found_leak()
+  readings.pressure(group.partner()) >= needed and not @leak_gauge.has_found_leak()
 }
 
 // A leak is measured only while its valve is closed, and a gash could be pumped and vented by turns
