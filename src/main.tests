@@ -2,20 +2,13 @@
 import net
 import tasks
 import server/scenarios { checkpoint, send_sigterm, wait, write_bytes }
-import ./alarms
 import ./bench { Action }
-import ./controller
-import ./mattress
 import ./report { Report }
+import ./server_tests/helpers { Session, line_for, reply_to, row, rows, send, settle }
 
 // Only WAIT and WATCH move the bench's time, so that each reply is exact.
 fn with_server(scenario: fn()) {
   scenarios.run(main, settings: ["--listen", "127.0.0.1:8090", "--speed", "0"], scenario)
-}
-
-// Sends lines on the named connection, which stays open, and returns the lines that come back.
-fn send(connection: Str, lines: Str) -> Text {
-  write_bytes(connection, "{lines}\n", 1s).bytes().utf8_lossy().trim_suffix("\n")
 }
 
 test "every client sees the same dummy, and the backrest moves its weight" with scenarios {
@@ -43,35 +36,6 @@ test "the README's example" with scenarios {
       """
   })
 }
-
-fn line_for(action: Action) -> Text {
-  match action {
-    :weight(weight) => "WEIGHT {weight}"
-    :backrest(angle) => "BACKREST {angle}"
-    :power(is_on) => if is_on { "POWER on" } else { "POWER off" }
-    :puncture(group, hole) => "PUNCTURE {group.name} {hole}"
-    :patch(group) => "PATCH {group.name}"
-    :press(command) => command.name.upper_ascii()
-    :acknowledge(alarm) => "ACK {alarm.name}"
-    :acknowledge_all => "ACK all"
-  }
-}
-
-fn reply_to(edit model: Bench, action: Action) -> Text {
-  model.act(action) catch e {
-    return match e {
-      controller.Refusal(refusal) => "ERR {refusal.name}"
-      mattress.TooManyHoles(_) => "ERR too_many_holes"
-      alarms.NoAlarm(_) => "ERR no_alarm"
-    }
-  }
-
-  "OK"
-}
-
-// A wait may span three of the server's batches.
-type Seconds = Int where 0 <= it <= 1300
-type Session = List<(Action, Seconds)> where it.size <= 12
 
 // The proofs are about a Bench, so this checks that the server is no more than a way to reach one.
 test "the server does to its bench just what its clients ask" (session: Session) with scenarios {
@@ -128,21 +92,11 @@ test "raising the backrest firms up the seat and softens the back" with scenario
   })
 }
 
-// A figure from one line of a report, such as the seat's `estimate` in REGIONS.
-fn figure(report: Str, name: Str, field: Str) -> F64? {
-  listing = send("a", report)
-  line = try listing.lines().first_where(line => line.starts_with("{name} "))
-  word = try line.words().first_where(word => word.starts_with("{field}="))
-  word.trim_prefix("{field}=").to_float()
-}
-
 fn is_seat_weighed_at(kilograms: F64) -> Bool {
-  figure("REGIONS", "seat", "estimate") is some(estimate) and (estimate - kilograms).abs() <= 4
+  (row("REGIONS", "seat").number("estimate") - kilograms).abs() <= 4
 }
 
-fn has_had_relief(region: Str) -> Bool {
-  figure("REGIONS", region, "unrelieved") is some(seconds) and seconds < 1200
-}
+fn has_had_relief(region: Str) -> Bool { row("REGIONS", region).number("unrelieved") < 1200 }
 
 test "a seat that two holes had left soft is weighed, and rests" with scenarios {
   with_server(() => {
@@ -169,9 +123,7 @@ test "a half-packed seat between two gashes is weighed, though it can't rest" wi
     _ = send("a", "PUNCTURE back_b 1000\nPUNCTURE legs_a 1000\nTEST\nWAIT 1200")
     _ = send("a", "PACK\nWAIT 20\nWEIGHT 70\nWAIT 86400")
     expect is_seat_weighed_at(29.4) and not has_had_relief("seat")
-    for group in ["seat_a", "seat_b"] {
-      expect figure("GROUPS", group, "pressure") is some(pressure) and pressure < 38
-    }
+    for group in ["seat_a", "seat_b"] { expect row("GROUPS", group).number("pressure") < 38 }
   })
 }
 
@@ -236,11 +188,7 @@ test "nursing mode times out, even if it's asked for again" with scenarios {
 }
 
 // The lines of GROUPS for the two groups that lie next to seat_a.
-fn seat_a_neighbors() -> List<Text> {
-  send("a", "GROUPS").lines().filter_map(line => {
-    if line.starts_with("back_b ") or line.starts_with("seat_b ") { copy line } else { none }
-  })
-}
+fn seat_a_neighbors() -> List<Text> { ["back_b", "seat_b"].map(name => row("GROUPS", name).line) }
 
 test "nursing pressure comes down beside a gash, which is no relief" with scenarios {
   with_server(() => {
@@ -372,7 +320,7 @@ test "a hole that lasts one second of the isolation is found, though LEAKS shows
     with scenarios {
   with_server(() => {
     _ = send("a", "TEST\nWAIT 600\nPUNCTURE seat_a 5\nWAIT 1\nPATCH seat_a\nWAIT 600")
-    expect send("a", "LEAKS").contains("\nseat_a leaking before=60.0 after=60.0\n")
+    expect row("LEAKS", "seat_a").line == "seat_a leaking before=60.0 after=60.0"
     expect send("a", "LEAKS").count(" sound ") == 7
     expect send("a", "ALARMS") == "OK 1\nleak_seat_a since=601 times=1 state=ended ended_at=602"
   })
@@ -381,11 +329,11 @@ test "a hole that lasts one second of the isolation is found, though LEAKS shows
 test "a leak is found and patched, and the mattress is tested again and packed" with scenarios {
   with_server(() => {
     _ = send("a", "PUNCTURE back_b 3\nTEST\nWAIT 1200")
-    expect send("a", "LEAKS").contains("\nback_b leaking before=57.5 after=52.4\n")
+    expect row("LEAKS", "back_b").line == "back_b leaking before=57.5 after=52.4"
     expect send("a", "LEAKS").count(" sound ") == 7
 
     _ = send("a", "PATCH back_b\nTEST\nWAIT 1200")
-    expect send("a", "LEAKS").contains("\nback_b sound before=57.1 after=57.1\n")
+    expect row("LEAKS", "back_b").line == "back_b sound before=57.1 after=57.1"
     expect send("a", "LEAKS").count(" sound ") == 8
     expect send("a", "ALARMS") == "OK 1\nleak_back_b since=81 times=1 state=ended ended_at=1212"
 
@@ -429,11 +377,6 @@ test "at a higher speed, a second is a minute, and a shutdown stops the clock" w
     send_sigterm()
     expect since.exit_codes() == [0]
   })
-}
-
-// A 70 kg dummy on an alternating mattress, at 1200 seconds.
-fn settle() {
-  expect send("a", "START\nWAIT 600\nWEIGHT 70\nWAIT 600") == "OK\nOK\nOK\nOK"
 }
 
 test "with no alarms, the listing is one line" with scenarios {
@@ -569,10 +512,8 @@ test "a hole stops a watch but not a wait, and its alarms outlast the patch" wit
 }
 
 fn leak_alarms() -> List<Text> {
-  send("a", "ALARMS").lines().filter_map(line => {
-    [name, _, _, state, ..] = line.words().list() else return none
-    if name.starts_with("leak_") { "{name} {state}" } else { none }
-  })
+  leaks = rows("ALARMS").filter(alarm => alarm.name.starts_with("leak_"))
+  leaks.map(alarm => "{alarm.name} state={alarm.field("state")}")
 }
 
 test "a gash raises its alarm beside two smaller holes, until it's patched" with scenarios {
@@ -593,10 +534,9 @@ test "a seat whose groups both leak fast gets no extra pressure, and raises its 
     _ = send("a", "PUNCTURE seat_a 150\nPUNCTURE seat_b 150")
     _ = send("a", "PUNCTURE head_a 1000\nPUNCTURE legs_b 1000\nTEST\nWAIT 1200")
     _ = send("a", "WEIGHT 100\nSTART\nWAIT 7200")
-    expect send("a", "REGIONS").lines().has("seat estimate=42.1 target=37.8 unrelieved=7200")
-    expect send("a", "ALARMS")
-      .lines()
-      .has("sunk_seat since=1200 times=27 state=ended ended_at=8216")
+    expect row("REGIONS", "seat").line == "seat estimate=42.1 target=37.8 unrelieved=7200"
+    expect row("ALARMS", "sunk_seat").line
+      == "sunk_seat since=1200 times=27 state=ended ended_at=8216"
   })
 }
 
@@ -642,8 +582,9 @@ fn pack_partway() {
   expect send("a", "TEST\nWAIT 1200\nPACK\nWAIT 10") == "OK\nOK\nOK\nOK"
 }
 
-// Whether every line of GROUPS ends like this.
-fn every_group_shows(ending: Str) -> Bool { send("a", "GROUPS").count(" {ending}") == 8 }
+fn every_group_shows(ending: Str) -> Bool {
+  rows("GROUPS").count(group => group.line == "{group.name} {ending}") == 8
+}
 
 test "a tested mattress is packed flat, and keeps its findings" with scenarios {
   with_server(() => {
