@@ -1,5 +1,4 @@
 // These tests run the real main on a simulated network and clock.
-import net
 import tasks
 import server/scenarios { checkpoint, send_sigterm, wait, write_bytes }
 import ./bench { Action }
@@ -7,7 +6,7 @@ import ./report { Report }
 import ./server_tests/helpers { Session, line_for, reply_to, row, rows, send, settle }
 
 // Only WAIT and WATCH move the bench's time, so that each reply is exact.
-fn with_server(scenario: fn()) {
+pub fn with_server(scenario: fn()) {
   scenarios.run(main, settings: ["--listen", "127.0.0.1:8090", "--speed", "0"], scenario)
 }
 
@@ -720,219 +719,6 @@ test "a sleeper wins over PACK, whichever order clients that act at once are ser
     expect replies[0] is "OK" | "ERR occupied"
     expect send("a", "WAIT 60\nSTATUS") == "OK\nOK time=661 power=on mode=alternating"
     expect send("a", "DUMMY").count("bottomed_out=no") == 4
-  })
-}
-
-test "a bad argument or command keeps the connection, and a long line closes it" with scenarios {
-  with_server(() => {
-    expect send("a", "WEIGHT 251\nWEIGHT 1") == "ERR usage WEIGHT 0..250\nOK"
-
-    reply = write_bytes("a", "JUMP\nWEIGHT 1\n", 1s)
-    expect reply.bytes() == "ERR unknown_command\nOK\n"
-    expect not reply.is_closed()
-
-    long = write_bytes("b", "WEIGHT {"0".repeat(300)}\n", 1s)
-    expect long.bytes() == "ERR too_long\n"
-    expect long.is_closed()
-  })
-}
-
-test "a line may have 256 bytes, not counting its LF or CRLF" with scenarios {
-  with_server(() => {
-    (size, reply, mode) = each((256, "OK\n", "alternating"), (257, "ERR too_long\n", "idle"))
-    expect write_bytes("a", "{"START".pad_end(size)}{each("\n", "\r\n")}", 1s).bytes() == reply
-    expect send("b", "STATUS") == "OK time=0 power=on mode={mode}"
-  })
-}
-
-test "no silence closes a connection, before its first line, after one or partway through one"
-    with scenarios {
-  with_server(() => {
-    (before, after) = each(("", "CPR"), ("\n", "CPR"), ("STATUS\n", "CPR"), ("CP", "R"))
-    _ = write_bytes("a", before, 1s)
-    wait(each(61s, 30m, 48h))
-    expect send("a", after) == "OK"
-    expect send("b", "STATUS") == "OK time=0 power=on mode=emergency"
-  })
-}
-
-test "CPR is obeyed after 70 seconds of silence" with scenarios {
-  with_server(() => {
-    expect send("a", "WEIGHT 70\nSTART") == "OK\nOK"
-    wait(70s)
-    expect send("a", "CPR\nSTATUS") == "OK\nOK time=0 power=on mode=emergency"
-  })
-}
-
-test "a web request closes the connection, and nothing after it is carried out" with scenarios {
-  with_server(() => {
-    if each(false, true) { expect send("a", "CRP") == "ERR unknown_command" }
-
-    first_line = each("POST / HTTP/1.1", "post / http/1.1", "PATCH /bed HTTP/1.1")
-    lines = [first_line, "Content-Length: 6", "", "START", ""]
-    reply = write_bytes("a", lines.join(each("\n", "\r\n")), 1s)
-    expect reply.bytes() == "ERR unknown_command\n"
-    expect reply.is_closed()
-    expect send("b", "STATUS") == "OK time=0 power=on mode=idle"
-  })
-}
-
-test "a browser's TLS or STUN handshake can't work the mattress" with scenarios {
-  with_server(() => {
-    // Some of their lengths look like line ends.
-    opening: List<u8> = each(
-      [0x16, 3, 1, 0x0A, 0x0A, 1, 0, 0x0A, 6, 3, 3],
-      [0, 3, 0x0A, 8, 0x21, 0x12, 0xA4, 0x42],
-      [0, 0x1C, 0, 1, 0, 8, 0x21, 0x12, 0xA4, 0x42],
-    )
-    reply = write_bytes("a", concat([opening, "\nSTART\n"]), 1s)
-    expect reply.bytes().is_empty() and reply.is_closed()
-    expect send("b", "STATUS") == "OK time=0 power=on mode=idle"
-  })
-}
-
-test "CPR is obeyed after blank and mistyped lines" with scenarios {
-  with_server(() => {
-    _ = send("a", "WEIGHT 70\nSTART\nWAIT 1200")
-    expect send("a", "\n  \nCRP\nCPR") == "{"ERR unknown_command\n".repeat(3)}OK"
-    expect send("a", "WAIT 14\nSTATUS") == "OK\nOK time=1214 power=on mode=emergency"
-    expect send("a", "GROUPS").count("pressure=0.0") == 8
-  })
-}
-
-type Noise = List<u8> where it.size <= 200
-
-// A line that the server can't carry out.
-type Slip =
-  | blank(spaces: u8)
-  | swapped_letters(Action)
-  | missing_letter(Action)
-  | missing_argument
-  | noise(Noise)
-
-fn Slip.line(self) -> List<u8> {
-  match self {
-    :blank(spaces) => " ".repeat(spaces).into_bytes()
-    :swapped_letters(action) => {
-      var line = line_for(action).into_bytes()
-      line.swap(1, 2)
-      line
-    }
-    :missing_letter(action) => copy line_for(action).bytes[1..]
-    :missing_argument => copy "WEIGHT".bytes
-    // The ends keep it from being a command or a web request by chance.
-    :noise(bytes) => concat(["?", bytes.filter(byte => byte != '\n'), " ?"])
-  }
-}
-
-fn Slip.reply(self) -> Str {
-  match self {
-    :missing_argument => "ERR usage WEIGHT 0..250"
-    :missing_letter(:press(:pack)) => "ERR usage ACK alarm|all"  // That leaves a bare ACK.
-    else => "ERR unknown_command"
-  }
-}
-
-test "no run of slips changes anything, or keeps a later CPR from being obeyed" (
-  slips: List<Slip>,
-  has_crlf: Bool,
-  is_one_write: Bool,
-) with scenarios {
-  with_server(() => {
-    _ = send("workshop", "WEIGHT 70\nSTART\nWAIT 700")
-    reports = Report.all.map(kind => kind.name).join("\n")
-    before = send("workshop", reports)
-
-    ending = if has_crlf { "\r\n" } else { "\n" }
-    lines =
-      slips.map(slip => concat([slip.line(), ending])) + [concat([reports, ending, "CPR", ending])]
-    writes = if is_one_write { [lines.join("")] } else { lines }
-    replies = writes.map(bytes => write_bytes("nurse", bytes, 1s).bytes().utf8_lossy()).join("")
-
-    expect replies == "{slips.map(slip => "{slip.reply()}\n").join("")}{before}\nOK\n"
-    expect send("nurse", "STATUS") == "OK time=700 power=on mode=emergency"
-  })
-}
-
-// Sends the bytes and hangs up at once, without reading. The server then has a second.
-fn send_and_hang_up(bytes: [u8], is_half_close: Bool = false) {
-  script = net.connect("127.0.0.1", 8090)
-  script.add(bytes)
-  if is_half_close { Net.shutdown(script) } else { Net.close(script) }
-  wait(1s)
-}
-
-test "CPR is obeyed behind two waits, though its client has hung up" with scenarios {
-  with_server(() => {
-    send_and_hang_up("WEIGHT 70\nSTART\nWAIT 600\nBACKREST 30\nWAIT 600\nCPR\n")
-    expect send("b", "STATUS") == "OK time=1200 power=on mode=emergency"
-  })
-}
-
-test "of the lines that a hang-up leaves unfinished, only CPR is obeyed" with scenarios {
-  with_server(() => {
-    (unfinished, mode) = each(("CPR", "emergency"), ("WEIGHT 7", "alternating"))
-    send_and_hang_up("START\n{unfinished}")
-    expect send("b", "STATUS") == "OK time=0 power=on mode={mode}"
-    expect send("b", "DUMMY").count(" load=0.0 ") == 4
-  })
-}
-
-test "a CPR that's read after a hang-up may have 256 bytes too" with scenarios {
-  with_server(() => {
-    (size, mode) = each((256, "emergency"), (257, "alternating"))
-
-    // The waits' replies find the client gone before the server has come to the last line.
-    (waits, time) = each(("", 0), ("WAIT 600\nWAIT 600\n", 1200))
-    last_line = "{"CPR".pad_end(size)}{each("", "\n", "\r\n")}"
-    send_and_hang_up("START\n{waits}{last_line}", is_half_close: each(false, true))
-    expect send("b", "STATUS") == "OK time={time} power=on mode={mode}"
-  })
-}
-
-// How a client's input ends, after its whole lines.
-type Ending = nothing | unfinished(Action) | web_request_then_cpr | long_line_then_cpr
-
-fn Ending.text(self) -> Text {
-  match self {
-    :nothing => ""
-    :unfinished(action) => line_for(action)
-    :web_request_then_cpr => "POST / HTTP/1.1\nCPR\nCPR"
-    :long_line_then_cpr => "CPR{" ".repeat(254)}\nCPR\nCPR"
-  }
-}
-
-test "a client that hangs up leaves the bench as one that stayed for its replies would" (
-  session: Session,
-  ending: Ending,
-  has_crlf: Bool,
-) with scenarios {
-  // The longest filler is more than the server reads at once. The simulated network throws the rest
-  // away after a full close, as Linux doesn't, so test/run.stet tries that.
-  filler = each("", "STATUS\n\nCRP\n", "GROUPS{" ".repeat(250)}\n".repeat(17))
-  is_half_close = filler.size > 4096 or each(false, true)
-  with_server(() => {
-    var model = Bench.new(), input = ""
-    for (action, seconds) in session {
-      input.add("{line_for(action)}\nWAIT {seconds}\n{filler}")
-      _ = reply_to(edit model, action)
-      model.run(seconds)
-    }
-
-    input.add(ending.text())
-    if ending is :unfinished(:press(:cpr)) { model.act(:press(:cpr)) }
-    send_and_hang_up(if has_crlf { input.replace("\n", "\r\n") } else { input }, is_half_close)
-    for kind in Report.all { expect send("b", kind.name) == kind.reply(model) }
-  })
-}
-
-test "CPR is obeyed once the server gives up on a client that reads no replies" with scenarios {
-  with_server(() => {
-    script = net.connect("127.0.0.1", 8090)
-    script.add("{"GROUPS\nWAIT 1\n".repeat(1000)}CPR{each("\n", "")}".bytes)
-    wait(65s)
-    expect send("b", "STATUS") == "OK time=1000 power=on mode=emergency"
-    Net.close(script)
   })
 }
 
