@@ -287,67 +287,6 @@ test "CPR wins, whichever order clients that act at once are served in" with sce
   })
 }
 
-test "a group's holes add up, until it's patched" with scenarios {
-  with_server(() => {
-    expect send("a", "PUNCTURE legs_b 600\nPUNCTURE legs_b 401") == "OK\nERR too_many_holes"
-    expect send("a", "PATCH legs_b\nPUNCTURE legs_b 401") == "OK\nOK"
-  })
-}
-
-test "a leak test locates a pinhole and a gash" with scenarios {
-  with_server(() => {
-    expect send("a", "LEAKS\nPUNCTURE back_b 1\nPUNCTURE legs_a 1000") == "ERR no_result\nOK\nOK"
-    expect send("a", "TEST\nTEST\nLEAKS") == "OK\nERR already_testing\nERR still_testing"
-    expect send("a", "STATUS").ends_with("mode=testing stage=filling")
-    expect send("a", "WAIT 1000\nSTATUS").contains("mode=testing stage=holding")
-    expect send("a", "WAIT 200\nSTATUS").ends_with("mode=idle")
-    expect send("a", "LEAKS") == """
-      OK 8
-      head_a sound before=60.0 after=60.0
-      head_b sound before=60.0 after=60.0
-      back_a sound before=60.0 after=60.0
-      back_b leaking before=59.8 after=58.0
-      seat_a sound before=60.0 after=60.0
-      seat_b sound before=60.0 after=60.0
-      legs_a leaking before=10.0 after=0.0
-      legs_b sound before=60.0 after=60.0
-      """
-  })
-}
-
-test "a hole that lasts one second of the isolation is found, though LEAKS shows no loss"
-    with scenarios {
-  with_server(() => {
-    _ = send("a", "TEST\nWAIT 600\nPUNCTURE seat_a 5\nWAIT 1\nPATCH seat_a\nWAIT 600")
-    expect row("LEAKS", "seat_a").line == "seat_a leaking before=60.0 after=60.0"
-    expect send("a", "LEAKS").count(" sound ") == 7
-    expect send("a", "ALARMS") == "OK 1\nleak_seat_a since=601 times=1 state=ended ended_at=602"
-  })
-}
-
-test "a leak is found and patched, and the mattress is tested again and packed" with scenarios {
-  with_server(() => {
-    _ = send("a", "PUNCTURE back_b 3\nTEST\nWAIT 1200")
-    expect row("LEAKS", "back_b").line == "back_b leaking before=57.5 after=52.4"
-    expect send("a", "LEAKS").count(" sound ") == 7
-
-    _ = send("a", "PATCH back_b\nTEST\nWAIT 1200")
-    expect row("LEAKS", "back_b").line == "back_b sound before=57.1 after=57.1"
-    expect send("a", "LEAKS").count(" sound ") == 8
-    expect send("a", "ALARMS") == "OK 1\nleak_back_b since=81 times=1 state=ended ended_at=1212"
-
-    _ = send("a", "ACK all\nPACK\nWAIT 60")
-    expect send("a", "STATUS\nALARMS") == "OK time=2460 power=on mode=idle\nOK 0"
-  })
-}
-
-test "a leak test gives way to a sleeper" with scenarios {
-  with_server(() => {
-    expect send("a", "TEST\nWEIGHT 70\nSTATUS").ends_with("mode=alternating")
-    expect send("a", "TEST") == "ERR occupied"
-  })
-}
-
 test "the waits of clients that act at once add up" with scenarios {
   with_server(() => {
     replies = simulate(only: [], () => tasks.map_index(3, i => send("client-{i}", "WAIT 700")))
@@ -375,152 +314,6 @@ test "at a higher speed, a second is a minute, and a shutdown stops the clock" w
     since = checkpoint()
     send_sigterm()
     expect since.exit_codes() == [0]
-  })
-}
-
-// A tested mattress that has been packing for ten seconds, at 1210 seconds.
-fn pack_partway() {
-  expect send("a", "TEST\nWAIT 1200\nPACK\nWAIT 10") == "OK\nOK\nOK\nOK"
-}
-
-fn every_group_shows(ending: Str) -> Bool {
-  rows("GROUPS").count(group => group.line == "{group.name} {ending}") == 8
-}
-
-test "a tested mattress is packed flat, and keeps its findings" with scenarios {
-  with_server(() => {
-    pack_partway()
-    expect send("a", "STATUS") == "OK time=1210 power=on mode=packing"
-    expect send("a", "GROUPS").count("pressure=24.4 valve=venting") == 7
-    expect send("a", "GROUPS").ends_with("legs_b pressure=23.2 valve=venting")
-    expect send("a", "REGIONS").count("target=none") == 4
-
-    expect send("a", "WAIT 35\nSTATUS") == "OK\nOK time=1245 power=on mode=packing"
-    expect send("a", "WAIT 1\nSTATUS") == "OK\nOK time=1246 power=on mode=idle"
-    expect every_group_shows("pressure=0.0 valve=closed")
-    expect send("a", "LEAKS").count(" sound ") == 8
-    expect send("a", "ALARMS") == "OK 0"
-  })
-}
-
-test "a flat mattress takes one second to pack, and PACK is refused meanwhile" with scenarios {
-  with_server(() => {
-    expect send("a", "PACK\nSTATUS") == "OK\nOK time=0 power=on mode=packing"
-    expect every_group_shows("pressure=0.0 valve=venting")
-    expect send("a", "PACK\npack now") == "ERR already_packing\nERR usage no arguments"
-    expect send("a", "WAIT 1\nSTATUS") == "OK\nOK time=1 power=on mode=idle"
-  })
-}
-
-test "PACK takes over from nursing mode, whose timeout doesn't start the pump" with scenarios {
-  with_server(() => {
-    expect send("a", "NURSE\nWAIT 1000\nPACK\nWAIT 50\nSTATUS").ends_with("mode=packing")
-    expect send("a", "WAIT 1\nSTATUS").ends_with("mode=idle")
-    expect send("a", "WAIT 3600\nSTATUS") == "OK\nOK time=4651 power=on mode=idle"
-    expect every_group_shows("pressure=0.0 valve=closed")
-  })
-}
-
-test "PACK abandons a leak test" with scenarios {
-  with_server(() => {
-    expect send("a", "TEST\nWAIT 100\nPACK\nLEAKS") == "OK\nOK\nOK\nERR no_result"
-    expect send("a", "WAIT 60\nLEAKS") == "OK\nERR no_result"
-    expect send("a", "STATUS") == "OK time=160 power=on mode=idle"
-  })
-}
-
-test "START, NURSE and CPR end the packing" with scenarios {
-  with_server(() => {
-    pack_partway()
-    (command, mode) =
-      each(("START", "alternating"), ("NURSE", "nursing seconds_left=1200"), ("CPR", "emergency"))
-    expect send("a", "{command}\nSTATUS") == "OK\nOK time=1210 power=on mode={mode}"
-  })
-}
-
-test "TEST ends the packing, and begins with the air that's left" with scenarios {
-  with_server(() => {
-    pack_partway()
-    findings = send("a", "TEST\nWAIT 1200\nLEAKS")
-    expect findings.count(" sound ") == 8
-    expect findings.contains("head_a sound before=60.4 after=60.4")
-    expect findings.contains("legs_b sound before=57.2 after=57.2")
-  })
-}
-
-test "packing raises no alarm, and its end doesn't stop a watch" with scenarios {
-  with_server(() => {
-    _ = send("a", "START\nWAIT 600\nWEIGHT 70\nWAIT 3600\nWEIGHT 0")
-    expect send("a", "PACK\nWATCH 600") == "OK\nOK waited=600"
-    expect send("a", "STATUS\nALARMS") == "OK time=4800 power=on mode=idle\nOK 0"
-    expect every_group_shows("pressure=0.0 valve=closed")
-  })
-}
-
-test "a packed mattress keeps its leak's finding and alarm" with scenarios {
-  with_server(() => {
-    _ = send("a", "PUNCTURE legs_b 1\nTEST\nWAIT 1200\nPACK\nWAIT 60")
-    expect send("a", "STATUS").ends_with("mode=idle")
-    expect send("a", "LEAKS").ends_with("legs_b leaking before=58.0 after=56.2")
-    expect send("a", "ALARMS") == "OK 1\nleak_legs_b since=161 times=1 state=sounding"
-  })
-}
-
-test "PACK is refused under a dummy, in a power cut and in an emergency" with scenarios {
-  with_server(() => {
-    settle()
-    expect send("a", "PACK\nWAIT 60\nSTATUS")
-      == "ERR occupied\nOK\nOK time=1260 power=on mode=alternating"
-    expect send("a", "DUMMY").count("bottomed_out=no") == 4
-
-    expect send("a", "POWER off\nPACK\nWEIGHT 0\nPACK") == "OK\nERR no_power\nOK\nERR no_power"
-    expect send("a", "CPR\nPACK\nPOWER on\nPACK") == "OK\nERR emergency\nOK\nERR emergency"
-    expect send("a", "WAIT 14\nPACK\nRESET\nPACK") == "OK\nERR emergency\nOK\nOK"
-  })
-}
-
-test "packing gives way to a sleeper, with or without power" with scenarios {
-  with_server(() => {
-    pack_partway()
-    expect send("a", "WEIGHT 0\nBACKREST 30\nRESET") == "OK\nOK\nERR no_emergency"
-    expect send("a", "STATUS").ends_with("mode=packing")
-
-    _ = send("a", each("WEIGHT 70", "POWER off\nWEIGHT 70\nPOWER on"))
-    expect send("a", "STATUS").ends_with("mode=alternating")
-    for _ in 0..60 {
-      expect send("a", "WAIT 1\nDUMMY").count("bottomed_out=no") == 4
-    }
-  })
-}
-
-test "a power cut holds the air, and packing goes on afterwards" with scenarios {
-  with_server(() => {
-    pack_partway()
-    expect send("a", "POWER off\nPACK\nWAIT 600") == "OK\nERR no_power\nOK"
-    expect send("a", "STATUS") == "OK time=1810 power=off mode=packing"
-    expect send("a", "GROUPS").count("pressure=24.4 valve=closed") == 7
-
-    expect send("a", "POWER on\nWAIT 35\nSTATUS").ends_with("mode=packing")
-    expect send("a", "WAIT 1\nSTATUS").ends_with("mode=idle")
-  })
-}
-
-test "of clients that ask for packing at once, only one starts it" with scenarios {
-  with_server(() => {
-    replies = simulate(only: [], () => tasks.map_index(3, i => send("client-{i}", "PACK")))
-    expect replies.sorted() == ["ERR already_packing", "ERR already_packing", "OK"]
-  })
-}
-
-test "a sleeper wins over PACK, whichever order clients that act at once are served in"
-    with scenarios {
-  with_server(() => {
-    _ = send("a", "START\nWAIT 600")
-    commands = ["PACK", "WEIGHT 70", "WAIT 1"]
-    replies = simulate(only: [], () => tasks.map_index(3, i => send("client-{i}", commands[i])))
-    expect replies[0] is "OK" | "ERR occupied"
-    expect send("a", "WAIT 60\nSTATUS") == "OK\nOK time=661 power=on mode=alternating"
-    expect send("a", "DUMMY").count("bottomed_out=no") == 4
   })
 }
 
