@@ -117,7 +117,7 @@ fn Model.listing(self) -> Text {
 // These fall on both sides of a silence's end and of the limit on time without relief.
 const spans: [Size] = [0, 1, 2, 14, 60, 300, 599, 600, 601, 2699, 2700]
 
-type SpanChoice = Int where 0 <= it < 11
+type SpanChoice = Int where 0 <= it < spans.size
 type Step { action: Action, span: SpanChoice, is_watch: Bool }
 type Steps = List<Step> where it.size <= 24
 

@@ -1,13 +1,9 @@
 // These tests run the controller against the simulated mattress.
-import ./layout { group_count, mmhg, region_count }
-
-fn started(weight: Kilograms, backrest: Degrees = 0) -> Bench {
-  var bench = Bench.new()
-  bench.act(:weight(weight))
-  bench.act(:backrest(backrest))
-  bench.act(:press(:start))
-  bench
+import ./bench_tests/helpers {
+  Holes, SecondsOfCycle, back_from_loan, hole_in, hole_sizes, longest_unrelieved, make_holes,
+  partly_packed, started,
 }
+import ./layout { group_count, mmhg, region_count }
 
 test "the mattress stays flat until it's started" {
   var bench = Bench.new()
@@ -143,16 +139,12 @@ test "a dummy that moves on a flat mattress is taken to be the heaviest" {
   expect Region.all.all(region => bench.controller.scale.assumed_load(region) == region.heaviest)
 }
 
-fn Bench.longest_unrelieved(self) -> Size {
-  Region.all.map(region => @controller.relief.region_seconds(region)).max() else panic("no regions")
-}
-
 test "once the mattress has filled, no region goes ten minutes without relief" (dummy: Dummy) {
   var bench = started(dummy.weight, dummy.backrest)
   bench.run(1200)
   for _ in 0..1200 {
     bench.run(1)
-    expect bench.longest_unrelieved() < 600
+    expect longest_unrelieved(bench) < 600
   }
 }
 
@@ -163,7 +155,7 @@ test "a restless sleeper gets relief too" {
   for second in 0..7200 {
     if second % seconds_between_moves == 0 { bench.act(:backrest(second * 37 % 71)) }
     bench.run(1)
-    expect bench.longest_unrelieved() < 1200
+    expect longest_unrelieved(bench) < 1200
   }
 }
 
@@ -175,7 +167,7 @@ fn Bench.check_relief_while_moving(edit self, moves: [(Degrees, Size)]) {
       @act(:backrest(angle))
       for _ in 0..seconds {
         @run(1)
-        expect @longest_unrelieved() < 1200
+        expect longest_unrelieved(self) < 1200
       }
     }
   }
@@ -191,7 +183,6 @@ test "at no point of the cycle does a backrest on a timer keep a region from rel
   bench.check_relief_while_moving(angles.map(angle => (angle, pause)))
 }
 
-type SecondsOfCycle = Int where 0 <= it < 600
 type Pause = Int where 60 <= it <= 300
 type Moves = List<(Degrees, Pause)> where 1 <= it.size <= 12
 
@@ -223,7 +214,7 @@ test "both sides get their rests, however often the panel or the power is fiddle
     }
 
     bench.run(1)
-    expect bench.longest_unrelieved() < 600
+    expect longest_unrelieved(bench) < 600
   }
 }
 
@@ -235,7 +226,7 @@ test "a flat mattress is no relief, and an empty one is" {
 
   bench.act(:weight(0))
   bench.run(60)
-  expect bench.longest_unrelieved() == 0
+  expect longest_unrelieved(bench) == 0
 }
 
 test "no action wipes the time without relief" {
@@ -270,9 +261,9 @@ test "time off the mattress is no relief until it has lasted a whole minute" {
     bench.run(seconds)
   }
 
-  expect bench.longest_unrelieved() == 219
+  expect longest_unrelieved(bench) == 219
   bench.run(1)
-  expect bench.longest_unrelieved() == 0
+  expect longest_unrelieved(bench) == 0
 }
 
 test "nursing mode makes every group extra firm, and relief resumes after it" {
@@ -283,7 +274,7 @@ test "nursing mode makes every group extra firm, and relief resumes after it" {
   expect Group.all.all(group => bench.pressure(group) >= 92 * mmhg)
 
   bench.run(900)
-  expect bench.longest_unrelieved() < 600
+  expect longest_unrelieved(bench) < 600
 }
 
 test "a power cut holds the air at any point of the cycle, and alternation resumes" (when: u8) {
@@ -293,11 +284,11 @@ test "a power cut holds the air at any point of the cycle, and alternation resum
   bench.act(:power(false))
   bench.run(1000)
   expect bench.readings().pressures == held
-  expect bench.longest_unrelieved() >= 1000
+  expect longest_unrelieved(bench) >= 1000
 
   bench.act(:power(true))
   bench.run(1200)
-  expect bench.longest_unrelieved() < 600
+  expect longest_unrelieved(bench) < 600
 }
 
 test "in a power cut, a punctured group that was being let down loses only what its hole lets out" {
@@ -347,7 +338,7 @@ test "a gash stops its neighbors from resting, and the rest of the mattress carr
   expect bench.controller.relief.region_seconds(:seat) == 3000
   bench.act(:patch(:seat_a))
   bench.run(1200)
-  expect bench.longest_unrelieved() < 600
+  expect longest_unrelieved(bench) < 600
 }
 
 test "seven gashes don't keep the pump from the eighth group, whatever is done meanwhile" {
@@ -435,7 +426,7 @@ test "a leak that's too fast costs only its own region's relief, and only until 
 
   for side in Side.all { bench.act(:patch(Region.seat.group(side))) }
   bench.run(900)
-  expect bench.longest_unrelieved() < 600
+  expect longest_unrelieved(bench) < 600
 }
 
 test "nursing pressure comes down afterwards, beside a leak of any size" {
@@ -450,24 +441,16 @@ test "nursing pressure comes down afterwards, beside a leak of any size" {
   }
 }
 
-// Sizes from a pinhole to a gash, since drawn numbers would seldom fall in the middle.
-const hole_sizes: [Hole] = [1, 5, 10, 15, 20, 30, 40, 60, 80, 100, 150, 200, 300, 400, 1000]
-
-// Which of `hole_sizes` a group has, if any.
-type HoleChoice = Int where 0 <= it < 15
-
 test "whatever leaks, nursing pressure is gone within ten minutes, and never too much of it" (
   dummy: Dummy,
-  holes: [HoleChoice?; group_count],
+  holes: Holes,
   nurse_at: u8,
 ) {
   var bench = started(dummy.weight, dummy.backrest)
   bench.run(3 * Int(nurse_at))
   bench.act(:press(:nurse))
   bench.run(1199)
-  for group in Group.all {
-    if holes[Int(group)] is some(choice) { bench.act(:puncture(group, hole_sizes[choice])) }
-  }
+  make_holes(edit bench, holes)
 
   bench.run(1)
   var too_firm = Group.all.filter(group => bench.is_too_firm(group))
@@ -486,16 +469,6 @@ fn Bench.is_too_firm(self, group: Group) -> Bool {
   @pressure(group) > target + 3 * mmhg
 }
 
-// A firm mattress that has then been packing for this long. It's flat after 51 seconds.
-fn partly_packed(seconds: Size) -> Bench {
-  var bench = Bench.new()
-  bench.act(:press(:nurse))
-  bench.run(1000)
-  bench.act(:press(:pack))
-  bench.run(seconds)
-  bench
-}
-
 fn Bench.estimate_error(self, region: Region) -> Int {
   estimate = @controller.scale.estimate(region) else panic("the {region.name} wasn't weighed")
   estimate - @dummy.load(region)
@@ -506,7 +479,7 @@ type PackingSeconds = Int where 20 <= it <= 51
 test "whatever leaks, and however soft it was when the dummy moved, each region is weighed" (
   first: Kilograms,
   second: Dummy,
-  holes: [HoleChoice?; group_count],
+  holes: Holes,
   packing_seconds: PackingSeconds,
   cut_seconds: u8,
 ) {
@@ -514,9 +487,7 @@ test "whatever leaks, and however soft it was when the dummy moved, each region 
   bench.act(:press(:start))
   bench.act(:power(false))
   bench.act(:weight(first))
-  for group in Group.all {
-    if holes[Int(group)] is some(choice) { bench.act(:puncture(group, hole_sizes[choice])) }
-  }
+  make_holes(edit bench, holes)
 
   bench.run(cut_seconds)
   for action in [Action.weight(second.weight), :backrest(second.backrest), :power(true)] {
@@ -550,7 +521,7 @@ test "however soft two holes have left the seat, it rests unless they're too fas
   for side in Side.all { bench.act(:puncture(Region.seat.group(side), hole)) }
   bench.act(:weight(70))
   bench.run(1800)
-  expect bench.longest_unrelieved() < 600
+  expect longest_unrelieved(bench) < 600
 }
 
 // A sound group could carry the load by itself, so only the controller's choices can sink it.
@@ -582,17 +553,15 @@ fn Bench.leak_alarms(self) -> List<Group> {
 
 test "after ten minutes, the groups with holes have leak alarms, and no others" (
   dummy: Dummy,
-  holes: [HoleChoice?; group_count],
+  holes: Holes,
   punctured_at: SecondsOfCycle,
 ) {
   var bench = started(dummy.weight, dummy.backrest)
   bench.run(each(0, 1200) + punctured_at)
-  for group in Group.all {
-    if holes[Int(group)] is some(choice) { bench.act(:puncture(group, hole_sizes[choice])) }
-  }
+  make_holes(edit bench, holes)
 
   bench.run(600)
-  expect bench.leak_alarms() == Group.all.filter(group => holes[Int(group)] is not none)
+  expect bench.leak_alarms() == Group.all.filter(group => hole_in(holes, group) is not none)
 }
 
 test "a gash that has the pump to itself raises its alarm, whenever it's made" {
@@ -610,7 +579,7 @@ test "the pump keeps up with a pinhole in every group" (dummy: Dummy) {
   bench.run(1200)
   for _ in 0..1200 {
     bench.run(1)
-    expect bench.longest_unrelieved() < 600
+    expect longest_unrelieved(bench) < 600
   }
 }
 
@@ -618,6 +587,10 @@ test "the pump keeps up with a pinhole in every group" (dummy: Dummy) {
 fn Bench.find_leaks(edit self) -> List<Group> {
   @act(:press(:test))
   @run(1200)
+  @blamed()
+}
+
+fn Bench.blamed(self) -> List<Group> {
   findings = @controller.findings else panic("the leak test didn't finish")
   Group.all.filter(group => findings[Int(group)].is_leaking())
 }
@@ -629,23 +602,6 @@ test "the leak test finds exactly the punctured groups, for every set of them" {
   var bench = Bench.new()
   for group in punctured { bench.act(:puncture(group, hole)) }
   expect bench.find_leaks() == punctured
-}
-
-// A mattress that has been through this, and is now empty, has power and is in no emergency.
-fn back_from_loan(history: [(Action, u8)]) -> Bench {
-  var bench = started(70)
-  for (action, seconds) in history {
-    bench.act(action) catch _ {}  // A refused action is part of the history too.
-    bench.run(seconds)
-  }
-
-  for action in [Action.weight(0), :power(true)] { bench.act(action) }
-  if bench.controller.mode is :emergency {
-    bench.run(14)
-    bench.act(:press(:reset))
-  }
-
-  bench
 }
 
 test "after any use, the leak test finds exactly the punctured groups" (
@@ -662,8 +618,7 @@ test "a pinhole that's made just as the groups are isolated is found" {
   while bench.controller.mode is :testing(:filling(_)) { bench.run(1) }
   bench.act(:puncture(:back_a, 1))
   bench.run(300)
-  findings = bench.controller.findings else panic("the leak test didn't finish")
-  expect Group.all.filter(group => findings[Int(group)].is_leaking()) == [:back_a]
+  expect bench.blamed() == [:back_a]
 }
 
 test "a pinhole that's made late in the isolation is found" {
@@ -674,7 +629,7 @@ test "a pinhole that's made late in the isolation is found" {
   bench.run(200)
   findings = bench.controller.findings else panic("the leak test didn't finish")
   expect findings[Int(Group.seat_a)].after < findings[Int(Group.seat_a)].before
-  expect Group.all.filter(group => findings[Int(group)].is_leaking()) == [:seat_a]
+  expect bench.blamed() == [:seat_a]
 }
 
 test "a leak test that's interrupted has no result, not even the one before" {
@@ -705,7 +660,7 @@ fn air_after_packing(air: Int, holes: Int) -> Int {
 
 test "after any use, packing agrees with a plain model, and changes nothing but the air" (
   history: List<(Action, u8)>,
-  holes: [HoleChoice?; group_count],
+  holes: Holes,
 ) {
   var bench = back_from_loan(history)
   if each(false, true) {
@@ -713,11 +668,9 @@ test "after any use, packing agrees with a plain model, and changes nothing but 
   }
 
   bench.run(each(0, 1100))
-  sizes = Group.all.map(group => holes[Int(group)].map(choice => Int(hole_sizes[choice])) else 0)
-  for at, group in Group.all {
-    bench.act(:patch(group))
-    if sizes[at] > 0 { bench.act(:puncture(group, sizes[at])) }
-  }
+  for group in Group.all { bench.act(:patch(group)) }
+  make_holes(edit bench, holes)
+  sizes = Group.all.map(group => hole_in(holes, group).map(size => Int(size)) else 0)
 
   before = bench
   if bench.controller.mode is not :packing { bench.act(:press(:pack)) }

@@ -2,9 +2,8 @@
 // which has a file for each subject.
 import tasks
 import server/scenarios { checkpoint, send_sigterm, wait, write_bytes }
-import ./bench { Action }
 import ./report { Report }
-import ./server_tests/helpers { Session, line_for, reply_to, row, rows, send, settle }
+import ./server_tests/helpers { Session, line_for, reply_to, send }
 
 with scenarios
 
