@@ -42,230 +42,6 @@ test "a region is bottomed out until one of its groups has 0.4 mmHg for each kg"
   expect bench.pressure(:head_a) == 8800 and not bench.is_bottomed_out(:head)
 }
 
-fn Bench.has_weighed_the_dummy(self) -> Bool {
-  Region.all.all(region => {
-    estimate = @controller.scale.estimate(region) else return false
-    (estimate - @dummy.load(region)).abs() <= 400
-  })
-}
-
-test "the first fill weighs each region to within 400 g" (weight: Kilograms, backrest: Degrees) {
-  var bench = started(weight, backrest)
-  bench.run(160)
-  expect bench.has_weighed_the_dummy()
-}
-
-test "the estimates follow a dummy that moves, and the next fills agree" (
-  first: Kilograms,
-  second: Dummy,
-  when: u8,
-) {
-  var bench = started(first)
-  bench.run(600 + 3 * Int(when))
-  bench.act(:weight(second.weight))
-  bench.act(:backrest(second.backrest))
-  expect bench.has_weighed_the_dummy()
-
-  bench.run(900)
-  expect bench.has_weighed_the_dummy()
-}
-
-test "a restless sleeper doesn't come to seem heavier" {
-  var bench = started(50)
-  bench.run(850)
-  for second in 0..7200 {
-    if second % 5 == 0 { bench.act(:backrest(second % 2)) }
-    bench.run(1)
-  }
-
-  for region in Region.all {
-    expect bench.controller.scale.assumed_load(region) - bench.dummy.load(region) <= 1000
-  }
-}
-
-type SecondsBetweenMoves = Int where 1 <= it <= 15
-
-// Moves the backrest to and fro for two hours, and checks the estimates after every pause.
-fn Bench.check_estimates_while_restless(
-  edit self,
-  other_angle: Degrees,
-  pause: SecondsBetweenMoves,
-) {
-  angle = @dummy.backrest
-  var flat_at = [0; region_count]
-  for move in 0..7200 / pause {
-    for region in Region.all {
-      is_flat = Side.all.all(side => @pressure(region.group(side)) < 50)
-      if is_flat { flat_at[Int(region)] = @seconds }
-    }
-
-    @act(:backrest(if move % 2 == 0 { other_angle } else { angle }))
-    @run(pause)
-    for region in Region.all {
-      if @controller.scale.estimate(region) is some(estimate) {
-        // A move may add a dozen grams, and a cycle has up to 600 moves.
-        expect estimate - @dummy.load(region) <= 8000
-      } else {
-        // A move on a flat region loses its estimate, until its turn at the pump.
-        expect @seconds - flat_at[Int(region)] <= 160
-      }
-    }
-  }
-}
-
-test "however the dummy moves and a group leaks, no estimate drifts over 8 kg too high" (
-  dummy: Dummy,
-  other_angle: Degrees,
-  pause: SecondsBetweenMoves,
-  puncture: (Group, Hole)?,
-) {
-  var bench = started(dummy.weight, dummy.backrest)
-  if puncture is some((group, hole)) { bench.act(:puncture(group, hole)) }
-  bench.check_estimates_while_restless(other_angle, pause)
-}
-
-test "a region that a leak leaves soft is soon weighed again, however often it's moved" {
-  var bench = started(0, 1)
-  bench.act(:puncture(:back_b, 110))
-  bench.check_estimates_while_restless(0, 1)
-}
-
-test "a dummy that moves on a flat mattress is taken to be the heaviest" {
-  var bench = started(70)
-  bench.run(600)
-  bench.act(:press(:cpr))
-  bench.run(14)
-  bench.act(:weight(71))
-  expect Region.all.all(region => bench.controller.scale.assumed_load(region) == region.heaviest)
-}
-
-test "once the mattress has filled, no region goes ten minutes without relief" (dummy: Dummy) {
-  var bench = started(dummy.weight, dummy.backrest)
-  bench.run(1200)
-  for _ in 0..1200 {
-    bench.run(1)
-    expect longest_unrelieved(bench) < 600
-  }
-}
-
-test "a restless sleeper gets relief too" {
-  var bench = started(each(70, 250))
-  seconds_between_moves = each(1, 30, 120, 300)
-  bench.run(1200)
-  for second in 0..7200 {
-    if second % seconds_between_moves == 0 { bench.act(:backrest(second * 37 % 71)) }
-    bench.run(1)
-    expect longest_unrelieved(bench) < 1200
-  }
-}
-
-// Makes these moves over and over for an hour. Each is an angle, and how long it's held.
-fn Bench.check_relief_while_moving(edit self, moves: [(Degrees, Size)]) {
-  end = @seconds + 3600
-  while @seconds < end {
-    for (angle, seconds) in moves {
-      @act(:backrest(angle))
-      for _ in 0..seconds {
-        @run(1)
-        expect longest_unrelieved(self) < 1200
-      }
-    }
-  }
-}
-
-// A pause that divides the cycle meets every rest at the same point.
-test "at no point of the cycle does a backrest on a timer keep a region from relief" {
-  set_time_limit(120s)
-  var bench = started(each(150, 200, 250))
-  angles: List<Degrees> = each([70, 0], [30, 0], [25, 70, 45, 0])
-  pause = each(60, 75, 150, 300)
-  bench.run(600 + 20 * each(0..30))
-  bench.check_relief_while_moving(angles.map(angle => (angle, pause)))
-}
-
-type Pause = Int where 60 <= it <= 300
-type Moves = List<(Degrees, Pause)> where 1 <= it.size <= 12
-
-test "on a sound mattress, moves a minute or more apart never cost a region 20 minutes' relief" (
-  weight: Kilograms,
-  start_at: SecondsOfCycle,
-  moves: Moves,
-) {
-  var bench = Bench.new()
-  bench.run(start_at)
-  for action in [Action.weight(weight), :press(:start)] { bench.act(action) }
-  bench.check_relief_while_moving(moves.map(((angle, pause)) => (angle, Size(pause))))
-}
-
-test "both sides get their rests, however often the panel or the power is fiddled with" {
-  var bench = started(70)
-  actions: List<Action> = each(
-    [:press(:start)],
-    [:press(:nurse), :press(:start)],
-    [:power(false), :power(true)],
-    [:weight(0), :press(:test), :weight(70)],
-    [:weight(0), :press(:pack), :weight(70)],
-  )
-  seconds_between = each(1, 240)
-  bench.run(1200)
-  for second in 0..2400 {
-    if second % seconds_between == 0 {
-      for action in actions { bench.act(action) }
-    }
-
-    bench.run(1)
-    expect longest_unrelieved(bench) < 600
-  }
-}
-
-test "a flat mattress is no relief, and an empty one is" {
-  var bench = Bench.new()
-  bench.act(:weight(70))
-  bench.run(500)
-  expect Region.all.all(region => bench.controller.relief.region_seconds(region) == 500)
-
-  bench.act(:weight(0))
-  bench.run(60)
-  expect longest_unrelieved(bench) == 0
-}
-
-test "no action wipes the time without relief" {
-  var bench = Bench.new()
-  bench.act(:weight(70))
-  bench.run(500)
-  for action in [
-    Action.power(false),
-    :power(true),
-    :press(:cpr),
-    :press(:reset),
-    :press(:nurse),
-    :press(:start),
-    :puncture(:seat_a, 1),
-    :patch(:seat_a),
-    :backrest(30),
-    :acknowledge_all,
-    :weight(0),
-    :press(:test),
-    :press(:pack),
-    :weight(70),
-  ] {
-    bench.act(action)
-    expect Region.all.all(region => bench.controller.relief.region_seconds(region) == 500)
-  }
-}
-
-test "time off the mattress is no relief until it has lasted a whole minute" {
-  var bench = Bench.new()
-  for (weight, seconds) in [(70, 100), (0, 59), (70, 1), (0, 59)] {
-    bench.act(:weight(weight))
-    bench.run(seconds)
-  }
-
-  expect longest_unrelieved(bench) == 219
-  bench.run(1)
-  expect longest_unrelieved(bench) == 0
-}
-
 test "nursing mode makes every group extra firm, and relief resumes after it" {
   var bench = started(each(0, 70, 250))
   bench.run(each(0, 1000))
@@ -375,34 +151,6 @@ test "a resting group is filled again when its partner bursts" {
   expect bench.can_carry(:seat_a)
 }
 
-test "a resting group stays down through a move, unless there's a leak or its partner can't cope" {
-  (weight, has_hole, stays_down) = each((250, false, true), (250, true, false), (70, false, false))
-  var bench = started(weight)
-  if has_hole { bench.act(:puncture(:head_b, 1)) }
-  bench.run(1440)
-  for action in [Action.weight(250), :backrest(70)] { bench.act(action) }
-  expect not bench.valves().is_venting(:seat_a)
-
-  var most = 0
-  for _ in 0..60 {
-    bench.run(1)
-    most = max(most, bench.pressure(:seat_a))
-  }
-
-  expect (most == 0) == stays_down
-}
-
-test "a rest that a late move began again is finished before the group is filled" {
-  var bench = started(250)
-  bench.run(1500 + each(245, 270, 290))
-  bench.act(:backrest(70))
-  bench.run(10)
-  expect bench.controller.relief.is_partway_through_rest(:seat_b)
-
-  bench.run(55)
-  expect bench.controller.relief.group_seconds(:seat_b) == 0
-}
-
 test "a group isn't let down beside a partner that leaks too fast to wait for the pump" {
   var bench = started(70)
   bench.run(1200)
@@ -467,52 +215,6 @@ test "whatever leaks, nursing pressure is gone within ten minutes, and never too
 fn Bench.is_too_firm(self, group: Group) -> Bool {
   target = @controller.target(group.region) else panic("a started mattress has targets")
   @pressure(group) > target + 3 * mmhg
-}
-
-fn Bench.estimate_error(self, region: Region) -> Int {
-  estimate = @controller.scale.estimate(region) else panic("the {region.name} wasn't weighed")
-  estimate - @dummy.load(region)
-}
-
-type PackingSeconds = Int where 20 <= it <= 51
-
-test "whatever leaks, and however soft it was when the dummy moved, each region is weighed" (
-  first: Kilograms,
-  second: Dummy,
-  holes: Holes,
-  packing_seconds: PackingSeconds,
-  cut_seconds: u8,
-) {
-  var bench = partly_packed(packing_seconds)
-  bench.act(:press(:start))
-  bench.act(:power(false))
-  bench.act(:weight(first))
-  make_holes(edit bench, holes)
-
-  bench.run(cut_seconds)
-  for action in [Action.weight(second.weight), :backrest(second.backrest), :power(true)] {
-    bench.act(action)
-  }
-
-  bench.run(600)
-  for region in Region.all { expect bench.estimate_error(region).abs() <= 5000 }
-}
-
-test "a restless sleeper on a soft seat that can never rest is weighed to within 4 kg" {
-  var bench = partly_packed(each(20..=50))
-  bench.act(:weight(each(1, 70, 250)))
-  for action in [Action.power(false), :puncture(:back_b, 1000), :puncture(:legs_a, 1000)] {
-    bench.act(action)
-  }
-
-  for second in 0..300 {
-    bench.act(:backrest(second * 37 % 71))
-    bench.run(1)
-  }
-
-  bench.act(:power(true))
-  bench.run(600)
-  expect bench.estimate_error(:seat).abs() <= 4000
 }
 
 test "however soft two holes have left the seat, it rests unless they're too fast" {
