@@ -1,14 +1,35 @@
 # Alternating air mattress
 
-A simulated pressure-relieving mattress, which a hospice's workshop software drives over TCP. Its
-controller weighs the sleeper by timing how fast the cells fill, chooses a pressure for each region,
-rests alternate cells in turn with one small pump, and tests itself for leaks.
+This program simulates a pressure-relieving mattress of the kind that a hospice lends out. The
+mattress shifts a sleeper's weight among its air cells with one small pump, and tests itself for leaks
+between loans. The workshop's software connects to it over TCP, places a dummy in the sleeper's stead,
+raises the backrest and adds punctures. The figures are made up, and aren't clinical advice.
 
+The mattress keeps four safety rules, and [all four are proved](#the-four-safety-rules):
+1. Cells deflate only when the cells beside them can carry the load.
+2. The extra-firm nursing mode always times out.
+3. Emergency deflation overrides every other command.
+4. A power cut closes the valves, which holds the air.
+
+## Running it
     stet build
     tmp/main --listen 127.0.0.1:9000 --speed 0
 
 `--speed` is how many simulated seconds pass in a real one, up to 3600. It's 1 by default, and at 0
-only `WAIT` and `WATCH` move time. Connect with any line-based client, and type the lines marked `>`:
+only the commands `WAIT` and `WATCH` move time. The program exits with 2 for a bad option and with 1
+if it can't listen, and says why on standard error.
+
+The mattress has four **regions**: `head`, `back`, `seat` and `legs`. Each region's cells alternate
+between two **groups**, so from head to foot the groups are `head_a`, `head_b`, `back_a` and so on to
+`legs_b`. Weights are in kg, pressures in mmHg and times in seconds.
+
+To try an example, start a new server as above, connect with any line-based client, and type the
+lines that are marked `>`.
+
+### Relieving a dummy
+This puts a 70 kg dummy on the mattress and starts it. `REGIONS` shows the weight that the mattress
+has found on each region, the pressure that it has chosen, and how long the region has gone without
+relief. `DUMMY` shows that all the weight is on the `b` groups, and five minutes later on the `a` groups.
 
     > WEIGHT 70
     OK
@@ -22,17 +43,105 @@ only `WAIT` and `WATCH` move time. Connect with any line-based client, and type 
     back estimate=23.8 target=30.5 unrelieved=206
     seat estimate=29.4 target=32.8 unrelieved=186
     legs estimate=11.2 target=25.5 unrelieved=246
+    > DUMMY
+    OK 4
+    head load=5.6 on_a=0.0 on_b=5.6 bottomed_out=no
+    back load=23.8 on_a=0.0 on_b=23.8 bottomed_out=no
+    seat load=29.4 on_a=0.0 on_b=29.4 bottomed_out=no
+    legs load=11.2 on_a=0.0 on_b=11.2 bottomed_out=no
+    > WAIT 300
+    OK
+    > DUMMY
+    OK 4
+    head load=5.6 on_a=5.6 on_b=0.0 bottomed_out=no
+    back load=23.8 on_a=23.8 on_b=0.0 bottomed_out=no
+    seat load=29.4 on_a=29.4 on_b=0.0 bottomed_out=no
+    legs load=11.2 on_a=11.2 on_b=0.0 bottomed_out=no
 
-## The mattress
-There are four regions, `head`, `back`, `seat` and `legs`. Each region's cells alternate between two
-groups, so from head to foot the groups are `head_a`, `head_b`, `back_a` and so on to `legs_b`. A
-group's neighbors are the ones before and after it in that order. The `a` groups rest in the first
-five minutes of every ten, and the `b` groups in the second. The figures are made up for the
-simulation, and aren't clinical advice.
+### Finding a leak between loans
+This makes a small hole in `back_b`. The leak test fills the empty mattress, closes every valve, and
+names the group that loses pressure. After a patch, a second test passes. The workshop then
+acknowledges the leak's alarm, and packs the mattress flat for its next loan.
+
+    > PUNCTURE back_b 3
+    OK
+    > TEST
+    OK
+    > WAIT 1200
+    OK
+    > LEAKS
+    OK 8
+    head_a sound before=60.0 after=60.0
+    head_b sound before=60.0 after=60.0
+    back_a sound before=60.0 after=60.0
+    back_b leaking before=57.5 after=52.4
+    seat_a sound before=60.0 after=60.0
+    seat_b sound before=60.0 after=60.0
+    legs_a sound before=60.0 after=60.0
+    legs_b sound before=60.0 after=60.0
+    > PATCH back_b
+    OK
+    > TEST
+    OK
+    > WAIT 1200
+    OK
+    > LEAKS
+    OK 8
+    head_a sound before=60.0 after=60.0
+    head_b sound before=60.0 after=60.0
+    back_a sound before=60.0 after=60.0
+    back_b sound before=57.1 after=57.1
+    seat_a sound before=60.0 after=60.0
+    seat_b sound before=60.0 after=60.0
+    legs_a sound before=60.0 after=60.0
+    legs_b sound before=60.0 after=60.0
+    > ALARMS
+    OK 1
+    leak_back_b since=81 times=1 state=ended ended_at=1212
+    > ACK all
+    OK
+    > PACK
+    OK
+    > WAIT 60
+    OK
+    > STATUS
+    OK time=2460 power=on mode=idle
+    > ALARMS
+    OK 0
+
+## How the mattress works
+A controller runs the pump and the valves. It knows only what its sensors show.
+
+**Loads.** A region's *load* is the weight on it. The controller *weighs* a region by timing how fast
+its cells fill, which gives an *estimate* of the load. Until then it assumes the heaviest load that the
+region is built for, and so fills it very hard.
+
+**Pressures.** A group *can carry* its region's load if it has 0.4 mmHg for each kg. If neither group
+can, the region has *sunk* to the bed frame. A group is *firm* at 15 mmHg more than the estimate needs,
+and is filled to a *target* of 6 more than that. A group that's over 3 mmHg above its target has
+*spare air*. A *flat* group has no air at all, and a *soft* one has only a little.
+
+**Alternating.** The groups take turns to be *vented*, which lets their air out. The `a` groups have
+the first five minutes of every ten as their *own five minutes*, and the `b` groups have the second.
+A group's *neighbors* are the groups before and after it, and one of them is its *partner*, the other
+group of its region. In its own five minutes, a group is vented for either of two reasons:
+- Its neighbors are firm, and its partner isn't judged to leak too fast. So a group that can't be kept
+  firm holds its neighbors up.
+- It has spare air, wherever that came from and whatever state its neighbors are in. For this reason
+  alone it goes no lower, and gets no relief.
+
+**Relief.** A group *rests* while it's at 5 mmHg or less beside a firm partner, or while there's no
+dummy. A full minute's rest is *relief*, so a flat mattress gives a dummy none. A region's time without
+relief is the longer of its two groups' times.
+
+**Leaks.** A group with no hole is *sound*. The controller *measures* a group's leak in each second
+that the group has air and its valve is closed. The leak test *isolates* the groups by closing them all.
+
+**Idle.** An idle mattress holds its air, and doesn't start by itself even with a dummy on it.
 
 ## The protocol
 A request is one line, in either case. The reply is `OK …` or `ERR word`, and a listing is `OK n`
-followed by n lines. Loads are in kg, pressures in mmHg and times in seconds.
+followed by n lines.
 
 | The workshop | |
 |-|-|
@@ -50,7 +159,7 @@ followed by n lines. Loads are in kg, pressures in mmHg and times in seconds.
 | `NURSE` | Fills every group to 95 mmHg. After 20 minutes, it alternates. | `already_nursing` |
 | `TEST` | Fills every group, isolates them for 5 minutes, and goes idle. It takes at most 20. | `occupied`, `already_testing` |
 | `PACK` | Stops the pump, vents every group until all are flat, and goes idle. It takes at most a minute. | `occupied`, `already_packing` |
-| `CPR` | Emergency deflation. | Never |
+| `CPR` | Deflates every group at once, since chest compressions need a hard surface. Its valve needs no power. | Never |
 | `RESET` | Ends an emergency, and alternates. | `no_emergency`, `still_deflating` |
 
 In an emergency, `START`, `NURSE`, `TEST` and `PACK` get `ERR emergency`. Otherwise, in a power cut,
@@ -71,10 +180,12 @@ alternates. A power cut closes the valves, and packing goes on when the power is
 
 A bad argument gets `ERR usage …`, and a blank line or an unknown command gets `ERR unknown_command`.
 They change nothing, and the connection stays open. But an unknown command whose last word begins with
-`HTTP/` is taken for a stray web request, so its reply closes the connection, and nothing after it is
-carried out. The server also closes a connection after `ERR too_long` (over 256 bytes) or `ERR full`
-(too many clients). Silence alone never closes one. But a full server makes room for a new client by
-closing one that has been silent for five seconds or more, which is sent `ERR full` unasked.
+`HTTP/` is taken for a stray web request, and its reply closes the connection. So does
+`ERR too_long`, for a line of over 256 bytes. Nothing after either line is ever carried out.
+
+A server with too many clients replies `ERR full` and closes the connection. Silence alone never closes
+one. But a full server makes room for a new client by closing one that has been silent for five seconds
+or more, which is sent `ERR full` unasked.
 
 A client may hang up without reading its replies. Every whole line that reached the server is still
 carried out, in order, and so is a last CPR that has no newline. Any other unfinished line is dropped.
@@ -99,6 +210,9 @@ in every mode, with or without power. Alarms move no air and change no mode.
 | `sunk_head` to `sunk_legs` | There's a dummy, and neither of the region's groups could carry 4 kg more than its estimated load. An unknown load counts as the most that the region can have. |
 | `unrelieved_head` to `unrelieved_legs` | The region's time without relief is 2700 seconds or more. |
 | `leak_head_a` to `leak_legs_b` | The group lost pressure the last time that its leak was measured. |
+
+So a `leak` alarm changes only when its group is measured. A group that's flat, or whose valve is open,
+raises none for a new hole, and keeps the one that it has after a patch.
 
 An alarm is listed from the moment its cause holds. When the cause stops it has ended, but stays
 listed. `ALARMS` gives them in the order above, each as `NAME since=T times=N` and then its state:

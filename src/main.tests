@@ -12,20 +12,98 @@ pub fn with_server(scenario: fn()) {
   scenarios.run(main, settings: ["--listen", "127.0.0.1:8090", "--speed", "0"], scenario)
 }
 
-// ---- The server as a whole ----
+// ---- README.md's examples ----
 
-test "the README's example" {
+// Types the lines that are marked `>`, and expects the session to look just like this.
+fn expect_session(shown: Str) {
   with_server(() => {
-    expect send("a", "WEIGHT 70\nSTART\nWAIT 850") == "OK\nOK\nOK"
-    expect send("a", "REGIONS") == """
-      OK 4
-      head estimate=5.6 target=23.2 unrelieved=226
-      back estimate=23.8 target=30.5 unrelieved=206
-      seat estimate=29.4 target=32.8 unrelieved=186
-      legs estimate=11.2 target=25.5 unrelieved=246
-      """
+    typed = shown.lines().filter_map(line => line.strip_prefix("> "))
+    expect typed.map(line => "> {line}\n{send("a", line)}").join("\n") == shown
   })
 }
+
+test "README.md's example of relieving a dummy" {
+  expect_session("""
+    > WEIGHT 70
+    OK
+    > START
+    OK
+    > WAIT 850
+    OK
+    > REGIONS
+    OK 4
+    head estimate=5.6 target=23.2 unrelieved=226
+    back estimate=23.8 target=30.5 unrelieved=206
+    seat estimate=29.4 target=32.8 unrelieved=186
+    legs estimate=11.2 target=25.5 unrelieved=246
+    > DUMMY
+    OK 4
+    head load=5.6 on_a=0.0 on_b=5.6 bottomed_out=no
+    back load=23.8 on_a=0.0 on_b=23.8 bottomed_out=no
+    seat load=29.4 on_a=0.0 on_b=29.4 bottomed_out=no
+    legs load=11.2 on_a=0.0 on_b=11.2 bottomed_out=no
+    > WAIT 300
+    OK
+    > DUMMY
+    OK 4
+    head load=5.6 on_a=5.6 on_b=0.0 bottomed_out=no
+    back load=23.8 on_a=23.8 on_b=0.0 bottomed_out=no
+    seat load=29.4 on_a=29.4 on_b=0.0 bottomed_out=no
+    legs load=11.2 on_a=11.2 on_b=0.0 bottomed_out=no
+    """)
+}
+
+test "README.md's example of finding a leak, patching it and packing" {
+  expect_session("""
+    > PUNCTURE back_b 3
+    OK
+    > TEST
+    OK
+    > WAIT 1200
+    OK
+    > LEAKS
+    OK 8
+    head_a sound before=60.0 after=60.0
+    head_b sound before=60.0 after=60.0
+    back_a sound before=60.0 after=60.0
+    back_b leaking before=57.5 after=52.4
+    seat_a sound before=60.0 after=60.0
+    seat_b sound before=60.0 after=60.0
+    legs_a sound before=60.0 after=60.0
+    legs_b sound before=60.0 after=60.0
+    > PATCH back_b
+    OK
+    > TEST
+    OK
+    > WAIT 1200
+    OK
+    > LEAKS
+    OK 8
+    head_a sound before=60.0 after=60.0
+    head_b sound before=60.0 after=60.0
+    back_a sound before=60.0 after=60.0
+    back_b sound before=57.1 after=57.1
+    seat_a sound before=60.0 after=60.0
+    seat_b sound before=60.0 after=60.0
+    legs_a sound before=60.0 after=60.0
+    legs_b sound before=60.0 after=60.0
+    > ALARMS
+    OK 1
+    leak_back_b since=81 times=1 state=ended ended_at=1212
+    > ACK all
+    OK
+    > PACK
+    OK
+    > WAIT 60
+    OK
+    > STATUS
+    OK time=2460 power=on mode=idle
+    > ALARMS
+    OK 0
+    """)
+}
+
+// ---- The server as a whole ----
 
 // The proofs are about a Bench, so this checks that the server is no more than a way to reach one.
 test "the server does to its bench just what its clients ask" (session: Session) {

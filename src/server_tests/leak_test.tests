@@ -42,22 +42,6 @@ test "a hole that lasts one second of the isolation is found, though LEAKS shows
   })
 }
 
-test "a leak is found and patched, and the mattress is tested again and packed" {
-  with_server(() => {
-    _ = send("a", "PUNCTURE back_b 3\nTEST\nWAIT 1200")
-    expect row("LEAKS", "back_b").line == "back_b leaking before=57.5 after=52.4"
-    expect send("a", "LEAKS").count(" sound ") == 7
-
-    _ = send("a", "PATCH back_b\nTEST\nWAIT 1200")
-    expect row("LEAKS", "back_b").line == "back_b sound before=57.1 after=57.1"
-    expect send("a", "LEAKS").count(" sound ") == 8
-    expect send("a", "ALARMS") == "OK 1\nleak_back_b since=81 times=1 state=ended ended_at=1212"
-
-    _ = send("a", "ACK all\nPACK\nWAIT 60")
-    expect send("a", "STATUS\nALARMS") == "OK time=2460 power=on mode=idle\nOK 0"
-  })
-}
-
 test "a leak test gives way to a sleeper" {
   with_server(() => {
     expect send("a", "TEST\nWEIGHT 70\nSTATUS").ends_with("mode=alternating")
