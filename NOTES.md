@@ -1,4 +1,5 @@
 # Notes
+There are no open questions. README.md defines the terms, and gives the other rules and the known limits.
 
 ## Rules that must always hold
 1. Outside an emergency, air is let out of a group only if its neighbors can carry their real loads,
@@ -24,66 +25,42 @@
     minutes.
 
 ## Other rules
-- A group can carry its region's load at 0.4 mmHg for each kg. It's firm at 15 above that, and is
-  filled to 6 more.
-- While the mattress alternates and has power, a group that's over 3 mmHg above its target sheds air
-  in its own five minutes, whatever state its neighbors are in and wherever the air came from. That
-  isn't relief. It goes lower only if it may rest.
-- A region that hasn't been weighed is taken to carry the most that it can, so it's made very firm.
+Weighing:
 - A region is weighed whenever one of its groups fills from flat, by the first second alone if a
   movement, a leak or a break spoils the timing. A fill from under 10 mmHg can lower an estimate too.
 - When the dummy moves, the estimate follows the jump in pressure. It's lost only if both groups are
   under 0.05 mmHg, and then the region is weighed again at its next turn of the pump.
-- Each move may add some grams to an estimate, and more on a soft region, until the next weighing. So
-  they mount up in a region that can't rest: a restless day can make a 29 kg seat read over 45.
+
+The pump and the vents:
 - A resting group's vent closes as soon as a neighbor stops being firm. It then asks for the pump if
   any group is known to leak, or if its partner couldn't carry 4 kg more than the estimate, and otherwise
-  stays down. Until it's filled, a new hole or a sudden heavy load can let the dummy sink.
+  stays down.
 - If no leak is known, a group whose rest is short of a minute when its five minutes end lets the
   others have the pump first.
-- A group's leak is measured in each second that its valve is closed, unless it's flat. In the other
-  side's five minutes, the pump leaves a group alone for a second if it has gone unmeasured for 450
-  seconds of alternating, or for 149 just before its own five minutes.
-- Beside a fast leak, sinking is worse than going without relief. A group doesn't rest if its partner
-  leaks too fast to carry the load through the other groups' seven turns of the pump. That takes a
-  hole of about 55 under a 70 kg dummy's seat, 125 under its head, or 15 under the heaviest seat.
+- In the other side's five minutes, the pump leaves a group alone for a second if it has gone
+  unmeasured for 450 seconds of alternating, or for 149 just before its own five minutes.
+- Beside a fast leak, sinking is worse than going without relief. A partner leaks too fast if it
+  couldn't carry the load through the other groups' seven turns of the pump. That takes a hole of about
+  55 under a 70 kg dummy's seat, 125 under its head, or 15 under the heaviest seat.
 - A region that has sunk waits for its turn at the pump. So a sudden heavy load, such as a 250 kg dummy
   on an empty mattress that's alternating, can be on the frame for about two minutes.
-- A group that can't be kept firm stops its neighbors from resting, which shows in `unrelieved`.
-- Relief is a full minute at 5 mmHg or less beside a firm partner, or a minute with no dummy. A flat
-  mattress is no relief. A region's time is the longer of its two groups' times.
-- CPR wins over a power cut, whichever came first, because chest compressions need a hard surface.
-  Its valve is taken to be mechanical.
+
+Modes:
 - NURSE may be asked for again as soon as nursing mode has ended.
-- In a power cut the controller's clock and sensors run on, so nursing mode still times out. The
-  cells stay as firm as they were until the power is back.
+- In a power cut the controller's clock and sensors run on, so nursing mode still times out.
 - The workshop's commands and the reports work in an emergency and in a power cut.
 - A group fails the leak test if it's under 50 mmHg when it's isolated, or then loses any air, even
-  too little to show in `LEAKS`. So a hole that's patched during a test may still be reported.
+  too little to show in `LEAKS`.
 - A dummy, a power cut, START, NURSE, PACK or CPR abandons a leak test, and leaves no result. After a
   dummy the mattress alternates, and after a power cut it's idle.
-- Packing ends with the first second that leaves every group flat, even in a power cut. So a mattress
-  that's already flat takes one second. Flat is no air at all, which is less than `GROUPS` can show.
-- Packing has no alarm of its own, and its end doesn't stop a WATCH. It keeps the holes, the load
-  estimates and a finished test's findings.
-- An idle mattress holds its air and doesn't start by itself, even with a dummy on it.
+- A mattress that's already flat takes one second to pack, even if the power is then cut. One that
+  `GROUPS` shows at 0.0 may not be flat yet.
+
+Clients:
 - Other clients' commands take effect partway through a WAIT or a WATCH, and those that overlap add up.
-- A `sunk` alarm adds its 4 kg to an unknown load too, so an unweighed seat has to carry 164 kg.
-- A `leak` alarm changes only when the leak is measured. So a group that's flat, or whose valve is
-  open, raises none for a new hole, and keeps the one that it has after a patch, until it's measured.
-- Any alarm that sounds during a WATCH stops it, even if another client's command or WAIT raised it,
-  and it has ended or been acknowledged by the time that the WATCH replies.
-- An alarm stops only the WATCH. The clock and other clients' WAITs go on, so the mattress stays just
-  as it was only at speed 0, and while other clients leave it alone.
-- A connection's lines are carried out in order, so CPR waits behind its own connection's WAIT or
-  WATCH. Their replies go in order too, so a client that sends thousands of lines before CPR has to
-  read them, or its CPR waits until it hangs up or is cut off.
-- A line that's too long, or a web request, drops all that follows it, even after a hang-up.
-- A full server with no silent client refuses a new one, even if it brings CPR. In a flood, a
-  connection that hasn't yet sent a whole line may lose its place in under five seconds.
+- An alarm that sounds during a WATCH stops it, even if it has ended or been acknowledged by the time
+  that the WATCH replies. It doesn't stop the clock or other clients' WAITs.
+- In a flood of clients, a connection that hasn't yet sent a whole line may lose its place in under
+  five seconds.
 - HTTP's own PATCH, as in `PATCH /path HTTP/1.1`, is a web request too, and not a bad argument.
 - A connection that opens as a browser's TLS or STUN handshake does is closed with no reply.
-
-## Accepted limits
-- A region whose groups both leak fast gets no extra pressure, and its `sunk` alarm is the safeguard.
-- Many moves on a soft, leaking region can leave its estimate tens of kg too high, until it rests.

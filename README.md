@@ -233,100 +233,117 @@ each that's listed, and is never refused. Both work in an emergency and in a pow
 passes no time if one is sounding already.
 
 ## What's proved
-These hold for the simulation in src/bench.stet, after any series of commands and waits.
+The compiler proves these statements about the simulated air and the simulated clock, after any series
+of commands and waits. Their claims are in src/bench.stet. They say nothing of reading a line or
+writing a reply, which are only tested.
 
-Commands:
-- A well-formed command is refused just when this page says, and then changes nothing. Only the
-  workshop's commands change the dummy, the power or the holes.
-- CPR is always obeyed, and empties the mattress within 14 seconds, with or without power. Only RESET
-  ends it, and only on a flat mattress.
-- Only NURSE starts nursing mode. Unless START, TEST, PACK or CPR ends it sooner, it gives way to
-  alternation after 20 minutes, and nothing done during it adds time.
-- In a power cut with no emergency, a group loses exactly what its holes let out, so one with no
-  puncture keeps the air that it had.
+### The four safety rules
+1. **A group is vented only while each of its neighbors can carry its own region's real load.** The
+   one exception is spare air, and then the group can still carry the real load by itself. Two
+   neighbors are never vented together, except in packing. The rule doesn't apply in an emergency.
 
-Letting air out and in. A group has *spare air* when it's over 3 mmHg above its target:
-- Outside an emergency, air is let out of a group only while each of its neighbors can carry its own
-  region's real load. The one exception is spare air, and then the group can still carry its region's
-  real load by itself. Two neighbors are never vented together, except in packing.
-- While the mattress alternates and has power, a group is vented throughout its own five minutes, as
-  long as it has spare air or may rest. It may rest if its neighbors are firm for their estimated
-  loads, and its partner (the region's other group) isn't judged to leak too fast. Packing aside, it's
-  vented at no other time, and no command moves those five minutes.
-- A group that has never had a hole is never judged to leak.
-- No group keeps spare air through ten unbroken minutes of alternating with power, whatever leaks.
+   It covers only the second in which air is let out. A new hole, a heavier dummy or a leak in a power
+   cut can still sink a region whose other group is already down.
+
+2. **Nursing mode gives way to alternation after 20 minutes,** unless `START`, `TEST`, `PACK` or `CPR`
+   ends it sooner. Only `NURSE` starts it, and nothing that's done during it adds time.
+
+3. **`CPR` is always obeyed, and empties the mattress within 14 seconds,** with or without power. Only
+   `RESET` ends the emergency, and only on a flat mattress.
+
+   That holds once the line has been read. A connection's lines and replies go in order, so `CPR` waits
+   behind its own connection's `WAIT` or `WATCH`. It also waits behind thousands of unread replies,
+   until its client reads them, hangs up or is cut off. A client that gets `ERR full` can't send it.
+
+4. **In a power cut, a group loses exactly what its holes let out,** unless there's an emergency. So a
+   sound group keeps the air that it had.
+
+### Commands
+- A well-formed command is refused just when this page says, and then changes nothing.
+- Only the workshop's commands change the dummy, the power or the holes.
+- The program's own code doesn't panic, unless a count overflows. That takes 2^56 seconds or commands,
+  and is checked at run time.
+
+### Venting and filling
+- While the mattress alternates and has power, a group is vented just as "Alternating" says above.
+  It's vented at no other time except in packing, and no command moves its own five minutes.
+- No group keeps spare air through ten unbroken minutes of alternating with power, whatever leaks. That
+  goes by the target of the moment, so the time starts again if a falling target leaves new spare air.
+  A power cut or an idle mattress holds the air for as long as it lasts.
 - While there's power, a group that's over 3 mmHg below its target, and isn't being vented, gets some
-  air within 160 seconds, whatever the other groups need. Filling it may take several turns. That leaves
-  out time in its own five minutes while no leak is known and its partner can carry the load.
+  air within 160 seconds. Filling it may take several turns of the pump. The count leaves out its own
+  five minutes, while no leak is known and its partner can carry the load.
 
-Loads and relief:
-- The controller never takes a region's load to be more than 4 kg lighter than it is.
-- While the mattress alternates and has power, no region goes over 160 seconds without being weighed,
+### Weighing and relief
+- The controller never takes a load to be more than 4 kg lighter than it is.
+- While the mattress alternates and has power, no region goes over 160 seconds without an estimate,
   whatever leaks and however the dummy moves. That first estimate is within 3 kg.
 - In the second when a flat group starts to fill, its region's estimate is right to within 200 g. The
   rest of the fill may revise it, and a leak can then make it a few kg too light.
-- A region's time without relief is never less than the time since either of its groups last had a
-  full minute's rest. A group rests while the mattress is empty, or while it's at 5 mmHg or less and
-  its partner can carry the real load.
+- A region's time without relief is never too low. It goes back to a minute in which the mattress was
+  empty, or the group was at 5 mmHg or less and its partner could carry the real load.
 
-The leak test and packing:
-- A leak test runs only on an empty mattress that has power. Unless it's abandoned, it has its
-  findings within 20 minutes.
-- A leak test blames every group that had a hole in any second of the isolation. It blames none
-  that had no hole during the test, however badly the others leak.
-- Only PACK starts packing, and only an empty mattress is ever packing. The pump never runs meanwhile,
-  and every group is vented while there's power.
-- Unless a panel command or a dummy ends it sooner, packing takes at most 60 seconds, not counting
-  power cuts. The mattress goes idle as soon as a second leaves every group flat, and time alone never
-  fills it again. Packing changes no hole, load estimate or finished test's findings.
+### The leak test
+- It runs only on an empty mattress that has power, and has its findings within 20 minutes unless it's
+  abandoned.
+- It blames every group that had a hole in any second of the isolation.
+- It blames no group that was sound throughout the test, however badly the others leak. A group that's
+  patched during the test, before the isolation, may get either verdict.
 
-Alarms:
-- Whenever a region is really on the bed frame, its `sunk` alarm is sounding or silenced.
+### Packing
+- Only `PACK` starts it, and only an empty mattress is ever packing.
+- The pump never runs meanwhile, and every group is vented while there's power.
+- It takes at most 60 seconds, not counting power cuts. The mattress goes idle as soon as a second
+  leaves every group flat, and time alone never fills it again.
+- It changes no hole, no estimate and no finished test's findings.
+
+### Alarms
+- Whenever a region has really sunk, its `sunk` alarm is sounding or silenced.
 - After ten unbroken minutes of alternating with power, every group that had a hole throughout has its
-  `leak` alarm sounding or silenced, whatever else leaks. A group that has never had a hole raises none.
-- After every command and every second, an alarm is sounding or silenced just if its cause holds, and
-  its `since`, `times` and `ended_at` are as described above.
-- No alarm leaves the list until it has ended and is then acknowledged.
+  `leak` alarm sounding or silenced, whatever else leaks. In any less time or any other mode, a hole
+  may raise no alarm, though `TEST` finds it.
+- A group that has never had a hole is never judged to leak, and raises no `leak` alarm.
+- An alarm is sounding or silenced just while its cause holds, and its `since`, `times` and `ended_at`
+  are as described above. It doesn't leave the list until it has ended and is then acknowledged.
 - An alarm whose cause holds is silent only within 600 seconds of an `ACK` that found it sounding.
-- An `ACK` does to its alarms what's described above. It moves no air, and changes no other alarm and
-  nothing in the controller.
-- A `WATCH` passes time in batches of up to 600 seconds. Once a batch is under way, it stops as soon as
-  an alarm is sounding, and for nothing else. What happens between batches is only tested.
-
-## Where the proofs stop
-- They're about the simulated air and the simulated clock. Reading a line and writing a reply are only
-  tested, though the compiler checks that neither a connection nor the clock can swap in a new mattress.
-- So CPR is proved only once its line has been read. It waits behind an earlier `WAIT` or `WATCH` on
-  its own connection, or behind thousands of replies that its client doesn't read. A client that gets
-  `ERR full` can't send it.
-- A group that's patched during a test, before the isolation, may get either verdict.
-- The rule about neighbors covers only the second in which air is let out. A new hole, a heavier dummy
-  or a leak in a power cut can still sink a region whose other group is already down.
-- A move on a flat region loses its estimate until the pump next reaches it. Only that new estimate, and
-  one from a flat group, are proved not to be too high. Many moves on a soft, leaking region can make a
-  later one far too high.
-- Spare air is measured against the target of the moment. If a target falls, the group comes down
-  again in its own five minutes. A power cut or an idle mattress holds the air for as long as it lasts.
-- A leak is measured only while its group has air and its valve is closed. So unless the mattress
-  alternates with power for ten unbroken minutes, a hole may raise no alarm. `TEST` finds one too.
-- The program's own code is proved not to panic, except if a count overflows, which takes 2^56
-  seconds or commands. That alone is checked at run time.
+- An `ACK` does to its alarms what's described above, and changes nothing else.
+- A `WATCH` passes time in batches of up to 600 seconds. Within a batch, it stops as soon as an alarm is
+  sounding, and for nothing else.
 
 ## What's only tested
-- That the targets are right, and that the groups reach them in time to take their rests, so that a
-  sleeper gets relief and doesn't sink.
-- That on a sound mattress, backrest moves a minute or more apart never keep a region from relief for
-  20 minutes. Tests sweep timers across the cycle, and draw other weights and timings.
-- Which leaks are too fast, and that a steady leak doesn't sink a region that has a sound group.
-- That the estimates don't drift far too high between fills, even if the dummy moves on a soft region,
-  and that the times without relief aren't too high.
-- That each alarm has the right name for its cause, that a `leak` alarm goes by the latest measurement,
-  and that a sound mattress raises none. Generated sessions compare `ALARMS` with a plain model.
-- The pressures on the way down in packing. Generated sessions compare them with a plain model.
-- That a `WATCH` adds up its batches, and stops for an alarm that sounded between two of them.
-- The parsing, the replies and which word a refusal gets. Generated sessions compare the server's
-  replies with those of a bench that's driven directly.
-- That blank and mistyped lines don't lose a later CPR, and that a web request can't work the mattress.
-- That hanging up loses no line. Generated sessions are sent and dropped, and a script tries real sockets.
-- That silence closes no connection, and that silent clients don't keep a new one out of a full server.
-- The real-time clock, clients that act at once, and that CPR gets through a busy server promptly.
+These are checked on examples and on generated sessions, but not for every input.
+
+**The sleeper**
+- The targets are right, and the groups reach them in time to take their rests. So a sleeper gets
+  relief and doesn't sink, and the times without relief aren't too high.
+- On a sound mattress, backrest moves a minute or more apart never keep a region from relief for 20
+  minutes.
+- The controller is right about which leaks are too fast, and a steady leak doesn't sink a region that
+  has a sound group.
+
+**The reports**
+- Each alarm has the right name for its cause, a `leak` alarm goes by the latest measurement, and a
+  sound mattress raises none. `ALARMS` is compared with a plain model.
+- The pressures on the way down in packing agree with a plain model.
+- A `WATCH` adds up its batches, and stops for an alarm that sounded between two of them.
+
+**The server**
+- It parses each line, and gives the reply and the word for a refusal that a directly driven
+  simulation would. The compiler does check that neither a connection nor the clock can swap in a new
+  mattress.
+- Blank and mistyped lines don't lose a later `CPR`, and a web request can't work the mattress.
+- Hanging up loses no line, on both simulated and real sockets.
+- Silence closes no connection, and silent clients don't keep a new one out of a full server.
+- The clock keeps real time, clients can act at once, and `CPR` gets through a busy server promptly.
+
+## Known limits
+**A region whose groups both leak fast gets no extra pressure.** If other holes keep the pump busy, it
+can sink, and its `sunk` alarm is the safeguard. With holes of 150 in both seat groups, and of 1000 in
+`head_a` and `legs_b`, a 100 kg dummy's seat is on the frame for 3% of the time.
+
+**An estimate can drift too high.** Only a region's first estimate, and one from a flat group, are
+proved not to. Each move of the dummy may add some grams until the next weighing, and more on a soft
+region. They mount up in a region that can't rest, so a restless day can make a 29 kg seat read over 45.
+A move every second for minutes, on a soft region whose groups both leak, can leave it tens of kg too
+high until it rests. Otherwise tests find the drift small: about 5 kg on a soft region that has a sound
+group or is moved only a few times, and at most 8 kg in two hours of constant moves beside one hole.

@@ -99,7 +99,7 @@ pub spec fn History.after(self, second: Second) -> History {
   }
 }
 
-// The figures here come from NOTES.md, so that a slip in the controller's constants can't move
+// The figures here come from README.md, so that a slip in the controller's constants can't move
 // them.
 spec fn GroupHistory.after(self, second: Second, group: Group) -> GroupHistory {
   now = second.ended_at
