@@ -1,4 +1,8 @@
 // The workshop's bench: a mattress, its controller and a dummy, which move on a second at a time.
+//
+// The claims here are what README.md calls proved. Those on `Bench` hold at every moment, and those
+// on `act`, `valves`, `run` and `run_second` say what a command or the passing of time does. Their
+// terms are in bench_terms.stet, and the reasons that they hold are in proofs/.
 
 part bench_terms
 part proofs/leak_alarms

@@ -1,7 +1,7 @@
 // What the proofs about a second's passing share.
 //
-// Each other file in this folder has one subject. Its `supports_…` function gives the facts that
-// keep that subject's promises true, and its `…_on_course` lemma shows that a second keeps both.
+// Each other file in this folder has one subject. Its `supports_` function gives the facts that
+// keep that subject's promises true, and its `_on_course` lemma shows that a second keeps both.
 
 part of bench
 
