@@ -395,6 +395,7 @@ pub fn Bench.run(edit self, seconds: Size) {
       @is_packed() or (@is_packing() and @history.packing_seconds >= second)
     }
 
+    // Each second brings a leak test's end nearer.
     invariant if (old @controller).mode is :testing(stage) {
       @ends_test_within(stage.longest_left() - second)
     }

@@ -81,8 +81,6 @@ proof fn measuring_keeps_pace(bench: Bench, next: Snapshot, group: Group) {
     spec unmeasured = bench.controller.leak_gauge.unmeasured_seconds(group)
     prove if before > 0 and unmeasured >= (if bench.seconds % 300 == 299 { 149 } else { 450 }) {
       is_closed
-    } by {
-      prove bench.is_being_measured(group)
     }
   }
 }

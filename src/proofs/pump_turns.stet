@@ -18,7 +18,6 @@ spec fn Snapshot.supports_pump_turns(self, group: Group) -> Bool {
 proof fn turns_stay_on_course(bench: Bench, next: Snapshot) {
   require bench.leads_to(next)
   claim every group: Group { next.supports_pump_turns(group) } by {
-    prove bench.snapshot().supports_pump_turns(group)
     prove next.controller.pump == bench.next_pump()
     turn_comes_nearer(bench, group)
     staying_down_is_no_wait(bench, group)
@@ -36,7 +35,6 @@ proof fn turn_comes_nearer(bench: Bench, group: Group) {
     waited + bench.next_pump().longest_wait(group) < 160
   }
 
-  prove bench.snapshot().supports_pump_turns(group)
   if bench.next_second().was_kept_waiting(group) {
     prove bench.needs_air(group)
     if bench.is_being_measured(group) or bench.is_staying_down(group) {

@@ -19,8 +19,6 @@ proof fn relief_stays_on_course(bench: Bench, next: Snapshot) {
   claim every group: Group {
     next.controller.relief.group_seconds(group) == bench.controller.relief.group_seconds(group) + 1
       or bench.next_second().is_weight_off(group)
-  } by {
-    rest_is_real(bench, next, group)
   }
 }
 

@@ -42,7 +42,6 @@ proof fn weighing_stays_on_course(bench: Bench, next: Snapshot) {
   require bench.leads_to(next)
   claim every group: Group { next.supports_weighing(group) } by {
     prove bench.snapshot().supports_weighing(group)
-    prove next.controller.scale == bench.next_scale()
     estimate_stays_close(bench, group.region)
     air_stays_backed(bench, group)
     timed_fill_fits_load(bench)
@@ -65,7 +64,6 @@ proof fn weighing_stays_on_course(bench: Bench, next: Snapshot) {
     }
   } by {
     unweighed_group_waits(bench, group)
-    unfold bench.will_be_weighed_or_wait(group)
   }
 
   // A flat group's first second of air weighs its region to within 200 g.
@@ -113,7 +111,6 @@ proof fn estimate_stays_close(bench: Bench, region: Region) {
     bench.next_readings().pressure(group) == 1000 + bench.dummy.load(group.region) / 200
   }
 
-  timed_fill_fits_load(bench)
   if bench.valves().pumped is some(group) and bench.pressure(group) < 10_000 {
     fill_shows_load(bench, group)
   }
@@ -189,6 +186,8 @@ proof fn unweighed_group_waits(bench: Bench, group: Group) {
 
     // A soft partner gives it no reason to go without air.
     prove not bench.has_firm_neighbors(group) and not bench.has_spare_air(group)
+
+    // So it's waiting for the pump.
     prove if bench.is_alternating() { bench.needs_air(group) }
     if bench.valves().pumped is some(other) and other.region == group.region {
       // Its first second of air weighs it, whether or not it was quite flat.
