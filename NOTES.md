@@ -53,8 +53,8 @@ Modes:
   too little to show in `LEAKS`.
 - A dummy, a power cut, START, NURSE, PACK or CPR abandons a leak test, and leaves no result. After a
   dummy the mattress alternates, and after a power cut it's idle.
-- A mattress that's already flat takes one second to pack, even if the power is then cut. One that
-  `GROUPS` shows at 0.0 may not be flat yet.
+- Packing takes at least one second, even on a flat mattress, and can finish in a power cut. A group
+  that `GROUPS` shows at 0.0 may not be flat yet.
 
 Clients:
 - Other clients' commands take effect partway through a WAIT or a WATCH, and those that overlap add up.

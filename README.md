@@ -29,7 +29,8 @@ lines that are marked `>`.
 ### Relieving a dummy
 This puts a 70 kg dummy on the mattress and starts it. `REGIONS` shows the weight that the mattress
 has found on each region, the pressure that it has chosen, and how long the region has gone without
-relief. `DUMMY` shows that all the weight is on the `b` groups, and five minutes later on the `a` groups.
+*relief*, which is a full minute with the weight off its cells. `DUMMY` shows that all the weight is on
+the `b` groups, and five minutes later on the `a` groups.
 
     > WEIGHT 70
     OK
@@ -126,9 +127,9 @@ the first five minutes of every ten as their *own five minutes*, and the `b` gro
 A group's *neighbors* are the groups before and after it, and one of them is its *partner*, the other
 group of its region. In its own five minutes, a group is vented for either of two reasons:
 - Its neighbors are firm, and its partner isn't judged to leak too fast. So a group that can't be kept
-  firm holds its neighbors up.
-- It has spare air, wherever that came from and whatever state its neighbors are in. For this reason
-  alone it goes no lower, and gets no relief.
+  firm keeps its neighbors from being vented.
+- It has spare air, wherever that came from and whatever state its neighbors are in. It then sheds
+  just that air, and goes lower only for the first reason.
 
 **Relief.** A group *rests* while it's at 5 mmHg or less beside a firm partner, or while there's no
 dummy. A full minute's rest is *relief*, so a flat mattress gives a dummy none. A region's time without
@@ -234,8 +235,8 @@ passes no time if one is sounding already.
 
 ## What's proved
 The compiler proves these statements about the simulated air and the simulated clock, after any series
-of commands and waits. Their claims are in src/bench.stet. They say nothing of reading a line or
-writing a reply, which are only tested.
+of commands and waits. You'll find nearly all of them as claims in src/bench.stet. They say nothing of
+reading a line or writing a reply, which are only tested.
 
 ### The four safety rules
 1. **A group is vented only while each of its neighbors can carry its own region's real load.** The
@@ -268,8 +269,8 @@ writing a reply, which are only tested.
 - While the mattress alternates and has power, a group is vented just as "Alternating" says above.
   It's vented at no other time except in packing, and no command moves its own five minutes.
 - No group keeps spare air through ten unbroken minutes of alternating with power, whatever leaks. That
-  goes by the target of the moment, so the time starts again if a falling target leaves new spare air.
-  A power cut or an idle mattress holds the air for as long as it lasts.
+  goes by the target of the moment, so if a target falls, the group comes down again in its own five
+  minutes. A power cut or an idle mattress holds the air for as long as it lasts.
 - While there's power, a group that's over 3 mmHg below its target, and isn't being vented, gets some
   air within 160 seconds. Filling it may take several turns of the pump. The count leaves out its own
   five minutes, while no leak is known and its partner can carry the load.
@@ -280,8 +281,9 @@ writing a reply, which are only tested.
   whatever leaks and however the dummy moves. That first estimate is within 3 kg.
 - In the second when a flat group starts to fill, its region's estimate is right to within 200 g. The
   rest of the fill may revise it, and a leak can then make it a few kg too light.
-- A region's time without relief is never too low. It goes back to a minute in which the mattress was
-  empty, or the group was at 5 mmHg or less and its partner could carry the real load.
+- A region's time without relief is never less than the time since either of its groups really had the
+  weight off it for a full minute. That takes an empty mattress, or a group at 5 mmHg or less whose
+  partner can carry the real load.
 
 ### The leak test
 - It runs only on an empty mattress that has power, and has its findings within 20 minutes unless it's
@@ -300,8 +302,8 @@ writing a reply, which are only tested.
 ### Alarms
 - Whenever a region has really sunk, its `sunk` alarm is sounding or silenced.
 - After ten unbroken minutes of alternating with power, every group that had a hole throughout has its
-  `leak` alarm sounding or silenced, whatever else leaks. In any less time or any other mode, a hole
-  may raise no alarm, though `TEST` finds it.
+  `leak` alarm sounding or silenced, whatever else leaks. Short of that, a hole may raise no alarm,
+  though `TEST` finds it.
 - A group that has never had a hole is never judged to leak, and raises no `leak` alarm.
 - An alarm is sounding or silenced just while its cause holds, and its `since`, `times` and `ended_at`
   are as described above. It doesn't leave the list until it has ended and is then acknowledged.
@@ -311,7 +313,8 @@ writing a reply, which are only tested.
   sounding, and for nothing else.
 
 ## What's only tested
-These are checked on examples and on generated sessions, but not for every input.
+These are checked on examples and on generated sessions, but not for every input. A *plain model* is a
+slow, simple version of a rule, which shares no code with the program.
 
 **The sleeper**
 - The targets are right, and the groups reach them in time to take their rests. So a sleeper gets
@@ -328,9 +331,9 @@ These are checked on examples and on generated sessions, but not for every input
 - A `WATCH` adds up its batches, and stops for an alarm that sounded between two of them.
 
 **The server**
-- It parses each line, and gives the reply and the word for a refusal that a directly driven
-  simulation would. The compiler does check that neither a connection nor the clock can swap in a new
-  mattress.
+- Each line is parsed as this page says, and gets the right reply or word of refusal. The replies are
+  compared with those of a simulation that's driven directly. The compiler does check that neither a
+  connection nor the clock can swap in a new mattress.
 - Blank and mistyped lines don't lose a later `CPR`, and a web request can't work the mattress.
 - Hanging up loses no line, on both simulated and real sockets.
 - Silence closes no connection, and silent clients don't keep a new one out of a full server.
